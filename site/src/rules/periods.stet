@@ -1,0 +1,106 @@
+// Groups the days of bleeding into periods.
+import ./days { Day, Span }
+
+// Bleeding starts a new period only after this many days without any.
+pub const clear_days = 7
+
+pub table Flow | label: Str | is_bleeding: Bool {
+  dry          | "None"     | false
+  spotting     | "Spotting" | false
+  light        | "Light"    | true
+  medium       | "Medium"   | true
+  heavy        | "Heavy"    | true
+}
+
+pub type Flows = Map<Day, Flow>
+
+spec fn bled_on(flows: Flows, day: Int) -> Bool {
+  any logged, flow in flows { logged == day and flow is :light | :medium | :heavy }
+}
+
+spec fn starts_period(flows: Flows, day: Int) -> Bool {
+  bled_on(flows, day)
+    and every other, flow in flows { not (flow.is_bleeding and day - clear_days <= other < day) }
+}
+
+// Returns the periods, oldest first, each from its first day of bleeding to its last.
+pub fn find_periods(flows: Flows) -> List<Span> {
+  // A period starts on just those days of bleeding that follow a clear week.
+  claim every period in result { starts_period(flows, period.first) }
+  claim every day, _ in flows {
+    if starts_period(flows, day) {
+      any period in result { period.first == day }
+    }
+  }
+
+  // Every day of bleeding is in a period, and no day is in two.
+  claim every day, flow in flows {
+    if flow.is_bleeding {
+      any period in result { period.has(day) }
+    }
+  }
+
+  claim are_apart(result)
+  claim every period in result { bled_on(flows, period.last) }
+
+  // Spotting never starts a period, or makes one last longer.
+  claim every day, flow in flows {
+    if flow == :spotting {
+      every period in result { period.first != day and period.last != day }
+    }
+  }
+
+  periods = group(bleeding_days(flows))
+  prove every day, _ in flows {
+    every period in periods {
+      if starts_period(flows, day) and period.has(day) { period.first == day }
+    }
+  }
+
+  periods
+}
+
+pub spec fn are_apart(periods: [Span]) -> Bool {
+  every later in 0..periods.size {
+    periods[later].first <= periods[later].last
+      and every earlier in 0..later { periods[earlier].last + clear_days < periods[later].first }
+  }
+}
+
+fn bleeding_days(flows: Flows) -> List<Day> {
+  claim every day in result { flows.get(day) is some(flow) and flow.is_bleeding }
+  claim every day, flow in flows {
+    if flow.is_bleeding { result.has(day) }
+  }
+
+  claim result.is_sorted()
+
+  flows.keys().filter(day => flows[day].is_bleeding).sorted()
+}
+
+fn group(days: [Day]) -> List<Span> {
+  proved require days.is_sorted()
+  claim are_apart(result)
+  claim every period in result {
+    any day in days { day == period.first }
+  }
+
+  claim every period in result {
+    any day in days { day == period.last }
+  }
+
+  claim every day in days {
+    any period in result { period.has(day) }
+  }
+
+  var periods = List<Span>()
+  for day in days {
+    if edit periods.last() is some(latest) and day - latest.last <= clear_days {
+      latest.last = day
+    } else {
+      periods.push(Span { first: day, last: day })
+    }
+  }
+
+  periods
+}

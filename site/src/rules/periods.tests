@@ -1,0 +1,25 @@
+fn grouped(marks: [(Day, Flow)]) -> List<(Int, Int)> {
+  find_periods(Map.of(marks, mark => mark)).map(period => (period.first, period.last))
+}
+
+test "days are grouped in whatever order they were logged" {
+  expect grouped([]) == []
+  expect grouped([(30, :light), (2, :heavy), (29, :medium), (1, :light)]) == [(1, 2), (29, 30)]
+}
+
+test "a pause of six days stays in the period, and one of seven ends it" {
+  expect grouped([(1, :medium), (8, :light)]) == [(1, 8)]
+  expect grouped([(1, :medium), (9, :light)]) == [(1, 1), (9, 9)]
+}
+
+test "spotting doesn't start, lengthen or join periods" {
+  expect grouped([(1, :spotting), (2, :spotting), (3, :spotting)]) == []
+  expect grouped([(1, :spotting), (2, :heavy), (3, :spotting)]) == [(2, 2)]
+  expect grouped([(1, :light), (6, :spotting), (11, :light)]) == [(1, 1), (11, 11)]
+}
+
+test "the periods are the same with all the spotting taken out" (marks: List<(u8, Flow)>) {
+  logged: List<(Day, Flow)> = marks.map(((day, flow)) => (Day(day % 64), flow))
+  without = logged.map(((day, flow)) => (day, if flow == :spotting { Flow.dry } else { flow }))
+  expect grouped(logged) == grouped(without)
+}
