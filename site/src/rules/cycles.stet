@@ -1,0 +1,97 @@
+// Measures the cycles, and decides which of them a prediction may learn from.
+import ./days { Span }
+import ./median { median }
+
+// Most adults' cycles are about this long. These stand in until the diary has cycles of its own.
+pub const typical_shortest = 21
+pub const typical_length = 28
+pub const typical_longest = 35
+
+// A cycle that's shorter than this is more likely to be bleeding between periods.
+pub const shortest_plausible = 15
+
+// How many of the latest cycles the usual length and the predictions go by.
+pub const recent_count = 6
+
+// The time from the first day of one period up to the first day of the next.
+pub data Cycle { start: Int, next_start: Int }
+
+pub fn Cycle.length(self) -> Int { @next_start - @start }
+
+// What the diary's owner has said about a cycle.
+pub type Answer = missed_entry | one_off | real
+
+// An answer belongs to both of a cycle's dates, so it can't carry over to one that she hasn't seen.
+pub type Answers = Map<Cycle, Answer>
+
+// Only a cycle that's `counted` goes into a prediction.
+pub type Standing = counted | queried | too_short | missed_entry | one_off
+
+pub fn cycles_between(periods: [Span]) -> List<Cycle> {
+  claim result.size == max(periods.size - 1, 0)
+  claim every i, cycle in result {
+    cycle.start == periods[i].first and cycle.next_start == periods[i + 1].first
+  }
+
+  List.filled_by(max(periods.size - 1, 0), i => Cycle {
+    start: periods[i].first,
+    next_start: periods[i + 1].first,
+  })
+}
+
+// "About twice" begins at 1.7 times, which is what two rather short cycles add up to. It has no
+// upper end, since several periods in a row may have gone unlogged.
+fn looks_doubled(length: Int, usual: Int) -> Bool { 10 * length >= 17 * usual }
+
+pub fn standing_of(cycle: Cycle, answers: Answers, usual: Int) -> Standing {
+  spec is_unanswered = not answers.has(cycle)
+  spec is_long = 100 * cycle.length() >= 170 * usual
+  claim (result == :queried) == (is_unanswered and is_long)
+  claim (result == :counted)
+    == (answers.get(cycle) == :real or (is_unanswered and not is_long and cycle.length() >= 15))
+
+  match answers.get(cycle) {
+    some(:missed_entry) => :missed_entry
+    some(:one_off) => :one_off
+    some(:real) => :counted
+    none if looks_doubled(cycle.length(), usual) => :queried
+    none if cycle.length() < shortest_plausible => :too_short
+    none => :counted
+  }
+}
+
+// Returns the latest of the cycles that count, oldest first.
+pub fn recent_counted(cycles: [Cycle], answers: Answers, usual: Int) -> List<Cycle> {
+  claim every cycle in result {
+    cycles.has(cycle) and standing_of(cycle, answers, usual) == :counted
+  }
+
+  claim result.size
+    == min(recent_count, cycles.count(cycle => standing_of(cycle, answers, usual) == :counted))
+
+  cycles
+    .filter(cycle => standing_of(cycle, answers, usual) == :counted)
+    .last_items(recent_count)
+    .list()
+}
+
+fn median_length(cycles: [Cycle]) -> Int {
+  median(cycles.map(cycle => cycle.length())) else typical_length
+}
+
+// The usual length is the median of the recent cycles that count, and which ones count depends on
+// the usual length. So this starts from a short guess, and refines it until the two agree. Starting
+// short is what stops several doubled cycles from vouching for each other.
+//
+// The loop ends because a guess that has been raised is never come back to: a higher guess only
+// lets in cycles that are longer than the old one.
+pub fn usual_length(cycles: [Cycle], answers: Answers) -> Int {
+  claim result == median_length(recent_counted(cycles, answers, result))
+
+  var guess = typical_shortest
+  loop {
+    refined = median_length(recent_counted(cycles, answers, guess))
+    if refined == guess { return guess }
+    guess = refined
+  }
+}

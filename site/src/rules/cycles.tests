@@ -1,0 +1,72 @@
+fn laid_end_to_end(lengths: [Int]) -> List<Cycle> {
+  List.filled_by(lengths.size, i => Cycle {
+    start: lengths[..i].sum(),
+    next_start: lengths[..=i].sum(),
+  })
+}
+
+// The lengths of the cycles that have this standing, when nothing has been answered.
+fn lengths_that_are(standing: Standing, lengths: [Int]) -> List<Int> {
+  cycles = laid_end_to_end(lengths)
+  usual = usual_length(cycles, Map())
+  cycles.filter(cycle => standing_of(cycle, Map(), usual) == standing).map(cycle => cycle.length())
+}
+
+test "a cycle runs from one first day to the next" {
+  periods = [Span { first: 1, last: 5 }, Span { first: 29, last: 31 }, Span { first: 60, last: 60 }]
+  expect cycles_between(periods).map(cycle => cycle.length()) == [28, 31]
+  expect cycles_between(periods[..1]).is_empty() and cycles_between([]).is_empty()
+}
+
+test "a cycle is queried from 1.7 times the usual length" {
+  expect lengths_that_are(:queried, [30, 30, 30, 50, 51, 60, 90]) == [51, 60, 90]
+}
+
+test "a doubled cycle is queried even if it's the first or the only one" {
+  expect lengths_that_are(:queried, [56]) == [56]
+  expect lengths_that_are(:queried, [56, 28]) == [56]
+  expect lengths_that_are(:queried, [44, 22, 22]) == [44]
+}
+
+test "doubled cycles don't vouch for each other" {
+  expect lengths_that_are(:queried, [28, 56, 57, 55]) == [56, 57, 55]
+  expect lengths_that_are(:queried, [22, 44, 44]) == [44, 44]
+}
+
+test "someone whose cycles are long has her own usual length" {
+  expect lengths_that_are(:queried, [40, 50, 55, 60, 52, 104]) == [104]
+}
+
+test "one short cycle doesn't make the ordinary ones look doubled" {
+  expect lengths_that_are(:queried, [16, 28, 29]) == []
+  expect lengths_that_are(:too_short, [28, 14, 15, 28]) == [14]
+}
+
+test "the usual length follows the latest six cycles" {
+  cycles = laid_end_to_end([25, 25, 25, 25, 25, 30, 31, 32, 33])
+  expect usual_length(cycles, Map()) == 30
+}
+
+test "a long cycle sets the usual length only once it's confirmed" {
+  cycles = laid_end_to_end([56])
+  usual_after = Answer.all.map(answer => usual_length(cycles, Map.of(cycles, it => (it, answer))))
+  expect usual_after == [28, 28, 56]
+}
+
+test "the search for the usual length settles" (history: List<(u8, Answer?)>) {
+  cycles = laid_end_to_end(history.map(((extra, _)) => 8 + Int(extra)))
+  var answers = Answers()
+  for i, cycle in cycles {
+    if history[i].1 is some(answer) { answers[cycle] = answer }
+  }
+
+  usual = usual_length(cycles, answers)
+  expect usual == 28 or cycles.any(cycle => cycle.length() == usual)
+}
+
+test "a skipped period is queried wherever it falls, at any steady length" {
+  (steady, position) = (each(21..=45), each(0..8))
+  var lengths = List.filled_by(8, i => steady + i % 3 - 1)
+  lengths[position] = 2 * steady
+  expect lengths_that_are(:queried, lengths) == [2 * steady]
+}
