@@ -75,7 +75,7 @@ pub fn recent_counted(cycles: [Cycle], answers: Answers, usual: Int) -> List<Cyc
     .list()
 }
 
-fn median_length(cycles: [Cycle]) -> Int {
+pub fn median_length(cycles: [Cycle]) -> Int {
   median(cycles.map(cycle => cycle.length())) else typical_length
 }
 

@@ -1,0 +1,63 @@
+// Predicts the days on which the next period is likely to start.
+import ./cycles { Answers, Cycle, cycles_between, median_length, recent_counted, usual_length }
+import ./days { Span }
+import ./periods { clear_days }
+
+// `after` is the latest period, and `basis` has the cycles that the window was worked out from.
+pub data Forecast { after: Span, window: Span, basis: List<Cycle> }
+
+// A few cycles understate how much they vary, so the fewer there are, the more days are added.
+pub table margin(cycle_count: Int) -> Int {
+  1    => 3
+  2    => 2
+  else => 1
+}
+
+// Returns the shortest and the longest that the next cycle is likely to be.
+fn likely_lengths(basis: [Cycle]) -> (Int, Int) {
+  claim every cycle in basis { result.0 < cycle.length() < result.1 }
+  claim result.0 < result.1
+
+  lengths = basis.map(cycle => cycle.length())
+  (some(shortest), some(longest)) =
+    (lengths.min(), lengths.max()) else return (cycles.typical_shortest, cycles.typical_longest)
+
+  (shortest - margin(basis.size), longest + margin(basis.size))
+}
+
+// Returns none if the bleeding has gone on so long that no period could start on any likely day.
+fn window_after(period: Span, basis: [Cycle]) -> Span? {
+  claim if result is some(window) { period.last + clear_days < window.first <= window.last }
+
+  (shortest, longest) = likely_lengths(basis)
+  first = max(period.first + shortest, period.last + clear_days + 1)
+  last = period.first + longest
+  if first > last { return none }
+  Span { first, last }
+}
+
+pub fn predict(periods: [Span], answers: Answers) -> Forecast? {
+  // The window depends on nothing but the latest period and the cycles in its basis.
+  claim if result is some(forecast) {
+    periods.last() == forecast.after
+      and window_after(forecast.after, forecast.basis) == forecast.window
+  }
+
+  // No cycle is in the basis while it's being queried, or once she has left it out.
+  claim if result is some(forecast) {
+    usual = usual_length(cycles_between(periods), answers)
+    every cycle in forecast.basis { cycles.standing_of(cycle, answers, usual) == :counted }
+  }
+
+  // The harm to rule out is that a forgotten entry silently pushes the window weeks late.
+  claim if result is some(forecast) {
+    every cycle in forecast.basis {
+      cycle.length() < 2 * median_length(forecast.basis) or answers.get(cycle) == :real
+    }
+  }
+
+  after = try periods.last()
+  measured = cycles_between(periods)
+  basis = recent_counted(measured, answers, usual_length(measured, answers))
+  Forecast { after, window: try window_after(after, basis), basis }
+}
