@@ -1,0 +1,48 @@
+// Everything that a prediction depends on is kept as a list of changes, each with the day on which
+// it was made. A correction is a new entry, so it can't alter what was known before it.
+import ./cycles { Answer, Answers, Cycle }
+import ./days { Day }
+import ./periods { Flow, Flows }
+
+// An answer of none takes back an earlier one.
+pub type Change = flow(Day, Flow) | answer(Cycle, Answer?)
+
+pub data Entry { logged_on: Day, change: Change }
+
+pub type Journal { pub readonly entries: List<Entry> }
+
+pub fn Journal.new() -> Journal { Journal { entries: [] } }
+
+pub fn Journal.record(edit self, change: Change, today: Day) {
+  claim @entries == old @entries + [Entry { logged_on: today, change }]
+
+  // Nothing that's logged today changes what was known on any earlier day.
+  claim every day: Int {
+    if day < today { @logged_by(day) == (old self).logged_by(day) }
+  }
+
+  @entries.push(Entry { logged_on: today, change })
+}
+
+// Returns the entries that had been made by the end of `day`.
+pub fn Journal.logged_by(self, day: Int) -> List<Entry> {
+  @entries.filter(entry => entry.logged_on <= day)
+}
+
+// What some entries add up to.
+pub data Facts { flows: Flows = Map(), answers: Answers = Map() }
+
+pub fn Facts.flow_on(self, day: Day) -> Flow { @flows.get(day) else :dry }
+
+pub fn replay(entries: [Entry]) -> Facts {
+  var facts = Facts {}
+  for entry in entries {
+    match entry.change {
+      :flow(day, flow) => facts.flows[day] = flow
+      :answer(cycle, some(answer)) => facts.answers[cycle] = answer
+      :answer(cycle, none) => _ = facts.answers.swap_remove(cycle)
+    }
+  }
+
+  facts
+}

@@ -1,0 +1,24 @@
+test "a correction wins, but the day before still has what was first logged" {
+  var journal = Journal()
+  journal.record(:flow(10, :heavy), 10)
+  journal.record(:flow(10, :spotting), 12)
+  flows = [9, 10, 11, 12].map(day => replay(journal.logged_by(day)).flow_on(10))
+  expect flows == [:dry, :heavy, :heavy, :spotting]
+}
+
+test "an answer can be changed, and taken back" {
+  cycle = Cycle { start: 0, next_start: 56 }
+  var journal = Journal()
+  journal.record(:answer(cycle, :real), 56)
+  journal.record(:answer(cycle, :one_off), 56)
+  expect replay(journal.entries).answers.get(cycle) == :one_off
+  journal.record(:answer(cycle, none), 57)
+  expect replay(journal.entries).answers.is_empty()
+}
+
+test "an entry made while the clock was far ahead doesn't hide the ones after it" {
+  var journal = Journal()
+  journal.record(:flow(10, :light), 9000)
+  journal.record(:flow(11, :light), 11)
+  expect replay(journal.logged_by(11)).flow_on(11) == :light
+}
