@@ -16,4 +16,6 @@ pub fn Span.length(self) -> Int { @last - @first + 1 }
 
 pub fn Span.has(self, day: Int) -> Bool { @first <= day <= @last }
 
+pub fn Span.overlaps(self, other: Span) -> Bool { @first <= other.last and other.first <= @last }
+
 expect "{date_of(-25_567)} to {date_of(376_199)}" == "1900-01-01 to 2999-12-31"

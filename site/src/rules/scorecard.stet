@@ -1,0 +1,151 @@
+// Compares the windows that the page gave with the days on which periods really started.
+import ./cycles { Cycle, Standing, cycles_between, standing_of, usual_length }
+import ./days { Span }
+import ./forecast { Forecast, predict }
+import ./journal { Entry, Journal, replay }
+import ./periods { find_periods }
+
+// A window as it stood at the end of the day `as_of`.
+pub data Prediction { as_of: Int, window: Span }
+
+pub type Outcome =
+  | inside
+  | early(days: Int)
+  | late(days: Int)
+  | no_window  // The period before this one hadn't been logged in time, or had left no window.
+  | queried
+  | missed_entry  // The window was for a period that was never logged.
+
+pub fn Outcome.is_scored(self) -> Bool { self is :inside | :early(_) | :late(_) }
+
+pub data Score { cycle: Cycle, prediction: Prediction?, outcome: Outcome }
+
+fn forecast_from(entries: [Entry]) -> Forecast? {
+  facts = replay(entries)
+  predict(find_periods(facts.flows), facts.answers)
+}
+
+// Returns the last window that these entries gave for the period after `previous`. That's usually
+// the newest one, but not if a day was marked by mistake and only put right later.
+fn last_prediction(known: [Entry], previous: Span) -> Prediction? {
+  claim if result is some(prediction) {
+    (any entry in known { entry.logged_on == prediction.as_of })
+      and forecast_from(known.filter(entry => entry.logged_on <= prediction.as_of))?.window
+        == prediction.window
+  }
+
+  logging_days = known.map(entry => entry.logged_on).filter(day => day >= previous.first).sorted()
+  for as_of in reverse logging_days {
+    shown = forecast_from(known.filter(entry => entry.logged_on <= as_of)) else continue
+    if shown.after.overlaps(previous) { return Prediction { as_of, window: shown.window } }
+  }
+
+  none
+}
+
+fn prediction_for(log: Journal, previous: Span, start: Int) -> Prediction? {
+  claim if result is some(prediction) { was_made_before(log, prediction, start) }
+
+  prediction = try last_prediction(log.logged_by(start - 1), previous)
+  proof earlier_cutoff_decides(log.entries, prediction.as_of, start - 1)
+  prediction
+}
+
+proof fn earlier_cutoff_decides(entries: [Entry], earlier: Int, later: Int) {
+  require earlier <= later
+  claim identical(
+    entries.filter(entry => entry.logged_on <= later).filter(entry => entry.logged_on <= earlier),
+    entries.filter(entry => entry.logged_on <= earlier),
+  )
+
+  if entries.size > 0 {
+    earlier_cutoff_decides(entries[..entries.size - 1], earlier, later)
+  }
+}
+
+spec fn was_made_before(log: Journal, prediction: Prediction, start: Int) -> Bool {
+  prediction.as_of < start
+    and forecast_from(log.logged_by(prediction.as_of))?.window == prediction.window
+}
+
+// Whatever is logged from the day that a period starts, its window stays as it was.
+pub proof fn hindsight_changes_nothing(
+  before: Journal,
+  after: Journal,
+  added: List<Entry>,
+  previous: Span,
+  start: days.Day,
+) {
+  require after.entries == before.entries + added
+  require every entry in added { entry.logged_on >= start }
+
+  claim prediction_for(after, previous, start) == prediction_for(before, previous, start)
+}
+
+fn judge(start: Int, prediction: Prediction?, standing: Standing) -> Outcome {
+  claim result.is_scored() == (prediction is not none and standing is not :queried | :missed_entry)
+
+  window = prediction?.window else return :no_window
+  if standing == :queried { return :queried }
+  if standing == :missed_entry { return :missed_entry }
+  if start < window.first { return :early(window.first - start) }
+  if start > window.last { return :late(start - window.last) }
+  :inside
+}
+
+spec fn is_truthful(outcome: Outcome, window: Span, start: Int) -> Bool {
+  match outcome {
+    :inside => window.first <= start <= window.last
+    :early(gap) => gap > 0 and start + gap == window.first
+    :late(gap) => gap > 0 and start - gap == window.last
+    else => true
+  }
+}
+
+// Returns a score for each period but the first, oldest first.
+pub fn score_all(log: Journal) -> List<Score> {
+  claim every score in result {
+    if score.prediction is some(prediction) {
+      was_made_before(log, prediction, score.cycle.next_start)
+        and is_truthful(score.outcome, prediction.window, score.cycle.next_start)
+    } else {
+      not score.outcome.is_scored()
+    }
+  }
+
+  facts = replay(log.entries)
+  found = find_periods(facts.flows)
+  measured = cycles_between(found)
+  usual = usual_length(measured, facts.answers)
+
+  var scores = List<Score>()
+  for i, cycle in measured {
+    prediction = prediction_for(log, found[i], cycle.next_start)
+    outcome = judge(cycle.next_start, prediction, standing_of(cycle, facts.answers, usual))
+    scores.push(Score { cycle, prediction, outcome })
+  }
+
+  scores
+}
+
+// A wide window is easy to hit, so its width is reported beside the hits.
+pub data Summary { scored: Int, inside: Int, average_width: F64, furthest_miss: Int }
+
+// Returns none if nothing has been scored.
+pub fn summarize(scores: [Score]) -> Summary? {
+  scored = scores.filter(score => score.outcome.is_scored())
+  misses = scored.map(score => match score.outcome {
+    :early(gap) | :late(gap) => gap
+    else => 0
+  })
+
+  furthest_miss = try misses.max()
+  widths = scored.filter_map(score => score.prediction?.window.length())
+
+  Summary {
+    scored: scored.size,
+    inside: scored.count(score => score.outcome == :inside),
+    average_width: F64(widths.sum()) / F64(widths.size),
+    furthest_miss,
+  }
+}

@@ -1,0 +1,88 @@
+import ./cycles { Answer }
+import ./days { Day }
+import ./periods { Flow }
+
+// A journal in which each of these days was marked as it came.
+fn kept_promptly(starts: [Day]) -> Journal {
+  var log = Journal()
+  for start in starts { log.record(:flow(start, :medium), start) }
+  log
+}
+
+fn outcomes(log: Journal) -> List<Outcome> { score_all(log).map(score => score.outcome) }
+
+fn windows(log: Journal) -> List<(Int, Int)> {
+  score_all(log).filter_map(score => score.prediction.map(it => (it.window.first, it.window.last)))
+}
+
+test "each start is compared with the window from the cycles before it" {
+  log = kept_promptly([0, 28, 59, 83, 118])
+  expect windows(log) == [(21, 35), (53, 59), (85, 92), (106, 115)]
+  expect outcomes(log) == [:inside, :inside, :early(2), :late(3)]
+  expect summarize(score_all(log))
+    == Summary { scored: 4, inside: 2, average_width: 10.0, furthest_miss: 3 }
+}
+
+test "periods that were filled in from memory earn no score" {
+  var log = Journal()
+  for start in [0, 28, 56] { log.record(:flow(start, :medium), 60) }
+  expect outcomes(log) == [:no_window, :no_window]
+  expect summarize(score_all(log)) is none
+
+  log.record(:flow(84, :medium), 84)
+  expect windows(log) == [(82, 86)]
+}
+
+test "what's logged on the day of a start is too late, and the day before is in time" {
+  logged_on = each(127, 128)
+  var log = kept_promptly([100])
+  log.record(:flow(70, :medium), logged_on)
+  log.record(:flow(128, :medium), 128)
+  expect windows(log) == [if logged_on == 127 { (127, 133) } else { (121, 135) }]
+}
+
+test "a later answer doesn't widen an earlier window" {
+  var log = kept_promptly([0, 28, 56, 112, 147])
+  before = windows(log)
+  log.record(:answer(Cycle { start: 56, next_start: 112 }, :real), 150)
+  expect windows(log) == before and outcomes(log).last() == :late(5)
+}
+
+test "a doubled cycle is a miss unless a period went unlogged" {
+  var log = kept_promptly([0, 28, 84])
+  expect outcomes(log) == [:inside, :queried]
+
+  answer = each(Answer.missed_entry, Answer.one_off, Answer.real)
+  log.record(:answer(Cycle { start: 28, next_start: 84 }, answer), 85)
+  expect outcomes(log)[1] == if answer == :missed_entry { Outcome.missed_entry } else { :late(25) }
+}
+
+test "a forgotten period that's filled in takes the window, which isn't scored twice" {
+  var log = kept_promptly([0, 28, 84])
+  log.record(:flow(56, :medium), 85)
+  expect outcomes(log) == [:inside, :inside, :no_window]
+}
+
+test "a first day that's later changed to spotting keeps its window" {
+  var log = kept_promptly([0, 28, 55, 56])
+  log.record(:flow(55, :spotting), 56)
+  expect windows(log) == [(21, 35), (53, 59)]
+}
+
+test "every scored window is one that was really showing before the start" (
+  steps: List<(u8, u8, Flow)>,
+) {
+  var log = Journal(), today = 100
+  var showing = Map<Int, Span?>()
+  for (days_later, days_back, flow) in steps.first_items(60) {
+    today += days_later % 40
+    log.record(:flow(today - days_back % 70, flow), today)
+    showing[today] = forecast_from(log.entries)?.window
+  }
+
+  for score in score_all(log) {
+    prediction = score.prediction else continue
+    expect prediction.as_of < score.cycle.next_start
+    expect showing[prediction.as_of] == prediction.window
+  }
+}
