@@ -1,5 +1,6 @@
 // Everything that a prediction depends on is kept as a list of changes, each with the day on which
 // it was made. A correction is a new entry, so it can't alter what was known before it.
+import json { Json }
 import ./cycles { Answer, Answers, Cycle }
 import ./days { Day }
 import ./periods { Flow, Flows }
@@ -10,6 +11,7 @@ pub type Change = flow(Day, Flow) | answer(Cycle, Answer?)
 pub data Entry { logged_on: Day, change: Change }
 
 pub type Journal { pub readonly entries: List<Entry> }
+pub Journal is Json
 
 pub fn Journal.new() -> Journal { Journal { entries: [] } }
 

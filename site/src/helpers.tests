@@ -1,0 +1,28 @@
+// Shared by the page tests, whose clock starts on Monday, March 1, 2027.
+import json
+import test_tabs { BrowserTab, open_tab }
+import time { Date }
+import ./rules/days { Day, day_of }
+import ./rules/diary { Diary }
+
+pub fn day(text: Str) -> Day {
+  date = Date.parse(text) else panic("not a date")
+  day_of(date) else panic("not a diary's date")
+}
+
+// A diary with a period of four days from each of these dates, each day logged as it came.
+pub fn diary_with(starts: [Str]) -> Diary {
+  var kept = Diary()
+  for start in starts {
+    for bled in day(start)..day(start) + 4 { kept.set_flow(bled, :medium, bled) }
+  }
+
+  kept
+}
+
+pub fn open_with(kept: Diary) -> BrowserTab {
+  tab = open_tab("/")
+  tab.store(:unsent, "diary", json.encode(kept))
+  tab.reload()
+  tab
+}

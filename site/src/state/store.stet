@@ -1,0 +1,20 @@
+// The diary that's on show, and what follows from it. Every change to it goes through this file.
+import storage
+import ../rules/days { Day }
+import ../rules/diary { Diary }
+import ../rules/forecast { predict }
+import ../rules/periods { Flow, find_periods }
+import ./clock
+
+// The `:unsent` area is the one that outlasts a crash of the browser. Nothing is ever sent from it.
+live saved = storage.slot("diary", Diary(), area: :unsent)
+
+pub live shown = @saved.value
+pub live facts = @shown.facts()
+pub live all_periods = find_periods(@facts.flows)
+pub live next = predict(@all_periods, @facts.answers)
+
+pub fn set_flow(day: Day, flow: Flow) {
+  today = clock.refresh()
+  @saved.change(it => it.set_flow(day, flow, today))
+}

@@ -1,0 +1,95 @@
+// Ten unbroken weeks, so that a period or a window isn't cut in two by the end of a month.
+import icons { Icon }
+import locale
+import ../rules/days { Day, date_of }
+import ../rules/periods { Flow }
+import ../state/clock
+import ../state/cursor
+import ../state/store
+import ./words { full_date, short_date }
+
+fn tap(day: Day) {
+  was_open = day == cursor.open_day
+  cursor.open(day)
+  if store.facts.flow_on(day) == :dry {
+    store.set_flow(day, :medium)
+  } else if was_open {
+    store.set_flow(day, :dry)
+  }
+}
+
+pub view Calendar() {
+  live shown = cursor.days_shown
+
+  <section class="card calendar" aria-label="Calendar">
+    <header>
+      <h2>"{short_date(@shown.first)} – {full_date(@shown.last)}"</h2>
+      <button class="ghost icon" aria-label="Earlier weeks" on.click={cursor.scroll(-4)}>
+        <Icon name={icons.chevron_up}/>
+      </button>
+      <button class="ghost icon" aria-label="Later weeks" on.click={cursor.scroll(4)}>
+        <Icon name={icons.chevron_down}/>
+      </button>
+      <button class="small" on.click={cursor.go_to_today()}>"Today"</button>
+    </header>
+    <div class="weeks">
+      for offset in 0..7 {
+        <span class="weekday" aria-hidden="true">
+          {locale.date(date_of(@shown.first + offset), :short_weekday)}
+        </span>
+      }
+      for number in @shown.first..=@shown.last {
+        if Day.of(number) is some(day) { <DayButton day={day}/> } else { <span></span> }
+      }
+    </div>
+    <Legend/>
+  </section>
+}
+
+view DayButton(day: Day) {
+  live date = date_of(day)
+  live flow = store.facts.flow_on(day)
+  live period = store.all_periods.last_where(it => it.has(day))
+  live window = if store.next?.window is some(likely) and likely.has(day) { likely } else { none }
+  live band = @period else @window
+
+  <button
+    id="day-{day}"
+    class="day flow-{@flow.name}"
+    class.in-period={@period is not none}
+    class.in-window={@window is not none}
+    class.band-start={@band?.first == day}
+    class.band-end={@band?.last == day}
+    class.odd-month={@date.month % 2 == 1}
+    class.open={day == cursor.open_day}
+    aria-label={describe(day, @flow, @window is not none)}
+    aria-current={if day == clock.today { "date" }}
+    disabled={day > clock.today}
+    on.click={tap(day)}
+  >
+    <span class="disc">
+      if day == clock.today {
+        <small>"Today"</small>
+      } else if @date.day == 1 or day == cursor.days_shown.first {
+        <small>{locale.date(@date, :short_month)}</small>
+      }
+      <span class="date">"{@date.day}"</span>
+    </span>
+  </button>
+}
+
+fn describe(day: Day, flow: Flow, is_in_window: Bool) -> Text {
+  var parts: List<Text> = [full_date(day)]
+  if flow != :dry { parts.push(flow.name) }
+  if is_in_window { parts.push("likely start") }
+  parts.join(", ")
+}
+
+view Legend() {
+  <ul class="legend" aria-label="Key">
+    for flow in Flow.all if flow != :dry {
+      <li class="flow-{flow.name}"><span class="disc"></span>{flow.label}</li>
+    }
+    <li><span class="swatch"></span>"Likely start"</li>
+  </ul>
+}

@@ -1,0 +1,72 @@
+import test_tabs { css, open_blank_tab, open_tab, wait }
+import ../helpers { diary_with, open_with }
+
+with test_tabs
+
+test "tapped days join into a period, shade a window and outlast a reload" {
+  tab = open_tab("/")
+  expect tab.count(css(".in-window")) == 0
+  tab.click("Feb 10, 2027")
+  tab.click("Feb 13, 2027")
+  tab.reload()
+  expect tab.texts(css(".flow-medium .date")) == ["10", "13"]
+  expect tab.texts(css(".in-period .date")) == ["10", "11", "12", "13"]
+  expect tab.name_of(css(".in-window.band-start")) == "Mar 3, 2027, likely start"
+  expect tab.name_of(css(".in-window.band-end")) == "Mar 17, 2027, likely start"
+}
+
+test "the shaded days come from her own cycles" {
+  tab = open_with(diary_with(["2026-11-17", "2026-12-15", "2027-01-11", "2027-02-10"]))
+  expect tab.texts(css(".in-window .date")) == ["8", "9", "10", "11", "12", "13"]
+}
+
+test "a marked day is opened by one tap, and cleared only by a second" {
+  tab = open_with(diary_with(["2027-02-10"]))
+  tab.click("Feb 10, 2027, medium")
+  expect tab.name_of(css(".day.open")) == "Feb 10, 2027, medium"
+  tab.click("Feb 10, 2027, medium")
+  expect tab.texts(css(".in-period .date")) == ["11", "12", "13"]
+}
+
+test "tomorrow can't be marked until it comes" {
+  tab = open_tab("/")
+  expect tab.is_disabled("Mar 2, 2027")
+  wait(16h)
+  expect tab.is_enabled("Mar 2, 2027")
+  expect tab.name_of(css(".day.open")) == "Mar 1, 2027"
+}
+
+test "a tab that's come back to on a later day opens that day" {
+  tab = open_tab("/")
+  tab.hide()
+  wait(48h)
+  tab.show()
+  expect tab.name_of(css(".day.open")) == "Mar 3, 2027"
+}
+
+test "today and the week's first day are the reader's own" {
+  tab = open_blank_tab()
+  tab.set_time_zone("Pacific/Honolulu")
+  tab.set_language("en-GB")
+  tab.visit("/")
+  expect tab.texts(css("[aria-current=date] .date")) == ["28"]
+  expect tab.texts(css(".weekday")).first() == "Mon"
+}
+
+test "the weeks scroll, and Today brings them back" {
+  tab = open_tab("/")
+  tab.click("Earlier weeks")
+  expect tab.texts(css(".calendar h2")) == ["Jan 3 – Mar 13, 2027"]
+  tab.click("Today")
+  expect tab.texts(css(".calendar h2")) == ["Jan 31 – Apr 10, 2027"]
+}
+
+test "two tabs add to the same diary" {
+  (first, second) = (open_tab("/"), open_tab("/"))
+  first.click("Feb 10, 2027")
+  second.click("Feb 11, 2027")
+  first.click("Feb 12, 2027")
+  for tab in [first, second] {
+    expect tab.texts(css(".flow-medium .date")) == ["10", "11", "12"]
+  }
+}

@@ -1,0 +1,14 @@
+// How dates and lengths are written, all over the page.
+import locale
+import ../rules/days { Span, date_of }
+
+pub fn in_days(count: Int) -> Text { count.with_noun("day", "days") }
+
+pub fn short_date(day: Int) -> Text { locale.date(date_of(day), :month_and_day) }
+
+pub fn full_date(day: Int) -> Text { locale.date(date_of(day)) }
+
+pub fn date_range(span: Span) -> Text {
+  if span.first == span.last { return short_date(span.first) }
+  "{short_date(span.first)} – {short_date(span.last)}"
+}
