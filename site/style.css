@@ -15,15 +15,23 @@
   --flow-heavy: light-dark(#7c1633, #8f1a3c);
   --period-band: light-dark(#fbe0e4, #4a242d);
 
+  --symptom: light-dark(#17756f, #62c7bd);
+
   --window: light-dark(#8570cf, #a996ec);
   --window-text: light-dark(#4b3796, #d8ceff);
   --window-band: light-dark(#e0d8f8, #40356a);
 }
 
-body { background: var(--paper) }
-h1, h2 { font-weight: 600; letter-spacing: 0 }
+html, body { background: var(--paper) }
+h1, h2 { font-family: var(--font-heading); font-weight: 600; letter-spacing: 0 }
 
 .page { display: grid; grid-template-columns: minmax(0, 1fr); gap: 1rem; max-width: 78rem; margin-inline: auto; padding: 1rem 1.25rem }
 .masthead { display: flex; flex-wrap: wrap; align-items: center; justify-content: space-between; gap: 0.5rem 2rem }
 .masthead h1 { font-size: 1.5rem }
 .small-print { text-align: center; font-size: 0.8rem; color: var(--muted-foreground) }
+
+.diary { display: grid; grid-template-columns: minmax(0, 1fr); gap: 1rem }
+
+@media (min-width: 46rem) {
+  .diary { grid-template-columns: minmax(0, 1fr) 20rem }
+}

@@ -1,9 +1,11 @@
+import ./state/cursor
 import ./views/calendar { Calendar }
+import ./views/day_panel { DayPanel }
 
 view Page() {
   <div class="page">
     <header class="masthead"><h1>"Cycle Calendar"</h1></header>
-    <main><Calendar/></main>
+    <main class="diary"><Calendar/><DayPanel key={cursor.open_day} day={cursor.open_day}/></main>
     <footer class="small-print">
       "Windows are estimates from your own entries. This diary gives no contraceptive or medical advice."
     </footer>

@@ -1,13 +1,21 @@
 // All that the page saves, and the changes that can be made to it.
 import json { Json }
+import unicode
 import ./days { Day }
 import ./journal { Facts, Journal, replay }
 import ./periods { Flow }
 
-pub type Diary { pub readonly journal: Journal }
+pub const common_symptoms: List<Text> = [
+  "Cramps", "Headache", "Bloating", "Tender breasts", "Low mood", "Tiredness", "Acne", "Backache",
+]
+
+pub data Note { symptoms: List<Text> = [], text: Text = "" }
+
+// No prediction depends on the notes, so they stay out of the journal, and a deleted one is gone.
+pub type Diary { pub readonly journal: Journal, pub readonly notes: Map<Day, Note> }
 pub Diary is Json
 
-pub fn Diary.new() -> Diary { Diary { journal: Journal() } }
+pub fn Diary.new() -> Diary { Diary { journal: Journal(), notes: Map() } }
 
 pub fn Diary.facts(self) -> Facts { replay(@journal.entries) }
 
@@ -24,4 +32,41 @@ pub fn Diary.set_flow(edit self, day: Day, flow: Flow, today: Day) {
 
   if day > today or @facts().flow_on(day) == flow { return }
   @journal.record(:flow(day, flow), today)
+}
+
+pub fn Diary.note_on(self, day: Day) -> Note { @notes.get(day) else Note {} }
+
+fn Diary.put_note(edit self, day: Day, note: Note) {
+  if note == Note {} { _ = @notes.swap_remove(day) } else { @notes[day] = note }
+}
+
+pub fn Diary.set_text(edit self, day: Day, text: Str) {
+  @put_note(day, Note { ..@note_on(day), text })
+}
+
+pub fn Diary.set_symptom(edit self, day: Day, typed: Str, is_present: Bool) {
+  name = @usual_spelling(typed)
+  var note = @note_on(day)
+  note.symptoms.retain(other => other != name)
+  if is_present and not name.is_empty() { note.symptoms.push(name) }
+  @put_note(day, note)
+}
+
+// Returns the symptoms that she has named herself, in order.
+pub fn Diary.own_symptoms(self) -> List<Text> {
+  var names = List<Text>()
+  for _, note in @notes {
+    for name in note.symptoms {
+      if not common_symptoms.has(name) and not names.has(name) { names.push(name) }
+    }
+  }
+
+  names.sorted()
+}
+
+// "nausea" and "Nausea " have to be one symptom, or neither would show a pattern.
+fn Diary.usual_spelling(self, typed: Str) -> Text {
+  known = common_symptoms + @own_symptoms()
+  known.first_where(name => unicode.name_key(name) == unicode.name_key(typed))
+    else unicode.trim(typed)
 }

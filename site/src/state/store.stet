@@ -18,3 +18,9 @@ pub fn set_flow(day: Day, flow: Flow) {
   today = clock.refresh()
   @saved.change(it => it.set_flow(day, flow, today))
 }
+
+pub fn set_symptom(day: Day, name: Str, is_present: Bool) {
+  @saved.change(it => it.set_symptom(day, name, is_present))
+}
+
+pub fn set_text(day: Day, text: Str) { @saved.change(it => it.set_text(day, text)) }

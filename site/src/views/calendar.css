@@ -2,6 +2,11 @@
 header { display: flex; align-items: center; gap: 0.25rem }
 h2 { flex: 1; font-size: 1.15rem }
 
+.mode { display: grid; gap: 0.35rem }
+.mode .segmented { display: flex; width: 100% }
+.mode button { flex: 1 }
+.mode p { text-align: center; font-size: 0.8rem; color: var(--muted-foreground) }
+
 .weeks { display: grid; grid-template-columns: repeat(7, minmax(0, 1fr)) }
 .weekday { padding-bottom: 0.3rem; text-align: center; font-size: 0.75rem; color: var(--muted-foreground) }
 
@@ -52,6 +57,9 @@ h2 { flex: 1; font-size: 1.15rem }
 .flow-light .disc { background: var(--flow-light); color: #4a0f1f }
 .flow-medium .disc { background: var(--flow-medium); color: #fff }
 .flow-heavy .disc { background: var(--flow-heavy); color: #fff }
+
+.noted { width: 0.5rem; height: 0.5rem; border-radius: 50%; background: var(--symptom) }
+.disc .noted { position: absolute; top: 0.1rem; right: 0.1rem; box-shadow: 0 0 0 2px var(--card) }
 
 .legend {
   display: flex;

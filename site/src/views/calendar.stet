@@ -8,10 +8,20 @@ import ../state/cursor
 import ../state/store
 import ./words { full_date, short_date }
 
+table TapMode | label: Str      | hint: Str {
+  bleeding    | "Mark bleeding" | "Tap the days you bled. To clear one, tap it again once it’s ringed."
+  notes       | "Add notes"     | "Tap a day to add spotting, symptoms or a note."
+}
+
+var mode = TapMode.bleeding
+
+// A marked day has to be opened before it's cleared, so that looking at one can't erase it.
 fn tap(day: Day) {
   was_open = day == cursor.open_day
   cursor.open(day)
-  if store.facts.flow_on(day) == :dry {
+  if @mode == :notes {
+    Window.scroll_into_view("day-panel")
+  } else if store.facts.flow_on(day) == :dry {
     store.set_flow(day, :medium)
   } else if was_open {
     store.set_flow(day, :dry)
@@ -32,6 +42,7 @@ pub view Calendar() {
       </button>
       <button class="small" on.click={cursor.go_to_today()}>"Today"</button>
     </header>
+    <ModeSwitch/>
     <div class="weeks">
       for offset in 0..7 {
         <span class="weekday" aria-hidden="true">
@@ -44,6 +55,17 @@ pub view Calendar() {
     </div>
     <Legend/>
   </section>
+}
+
+view ModeSwitch() {
+  <div class="mode">
+    <div class="segmented" role="group" aria-label="What a tap does">
+      for choice in TapMode.all {
+        <button aria-pressed={choice == @mode} on.click={@mode = choice}>{choice.label}</button>
+      }
+    </div>
+    <p>{@mode.hint}</p>
+  </div>
 }
 
 view DayButton(day: Day) {
@@ -70,17 +92,25 @@ view DayButton(day: Day) {
     <span class="disc">
       if day == clock.today {
         <small>"Today"</small>
-      } else if @date.day == 1 or day == cursor.days_shown.first {
+      } else if names_its_month(day) {
         <small>{locale.date(@date, :short_month)}</small>
       }
       <span class="date">"{@date.day}"</span>
+      if store.shown.notes.has(day) { <span class="noted"></span> }
     </span>
   </button>
+}
+
+// If the first of a month says "Today", the second has the month's name.
+fn names_its_month(day: Day) -> Bool {
+  of_month = date_of(day).day
+  of_month == 1 or (of_month == 2 and day == clock.today + 1) or day == cursor.days_shown.first
 }
 
 fn describe(day: Day, flow: Flow, is_in_window: Bool) -> Text {
   var parts: List<Text> = [full_date(day)]
   if flow != :dry { parts.push(flow.name) }
+  if store.shown.notes.has(day) { parts.push("has notes") }
   if is_in_window { parts.push("likely start") }
   parts.join(", ")
 }
@@ -90,6 +120,7 @@ view Legend() {
     for flow in Flow.all if flow != :dry {
       <li class="flow-{flow.name}"><span class="disc"></span>{flow.label}</li>
     }
+    <li><span class="noted"></span>"Notes"</li>
     <li><span class="swatch"></span>"Likely start"</li>
   </ul>
 }

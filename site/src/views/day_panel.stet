@@ -1,0 +1,94 @@
+// The open day's flow, symptoms and note. Each change is saved as it's made.
+import locale
+import text_search
+import widgets/combobox
+import ../rules/days { Day, date_of }
+import ../rules/diary { common_symptoms }
+import ../rules/periods { Flow }
+import ../state/clock
+import ../state/store
+import ./words { in_days }
+
+pub view DayPanel(day: Day) {
+  live note = store.shown.note_on(day)
+
+  <section id="day-panel" class="card panel" aria-label="The open day">
+    <hgroup>
+      <h2>{locale.date(date_of(day), :full)}</h2>
+      <p>{place_of(day)}</p>
+    </hgroup>
+    <FlowPicker day={day}/>
+    <div class="symptoms" role="group" aria-label="Symptoms">
+      <h3>"Symptoms"</h3>
+      for name in common_symptoms {
+        is_present = @note.symptoms.has(name)
+        <button aria-pressed={is_present} on.click={store.set_symptom(day, name, not is_present)}>
+          {name}
+        </button>
+      }
+    </div>
+    <OwnSymptoms day={day} names={@note.symptoms.filter(name => not common_symptoms.has(name))}/>
+    <label>
+      "Note"
+      // Some browsers check spelling by sending the text to a server.
+      <textarea
+        rows="3"
+        spellcheck="false"
+        value={@note.text}
+        on.input={store.set_text(day, value)}
+      ></textarea>
+    </label>
+  </section>
+}
+
+fn place_of(day: Day) -> Text {
+  when = match clock.today - day {
+    0 => "Today"
+    1 => "Yesterday"
+    gap if gap < 0 => "Still to come"
+    gap => "{in_days(gap)} ago"
+  }
+
+  period = store.all_periods.last_where(it => it.first <= day) else return when
+  "{when} · Cycle day {day - period.first + 1}"
+}
+
+view FlowPicker(day: Day) {
+  live chosen = store.facts.flow_on(day)
+
+  <div class="flows" role="group" aria-label="Bleeding">
+    <h3>"Bleeding"</h3>
+    for flow in Flow.all {
+      <button class="plain" aria-pressed={flow == @chosen} on.click={store.set_flow(day, flow)}>
+        <span class="drop drop-{flow.name}"></span>
+        {flow.label}
+      </button>
+    }
+    if @chosen == :spotting { <p>"Spotting is kept, but it never starts a new cycle."</p> }
+  </div>
+}
+
+view OwnSymptoms(day: Day, names: List<Text>) {
+  var search = ""
+  live offered = store.shown.own_symptoms().filter(name => text_search.contains(name, @search))
+
+  fn choose(wanted: List<Text>) {
+    for name in names {
+      if not wanted.has(name) { store.set_symptom(day, name, false) }
+    }
+
+    for name in wanted { store.set_symptom(day, name, true) }
+  }
+
+  <combobox.MultiSelect
+    aria-label="Other symptoms"
+    placeholder="Add your own…"
+    allows_custom={true}
+    chosen={names.map(as_option)}
+    options={@offered.map(as_option)}
+    on.search={@search = value}
+    on.change={choose(value.map(option => option.value))}
+  />
+}
+
+fn as_option(name: Text) -> combobox.Option { combobox.Option { value: name, label: name } }
