@@ -1,3 +1,4 @@
+import widgets/toasts
 import ./state/cursor
 import ./views/calendar { Calendar }
 import ./views/day_panel { DayPanel }
@@ -9,5 +10,6 @@ view Page() {
     <footer class="small-print">
       "Windows are estimates from your own entries. This diary gives no contraceptive or medical advice."
     </footer>
+    <toasts.ToastList/>
   </div>
 }

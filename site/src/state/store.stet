@@ -1,6 +1,8 @@
 // The diary that's on show, and what follows from it. Every change to it goes through this file.
+import locale
 import storage
-import ../rules/days { Day }
+import widgets/toasts
+import ../rules/days { Day, date_of }
 import ../rules/diary { Diary }
 import ../rules/forecast { predict }
 import ../rules/periods { Flow, find_periods }
@@ -17,6 +19,18 @@ pub live next = predict(@all_periods, @facts.answers)
 pub fn set_flow(day: Day, flow: Flow) {
   today = clock.refresh()
   @saved.change(it => it.set_flow(day, flow, today))
+}
+
+// A tap on the calendar is easy to make by accident, so the latest one can be undone.
+pub action mark_with_undo(day: Day, flow: Flow) {
+  restart if running
+
+  before = @facts.flow_on(day)
+  set_flow(day, flow)
+  date = locale.date(date_of(day), :month_and_day)
+  news = if flow == :dry { "Cleared {date}" } else { "Marked bleeding on {date}" }
+  wants_undo = await toasts.show_with_button(news, "Undo", duration: 6s)
+  if wants_undo { set_flow(day, before) }
 }
 
 pub fn set_symptom(day: Day, name: Str, is_present: Bool) {

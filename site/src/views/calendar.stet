@@ -22,10 +22,30 @@ fn tap(day: Day) {
   if @mode == :notes {
     Window.scroll_into_view("day-panel")
   } else if store.facts.flow_on(day) == :dry {
-    store.set_flow(day, :medium)
+    store.mark_with_undo(day, :medium)
   } else if was_open {
-    store.set_flow(day, :dry)
+    store.mark_with_undo(day, :dry)
   }
+}
+
+table step_for(key: Str) -> Int? {
+  "ArrowLeft"  => -1
+  "ArrowRight" => 1
+  "ArrowUp"    => -7
+  "ArrowDown"  => 7
+  "PageUp"     => -28
+  "PageDown"   => 28
+  else         => none
+}
+
+// The Tab key stops at just one day. That's the open one, unless it has been scrolled away.
+live tab_stop = cursor.open_day.clamp(cursor.days_shown.first, cursor.days_shown.last)
+
+fn move_by_key(event: KeyEvent) {
+  step = step_for(event.key) else return
+  event.prevent_default()
+  cursor.open(@tab_stop + step)
+  Window.focus("day-{cursor.open_day}")
 }
 
 pub view Calendar() {
@@ -43,7 +63,7 @@ pub view Calendar() {
       <button class="small" on.click={cursor.go_to_today()}>"Today"</button>
     </header>
     <ModeSwitch/>
-    <div class="weeks">
+    <div class="weeks" on.keydown={move_by_key(event)}>
       for offset in 0..7 {
         <span class="weekday" aria-hidden="true">
           {locale.date(date_of(@shown.first + offset), :short_weekday)}
@@ -87,6 +107,7 @@ view DayButton(day: Day) {
     aria-label={describe(day, @flow, @window is not none)}
     aria-current={if day == clock.today { "date" }}
     disabled={day > clock.today}
+    tabindex={if day == @tab_stop { 0 } else { -1 }}
     on.click={tap(day)}
   >
     <span class="disc">

@@ -70,3 +70,26 @@ test "two tabs add to the same diary" {
     expect tab.texts(css(".flow-medium .date")) == ["10", "11", "12"]
   }
 }
+
+test "Undo brings back the flow that a tap cleared, and undoes only the latest tap" {
+  tab = open_tab("/")
+  tab.click("Feb 9, 2027")
+  tab.click("Feb 10, 2027")
+  tab.click("Heavy")
+  tab.click("Feb 10, 2027, heavy")
+  expect tab.is_visible("Cleared Feb 10")
+  tab.click("Undo")
+  expect tab.is_visible("Feb 10, 2027, heavy") and tab.is_visible("Feb 9, 2027, medium")
+  expect not tab.is_visible("Undo")
+}
+
+test "the arrows open days without marking them, and stop at today" {
+  tab = open_tab("/")
+  tab.press_in("Mar 1, 2027", "right")
+  expect tab.is_focused("Mar 1, 2027")
+  for _ in 0..5 { tab.press("up") }
+  tab.press("left")
+  expect tab.is_focused("Jan 24, 2027") and tab.count(css(".in-period")) == 0
+  tab.press("enter")
+  expect tab.is_focused("Jan 24, 2027, medium")
+}
