@@ -31,7 +31,14 @@ h1, h2 { font-family: var(--font-heading); font-weight: 600; letter-spacing: 0 }
 .small-print { text-align: center; font-size: 0.8rem; color: var(--muted-foreground) }
 
 .diary { display: grid; grid-template-columns: minmax(0, 1fr); gap: 1rem }
+.diary > aside { display: grid; grid-template: 1fr / minmax(0, 1fr); gap: 1rem }
 
 @media (min-width: 46rem) {
   .diary { grid-template-columns: minmax(0, 1fr) 20rem }
+  .diary > aside { grid-column: 1 / -1 }
+}
+
+@media (min-width: 68rem) {
+  .diary { grid-template-columns: 19rem minmax(0, 1fr) 20rem }
+  .diary > aside { grid-column: auto }
 }

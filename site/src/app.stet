@@ -2,11 +2,14 @@ import widgets/toasts
 import ./state/cursor
 import ./views/calendar { Calendar }
 import ./views/day_panel { DayPanel }
+import ./views/outlook { Outlook }
 
 view Page() {
   <div class="page">
     <header class="masthead"><h1>"Cycle Calendar"</h1></header>
-    <main class="diary"><Calendar/><DayPanel key={cursor.open_day} day={cursor.open_day}/></main>
+    <main class="diary">
+      <aside><Outlook/></aside><Calendar/><DayPanel key={cursor.open_day} day={cursor.open_day}/>
+    </main>
     <footer class="small-print">
       "Windows are estimates from your own entries. This diary gives no contraceptive or medical advice."
     </footer>

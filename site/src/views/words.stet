@@ -12,3 +12,7 @@ pub fn date_range(span: Span) -> Text {
   if span.first == span.last { return short_date(span.first) }
   "{short_date(span.first)} – {short_date(span.last)}"
 }
+
+pub fn range_of_days(fewest: Int, most: Int) -> Text {
+  if fewest == most { in_days(most) } else { "{fewest} to {most} days" }
+}

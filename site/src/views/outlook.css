@@ -1,0 +1,19 @@
+.outlook { display: grid; align-content: center; gap: 0.9rem }
+
+.prospect { display: grid; grid-template-columns: 6.5rem minmax(0, 1fr); align-items: center; gap: 1rem }
+hgroup { grid-column-end: -1 }
+h2 { font-size: 1.5rem }
+.window { color: var(--window-text) }
+.timing { color: var(--foreground); font-weight: 500 }
+.basis { font-size: 0.8rem; color: var(--muted-foreground) }
+
+.welcome, .welcome ul { display: grid; gap: 0.6rem; margin: 0; padding: 0 }
+.welcome li { display: grid; grid-template-columns: auto 1fr; gap: 0.7rem; margin: 0 }
+.welcome li :global(svg) { margin-top: 0.15rem; color: var(--primary-text) }
+
+@media (min-width: 68rem) {
+  .prospect { grid-template-columns: minmax(0, 1fr) }
+  .prospect, .basis { text-align: center; text-wrap: balance }
+  h2 { font-size: 1.9rem; line-height: 1.15 }
+  .welcome, .welcome ul { gap: 1.25rem }
+}

@@ -1,0 +1,85 @@
+// Says when the next period is likely to start, and what that's based on.
+import icons { Icon }
+import ../rules/cycles { Cycle, typical_longest, typical_shortest }
+import ../rules/days { Span }
+import ../rules/forecast { margin }
+import ../state/clock
+import ../state/store
+import ./dial { Dial }
+import ./words { date_range, in_days, range_of_days }
+
+pub view Outlook() {
+  <section class="card outlook" aria-label="Next period">
+    if store.all_periods.last() is some(latest) {
+      <Prospect latest={latest}/>
+    } else {
+      <Welcome/>
+    }
+  </section>
+}
+
+view Prospect(latest: Span) {
+  <div class="prospect">
+    // The latest period is in the future only if the device's date has gone back.
+    if latest.last <= clock.today {
+      <Dial period={latest} window={store.next?.window} today={clock.today}/>
+    }
+    <hgroup>
+      if store.next is some(next) {
+        <p>
+          if next.window.last < clock.today {
+            "Next period was expected"
+          } else {
+            "Next period likely to start"
+          }
+        </p>
+        <h2 class="window">{date_range(next.window)}</h2>
+        <p class="timing">{timing(next.window, clock.today)}</p>
+      } else {
+        <h2>"No window for now"</h2>
+        <p>"This bleeding has run too close to when the next period would be due."</p>
+      }
+    </hgroup>
+  </div>
+  if store.next is some(next) {
+    <p class="basis">{explain(next.basis)}</p>
+  }
+}
+
+fn timing(window: Span, today: Int) -> Text {
+  if today < window.first {
+    return "In {range_of_days(window.first - today, window.last - today)}"
+  }
+
+  if today <= window.last { return "You’re in the window now" }
+  "That ended {in_days(today - window.last)} ago. If you bled and didn’t log it, you can still add the days."
+}
+
+fn explain(basis: [Cycle]) -> Text {
+  lengths = basis.map(cycle => cycle.length())
+  (some(shortest), some(longest)) = (lengths.min(), lengths.max())
+    else return "None of your cycles count yet, so this uses the typical {range_of_days(typical_shortest, typical_longest)}."
+
+  recent = basis.size.with_noun("recent cycle", "recent cycles")
+  "From {recent} of {range_of_days(shortest, longest)}, give or take {in_days(margin(basis.size))}."
+}
+
+view Welcome() {
+  <div class="welcome">
+    <h2>"Begin with your last period"</h2>
+    <ul>
+      <li>
+        <Icon name={icons.droplet}/>
+        "Tap the days you bled. Earlier periods help too, if you remember them."
+      </li>
+      <li>
+        <Icon name={icons.calendar_range}/>
+        "A likely window for the next one is shaded, and learns from each cycle."
+      </li>
+      <li>
+        <Icon name={icons.lock}/>
+        "Everything stays in this browser. There’s no account, and nothing is sent."
+      </li>
+    </ul>
+  </div>
+}
