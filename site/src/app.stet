@@ -3,12 +3,15 @@ import ./state/cursor
 import ./views/calendar { Calendar }
 import ./views/day_panel { DayPanel }
 import ./views/outlook { Outlook }
+import ./views/queries { Queries }
 
 view Page() {
   <div class="page">
     <header class="masthead"><h1>"Cycle Calendar"</h1></header>
     <main class="diary">
-      <aside><Outlook/></aside><Calendar/><DayPanel key={cursor.open_day} day={cursor.open_day}/>
+      <aside><Outlook/><Queries/></aside>
+      <Calendar/>
+      <DayPanel key={cursor.open_day} day={cursor.open_day}/>
     </main>
     <footer class="small-print">
       "Windows are estimates from your own entries. This diary gives no contraceptive or medical advice."

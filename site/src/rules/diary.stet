@@ -1,6 +1,7 @@
 // All that the page saves, and the changes that can be made to it.
 import json { Json }
 import unicode
+import ./cycles { Answer, Cycle }
 import ./days { Day }
 import ./journal { Facts, Journal, replay }
 import ./periods { Flow }
@@ -32,6 +33,13 @@ pub fn Diary.set_flow(edit self, day: Day, flow: Flow, today: Day) {
 
   if day > today or @facts().flow_on(day) == flow { return }
   @journal.record(:flow(day, flow), today)
+}
+
+pub fn Diary.set_answer(edit self, cycle: Cycle, answer: Answer?, today: Day) {
+  claim have_same_past(self, old self, today)
+
+  if @facts().answers.get(cycle) == answer { return }
+  @journal.record(:answer(cycle, answer), today)
 }
 
 pub fn Diary.note_on(self, day: Day) -> Note { @notes.get(day) else Note {} }

@@ -2,6 +2,7 @@
 import locale
 import storage
 import widgets/toasts
+import ../rules/cycles { Answer, Cycle, Standing, cycles_between, standing_of, usual_length }
 import ../rules/days { Day, date_of }
 import ../rules/diary { Diary }
 import ../rules/forecast { predict }
@@ -14,7 +15,11 @@ live saved = storage.slot("diary", Diary(), area: :unsent)
 pub live shown = @saved.value
 pub live facts = @shown.facts()
 pub live all_periods = find_periods(@facts.flows)
+pub live all_cycles = cycles_between(@all_periods)
+pub live usual = usual_length(@all_cycles, @facts.answers)
 pub live next = predict(@all_periods, @facts.answers)
+
+pub fn standing(cycle: Cycle) -> Standing { standing_of(cycle, @facts.answers, @usual) }
 
 pub fn set_flow(day: Day, flow: Flow) {
   today = clock.refresh()
@@ -31,6 +36,20 @@ pub action mark_with_undo(day: Day, flow: Flow) {
   news = if flow == :dry { "Cleared {date}" } else { "Marked bleeding on {date}" }
   wants_undo = await toasts.show_with_button(news, "Undo", duration: 6s)
   if wants_undo { set_flow(day, before) }
+}
+
+pub fn set_answer(cycle: Cycle, answer: Answer?) {
+  today = clock.refresh()
+  @saved.change(it => it.set_answer(cycle, answer, today))
+}
+
+pub action answer_with_undo(cycle: Cycle, answer: Answer) {
+  restart if running
+
+  set_answer(cycle, answer)
+  effect = if answer == :real { "now counts toward" } else { "is left out of" }
+  news = "The {cycle.length()}-day cycle {effect} predictions"
+  if await toasts.show_with_button(news, "Undo") { set_answer(cycle, none) }
 }
 
 pub fn set_symptom(day: Day, name: Str, is_present: Bool) {

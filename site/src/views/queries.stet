@@ -1,0 +1,39 @@
+// Asks about a cycle that's long enough to hide a period that wasn't logged.
+import ../rules/cycles { Answer, Cycle }
+import ../state/cursor
+import ../state/store
+import ./words { full_date, short_date }
+
+pub table answer_label(answer: Answer) -> Str {
+  :missed_entry => "I missed logging a period"
+  :one_off      => "It was a one-off: leave it out"
+  :real         => "It’s right: count it"
+}
+
+pub view Queries() {
+  live waiting = store.all_cycles.filter(cycle => store.standing(cycle) == :queried)
+
+  if @waiting.last() is some(cycle) {
+    <Query key={cycle.start} cycle={cycle} others={@waiting.size - 1}/>
+  }
+}
+
+view Query(cycle: Cycle, others: Int) {
+  fn show_the_gap() {
+    cursor.open(cycle.start + store.usual)
+    Window.focus("day-{cursor.open_day}")
+  }
+
+  <section class="card query" aria-label="A possible missed entry">
+    <h2>"Did you miss an entry?"</h2>
+    <p>
+      "{short_date(cycle.start)} to {full_date(cycle.next_start)} is {cycle.length()} days, where {store.usual} is usual. "
+      "It won’t affect predictions until you say."
+    </p>
+    for answer in Answer.all {
+      <button on.click={store.answer_with_undo(cycle, answer)}>{answer_label(answer)}</button>
+    }
+    <button class="link" on.click={show_the_gap()}>"Go to the gap to fill it in"</button>
+    if others > 0 { <small>"{others} more to check after this one"</small> }
+  </section>
+}
