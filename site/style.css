@@ -30,6 +30,17 @@ h1, h2 { font-family: var(--font-heading); font-weight: 600; letter-spacing: 0 }
 .masthead h1 { font-size: 1.5rem }
 .small-print { text-align: center; font-size: 0.8rem; color: var(--muted-foreground) }
 
+.banner {
+  display: flex;
+  flex-wrap: wrap;
+  align-items: center;
+  justify-content: space-between;
+  gap: 0.4rem 1rem;
+  padding: 0.4rem 0.5rem 0.4rem 1rem;
+  border-radius: var(--radius);
+  background: var(--period-band);
+}
+
 .diary { display: grid; grid-template-columns: minmax(0, 1fr); gap: 1rem }
 .diary > aside { display: grid; grid-template: 1fr / minmax(0, 1fr); gap: 1rem }
 

@@ -7,12 +7,17 @@ import ../rules/days { Day, date_of }
 import ../rules/diary { Diary }
 import ../rules/forecast { predict }
 import ../rules/periods { Flow, find_periods }
+import ../rules/sample { sample_diary }
 import ./clock
 
 // The `:unsent` area is the one that outlasts a crash of the browser. Nothing is ever sent from it.
-live saved = storage.slot("diary", Diary(), area: :unsent)
+live saved = storage.slot("diary", Diary(), area: :unsent, on.outside_change: withdraw_undo())
 
-pub live shown = @saved.value
+// While the sample is on show, changes go to it, and nothing is saved.
+var trial: Diary? = none
+
+pub live is_sample = @trial is not none
+pub live shown = @trial else @saved.value
 pub live facts = @shown.facts()
 pub live all_periods = find_periods(@facts.flows)
 pub live all_cycles = cycles_between(@all_periods)
@@ -21,9 +26,24 @@ pub live next = predict(@all_periods, @facts.answers)
 
 pub fn standing(cycle: Cycle) -> Standing { standing_of(cycle, @facts.answers, @usual) }
 
+fn change(make_change: pure fn(edit Diary)) {
+  if edit @trial is some(made_up) { make_change(edit made_up) } else { @saved.change(make_change) }
+}
+
+// An Undo that's still on offer mustn't be applied to a diary that has since been replaced.
+fn withdraw_undo() {
+  mark_with_undo.stop()
+  answer_with_undo.stop()
+}
+
+pub fn show_sample(is_shown: Bool) {
+  withdraw_undo()
+  @trial = if is_shown { sample_diary(clock.refresh()) } else { none }
+}
+
 pub fn set_flow(day: Day, flow: Flow) {
   today = clock.refresh()
-  @saved.change(it => it.set_flow(day, flow, today))
+  change(it => it.set_flow(day, flow, today))
 }
 
 // A tap on the calendar is easy to make by accident, so the latest one can be undone.
@@ -40,7 +60,7 @@ pub action mark_with_undo(day: Day, flow: Flow) {
 
 pub fn set_answer(cycle: Cycle, answer: Answer?) {
   today = clock.refresh()
-  @saved.change(it => it.set_answer(cycle, answer, today))
+  change(it => it.set_answer(cycle, answer, today))
 }
 
 pub action answer_with_undo(cycle: Cycle, answer: Answer) {
@@ -53,7 +73,7 @@ pub action answer_with_undo(cycle: Cycle, answer: Answer) {
 }
 
 pub fn set_symptom(day: Day, name: Str, is_present: Bool) {
-  @saved.change(it => it.set_symptom(day, name, is_present))
+  change(it => it.set_symptom(day, name, is_present))
 }
 
-pub fn set_text(day: Day, text: Str) { @saved.change(it => it.set_text(day, text)) }
+pub fn set_text(day: Day, text: Str) { change(it => it.set_text(day, text)) }

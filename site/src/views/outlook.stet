@@ -81,5 +81,6 @@ view Welcome() {
         "Everything stays in this browser. There’s no account, and nothing is sent."
       </li>
     </ul>
+    <button on.click={store.show_sample(true)}>"Explore a sample diary"</button>
   </div>
 }
