@@ -17,6 +17,9 @@
 
   --symptom: light-dark(#17756f, #62c7bd);
 
+  --query: light-dark(#d9a23c, #a87b25);
+  --query-wash: light-dark(#fdf1d8, #352a14);
+
   --window: light-dark(#8570cf, #a996ec);
   --window-text: light-dark(#4b3796, #d8ceff);
   --window-band: light-dark(#e0d8f8, #40356a);
@@ -41,15 +44,17 @@ h1, h2 { font-family: var(--font-heading); font-weight: 600; letter-spacing: 0 }
   background: var(--period-band);
 }
 
+/* A query never appears above the calendar, where it would move the days from under a finger. */
 .diary { display: grid; grid-template-columns: minmax(0, 1fr); gap: 1rem }
-.diary > aside { display: grid; grid-template: 1fr / minmax(0, 1fr); gap: 1rem }
 
-@media (min-width: 46rem) {
-  .diary { grid-template-columns: minmax(0, 1fr) 20rem }
-  .diary > aside { grid-column: 1 / -1 }
+@media (46rem <= width < 68rem) {
+  .diary { grid-template-columns: minmax(0, 1fr) 20rem; grid-auto-flow: dense }
+  .diary > :is(.outlook, .query) { grid-column: 1 / -1 }
 }
 
-@media (min-width: 68rem) {
-  .diary { grid-template-columns: 19rem minmax(0, 1fr) 20rem }
-  .diary > aside { grid-column: auto }
+@media (width >= 68rem) {
+  .diary { grid-template-columns: 20rem minmax(0, 1fr) 20rem }
+  .diary > .query { grid-area: 2 / 1 }
+  .diary:has(.query) > :is(.calendar, .panel) { grid-row: span 2 }
+  .diary:has(.query) { --dial-size: 9.5rem }
 }

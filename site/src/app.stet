@@ -11,8 +11,9 @@ view Page() {
     <header class="masthead"><h1>"Cycle Calendar"</h1></header>
     if store.is_sample { <SampleBanner/> }
     <main class="diary">
-      <aside><Outlook/><Queries/></aside>
+      <Outlook/>
       <Calendar/>
+      <Queries/>
       <DayPanel key={cursor.open_day} day={cursor.open_day}/>
     </main>
     <footer class="small-print">

@@ -22,6 +22,7 @@ pub live facts = @shown.facts()
 pub live all_periods = find_periods(@facts.flows)
 pub live all_cycles = cycles_between(@all_periods)
 pub live usual = usual_length(@all_cycles, @facts.answers)
+pub live queried = @all_cycles.filter(cycle => standing(cycle) == :queried)
 pub live next = predict(@all_periods, @facts.answers)
 
 pub fn standing(cycle: Cycle) -> Standing { standing_of(cycle, @facts.answers, @usual) }

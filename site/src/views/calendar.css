@@ -1,5 +1,5 @@
-.calendar { display: grid; gap: 0.6rem }
-header { display: flex; align-items: center; gap: 0.25rem }
+.calendar { display: grid; align-content: start; gap: 0.6rem }
+header { display: flex; align-items: center; gap: 0.25rem; margin: 0 }
 h2 { flex: 1; font-size: 1.15rem }
 
 .mode { display: grid; gap: 0.35rem }
@@ -58,8 +58,8 @@ h2 { flex: 1; font-size: 1.15rem }
 .flow-medium .disc { background: var(--flow-medium); color: #fff }
 .flow-heavy .disc { background: var(--flow-heavy); color: #fff }
 
-.noted { width: 0.5rem; height: 0.5rem; border-radius: 50%; background: var(--symptom) }
-.disc .noted { position: absolute; top: 0.1rem; right: 0.1rem; box-shadow: 0 0 0 2px var(--card) }
+.noted { width: 0.44rem; height: 0.44rem; border-radius: 50%; background: var(--symptom) }
+.disc .noted { position: absolute; bottom: -0.05rem; left: calc(50% - 0.22rem); box-shadow: 0 0 0 1.5px var(--card) }
 
 .legend {
   display: flex;

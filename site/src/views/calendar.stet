@@ -9,7 +9,7 @@ import ../state/store
 import ./words { full_date, short_date }
 
 table TapMode | label: Str      | hint: Str {
-  bleeding    | "Mark bleeding" | "Tap the days you bled. To clear one, tap it again once it’s ringed."
+  bleeding    | "Mark bleeding" | "Tap the days you bled. Tap the ringed one to clear it."
   notes       | "Add notes"     | "Tap a day to add spotting, symptoms or a note."
 }
 

@@ -93,3 +93,14 @@ test "the arrows open days without marking them, and stop at today" {
   tab.press("enter")
   expect tab.is_focused("Jan 24, 2027, medium")
 }
+
+test "the days stay put as the first window and a query appear" {
+  tab = open_tab("/")
+  tab.resize(each(360, 800, 1280), 900)
+  before = tab.bounding_box(css(".weeks"))
+  tab.click("Earlier weeks")
+  tab.click("Feb 28, 2027")
+  tab.click("Jan 3, 2027")
+  expect tab.is_visible("Did you miss an entry?")
+  expect tab.bounding_box(css(".weeks")).y == before.y
+}

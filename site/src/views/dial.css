@@ -1,4 +1,4 @@
-.dial { width: 100%; height: auto; max-width: 14rem; margin-inline: auto }
+.dial { width: 100%; height: auto; max-width: var(--dial-size, 16rem); margin-inline: auto }
 
 path { fill: none; stroke-width: 17; stroke-linecap: round }
 .track { stroke: var(--track) }

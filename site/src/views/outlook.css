@@ -1,4 +1,5 @@
-.outlook { display: grid; align-content: center; gap: 0.9rem }
+/* The height is steady, so that on a phone the calendar below doesn't move as days are tapped. */
+.outlook { min-height: 13rem; display: grid; align-content: center; gap: 0.9rem }
 
 .prospect { display: grid; grid-template-columns: 6.5rem minmax(0, 1fr); align-items: center; gap: 1rem }
 hgroup { grid-column-end: -1 }
@@ -11,7 +12,12 @@ h2 { font-size: 1.5rem }
 .welcome li { display: grid; grid-template-columns: auto 1fr; gap: 0.7rem; margin: 0 }
 .welcome li :global(svg) { margin-top: 0.15rem; color: var(--primary-text) }
 
-@media (min-width: 68rem) {
+@media (width < 68rem) {
+  .welcome h2 { font-size: 1.25rem }
+  .welcome li:not(:last-child) { display: none }
+}
+
+@media (width >= 68rem) {
   .prospect { grid-template-columns: minmax(0, 1fr) }
   .prospect, .basis { text-align: center; text-wrap: balance }
   h2 { font-size: 1.9rem; line-height: 1.15 }

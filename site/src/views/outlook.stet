@@ -42,7 +42,10 @@ view Prospect(latest: Span) {
     </hgroup>
   </div>
   if store.next is some(next) {
-    <p class="basis">{explain(next.basis)}</p>
+    <p class="basis">
+      {explain(next.basis)}
+      if not store.queried.is_empty() { " A long cycle is queried below." }
+    </p>
   }
 }
 

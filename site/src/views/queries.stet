@@ -11,10 +11,8 @@ pub table answer_label(answer: Answer) -> Str {
 }
 
 pub view Queries() {
-  live waiting = store.all_cycles.filter(cycle => store.standing(cycle) == :queried)
-
-  if @waiting.last() is some(cycle) {
-    <Query key={cycle.start} cycle={cycle} others={@waiting.size - 1}/>
+  if store.queried.last() is some(cycle) {
+    <Query key={cycle.start} cycle={cycle} others={store.queried.size - 1}/>
   }
 }
 

@@ -48,3 +48,9 @@ test "several queries are asked one at a time, newest first" {
   tab.click("I missed logging a period")
   expect tab.has_text(css(".query"), "Sep 22 to Nov 16, 2026 is 55 days, where 29 is usual.")
 }
+
+test "a double click answers only one query" {
+  tab = open_with(diary_with(["2026-09-22", "2026-11-16", "2026-12-15", "2027-02-10"]))
+  tab.double_click("It was a one-off: leave it out")
+  expect tab.has_text(css(".query"), "is 55 days")
+}
