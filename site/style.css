@@ -30,7 +30,16 @@ h1, h2 { font-family: var(--font-heading); font-weight: 600; letter-spacing: 0 }
 
 .page { display: grid; grid-template-columns: minmax(0, 1fr); gap: 1rem; max-width: 78rem; margin-inline: auto; padding: 1rem 1.25rem }
 .masthead { display: flex; flex-wrap: wrap; align-items: center; justify-content: space-between; gap: 0.5rem 2rem }
-.masthead h1 { font-size: 1.5rem }
+.masthead h1 { display: flex; align-items: center; gap: 0.6rem; font-size: 1.5rem }
+.logo {
+  width: 1.6rem;
+  height: 1.6rem;
+  border: 0.36rem solid var(--track);
+  border-top-color: var(--flow-medium);
+  border-left-color: var(--window);
+  border-radius: 50%;
+  rotate: 45deg;
+}
 .small-print { text-align: center; font-size: 0.8rem; color: var(--muted-foreground) }
 
 .banner {
@@ -57,4 +66,24 @@ h1, h2 { font-family: var(--font-heading); font-weight: 600; letter-spacing: 0 }
   .diary > .query { grid-area: 2 / 1 }
   .diary:has(.query) > :is(.calendar, .panel) { grid-row: span 2 }
   .diary:has(.query) { --dial-size: 9.5rem }
+}
+
+/* The screens other than the calendar are each one card, and most have a table with a drawing. */
+.report { display: grid; grid-template-columns: minmax(0, 1fr); gap: 1.25rem; padding: clamp(1rem, 3vw, 2rem); border: 1px solid var(--border) }
+.report h2 { font-size: 1.6rem }
+.report hgroup p { max-width: 44rem }
+.report .stats dd { font-family: var(--font-heading); font-variant-numeric: lining-nums }
+.report .stats { grid-template-columns: repeat(3, 1fr); gap: clamp(0.6rem, 3vw, 2.5rem); margin: 0 }
+
+@media (width >= 40rem) {
+  .report td.drawing { width: 42% }
+}
+
+/* On a phone each row is a card, where a drawing takes the whole width and needs no label. */
+@media (width < 40rem) {
+  .page { padding-inline: 0.75rem }
+  .masthead [role="tablist"] { flex: 1 0 100%; justify-content: space-between; gap: 0.5rem }
+  .report .stats dd { font-size: 1.05rem }
+  .report td.drawing { display: block }
+  .report td.drawing::before { content: none }
 }

@@ -1,25 +1,53 @@
+import widgets/tabs
 import widgets/toasts
-import ./state/cursor
+import ./state/cursor { Screen }
 import ./state/store
 import ./views/calendar { Calendar }
 import ./views/day_panel { DayPanel }
+import ./views/history { History }
 import ./views/outlook { Outlook }
 import ./views/queries { Queries }
 
 view Page() {
   <div class="page">
-    <header class="masthead"><h1>"Cycle Calendar"</h1></header>
+    <Masthead/>
     if store.is_sample { <SampleBanner/> }
-    <main class="diary">
-      <Outlook/>
-      <Calendar/>
-      <Queries/>
-      <DayPanel key={cursor.open_day} day={cursor.open_day}/>
+    <main>
+      <tabs.Panel id="screens">
+        match cursor.screen {
+          :calendar => <CalendarScreen/>
+          :cycles => <History/>
+        }
+      </tabs.Panel>
     </main>
     <footer class="small-print">
       "Windows are estimates from your own entries. This diary gives no contraceptive or medical advice."
     </footer>
     <toasts.ToastList/>
+  </div>
+}
+
+view Masthead() {
+  <header class="masthead">
+    <h1><span class="logo"></span>"Cycle Calendar"</h1>
+    <tabs.Tabs
+      id="screens"
+      aria-label="Screens"
+      items={Screen.all}
+      selected={cursor.screen}
+      on.select={cursor.show(value)}
+    >
+      view label(screen) { {screen.label} }
+    </tabs.Tabs>
+  </header>
+}
+
+view CalendarScreen() {
+  <div class="diary">
+    <Outlook/>
+    <Calendar/>
+    <Queries/>
+    <DayPanel key={cursor.open_day} day={cursor.open_day}/>
   </div>
 }
 

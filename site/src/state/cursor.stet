@@ -1,4 +1,4 @@
-// Which day is open, and which weeks the calendar shows.
+// Which screen and which day are open, and which weeks the calendar shows.
 import locale
 import ../rules/days { Day, Span, date_of }
 import ./clock
@@ -7,6 +7,12 @@ import ./clock
 const weeks_before = 4
 const weeks_shown = 10
 
+pub table Screen | label: Str {
+  calendar       | "Calendar"
+  cycles         | "Cycles"
+}
+
+pub var screen = Screen.calendar
 pub var open_day = clock.today
 var middle = clock.today
 
@@ -18,10 +24,13 @@ fn weeks_around(day: Day) -> Span {
   Span { first, last: first + 7 * weeks_shown - 1 }
 }
 
+pub fn show(wanted: Screen) { @screen = wanted }
+
 // Opens a day, or today if that one hasn't come yet, and brings it into view.
 pub fn open(wanted: Int) {
   @open_day = Day.of(min(wanted, clock.today)) else return
   if not @days_shown.has(@open_day) { @middle = @open_day }
+  @screen = :calendar
 }
 
 pub fn scroll(weeks: Int) { @middle = Day.of(@middle + 7 * weeks) else return }

@@ -1,4 +1,4 @@
-import test_tabs { css, open_blank_tab, open_tab, wait }
+import test_tabs { BrowserTab, css, open_blank_tab, open_tab, wait }
 import ../helpers { diary_with, open_with }
 
 with test_tabs
@@ -94,13 +94,18 @@ test "the arrows open days without marking them, and stop at today" {
   expect tab.is_focused("Jan 24, 2027, medium")
 }
 
+// This is measured from the top of the page, since a click may scroll the window.
+fn top_of_days(tab: BrowserTab) -> F64 {
+  tab.bounding_box(css(".weeks")).y - tab.bounding_box(css(".page")).y
+}
+
 test "the days stay put as the first window and a query appear" {
   tab = open_tab("/")
   tab.resize(each(360, 800, 1280), 900)
-  before = tab.bounding_box(css(".weeks"))
+  before = top_of_days(tab)
   tab.click("Earlier weeks")
   tab.click("Feb 28, 2027")
   tab.click("Jan 3, 2027")
   expect tab.is_visible("Did you miss an entry?")
-  expect tab.bounding_box(css(".weeks")).y == before.y
+  expect top_of_days(tab) == before
 }

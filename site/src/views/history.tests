@@ -1,0 +1,49 @@
+import test_tabs { BrowserTab, css, open_tab }
+import ../helpers { day, diary_with, open_with }
+
+with test_tabs
+
+fn open_history() -> BrowserTab {
+  var kept = diary_with(["2026-09-18", "2026-10-19", "2026-11-16", "2026-12-15", "2027-02-10"])
+  kept.set_flow(day("2026-11-21"), :light, day("2026-11-21"))
+  tab = open_with(kept)
+  tab.click("Cycles")
+  tab
+}
+
+test "there's nothing to measure in an empty diary" {
+  tab = open_tab("/")
+  tab.click("Cycles")
+  expect tab.has_text(css(".empty"), "two periods")
+}
+
+test "every cycle is listed, but a queried one is left out of the figures" {
+  tab = open_history()
+  expect tab.texts(css("tbody tr")) == [
+    "Dec 15, 2026 57 days 4 days Missed entry?",
+    "Nov 16, 2026 29 days 6 days Counts",
+    "Oct 19, 2026 28 days 4 days Counts",
+    "Sep 18, 2026 31 days 4 days Counts",
+  ]
+  expect tab.texts(css(".stats dd")) == ["29 days", "28 to 31 days", "4 days"]
+  expect tab.count(css(".bar span")) == 145 and tab.count(css(".bar .bled")) == 18
+  expect tab.count(css(".bar.left-out span")) == 57
+}
+
+test "any cycle can be left out, and put back" {
+  tab = open_history()
+  tab.click("Options for the cycle from Sep 18, 2026")
+  tab.click("It was a one-off: leave it out")
+  expect tab.texts(css(".stats dd")) == ["28 days", "28 to 29 days", "4 days"]
+  expect tab.texts(css(".badge")).last() == "Left out: one-off"
+  tab.click("Options for the cycle from Sep 18, 2026")
+  tab.click("Let the diary judge it")
+  expect tab.texts(css(".badge")).last() == "Counts"
+}
+
+test "a cycle can be opened in the calendar" {
+  tab = open_history()
+  tab.click("Options for the cycle from Oct 19, 2026")
+  tab.click("Show in the calendar")
+  expect tab.name_of(css(".day.open")) == "Oct 19, 2026, medium"
+}
