@@ -7,6 +7,7 @@ import ./views/day_panel { DayPanel }
 import ./views/history { History }
 import ./views/outlook { Outlook }
 import ./views/queries { Queries }
+import ./views/scores { Scorecard }
 
 view Page() {
   <div class="page">
@@ -17,6 +18,7 @@ view Page() {
         match cursor.screen {
           :calendar => <CalendarScreen/>
           :cycles => <History/>
+          :scorecard => <Scorecard/>
         }
       </tabs.Panel>
     </main>

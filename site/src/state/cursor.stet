@@ -10,6 +10,7 @@ const weeks_shown = 10
 pub table Screen | label: Str {
   calendar       | "Calendar"
   cycles         | "Cycles"
+  scorecard      | "Scorecard"
 }
 
 pub var screen = Screen.calendar

@@ -1,0 +1,54 @@
+import test_tabs { css, open_tab, wait }
+import ../helpers { diary_with, open_with }
+
+with test_tabs
+
+// The cycles are of 28, 31, 24 and 35 days.
+const starts = ["2026-10-15", "2026-11-12", "2026-12-13", "2027-01-06", "2027-02-10"]
+
+test "each window is set beside its start, and added up" {
+  tab = open_with(diary_with(starts))
+  tab.click("Scorecard")
+  expect tab.texts(css("tbody tr")) == [
+    "Feb 10, 2027 Jan 29 – Feb 7 Jan 9 3 days after",
+    "Jan 6, 2027 Jan 8 – Jan 15 Dec 16 2 days before",
+    "Dec 13, 2026 Dec 7 – Dec 13 Nov 15 In the window",
+    "Nov 12, 2026 Nov 5 – Nov 19 Oct 18 In the window",
+  ]
+  expect tab.texts(css(".stats dd")) == ["2 of 4", "10.0 days", "3 days"]
+
+  // Of the drawing's 30 days the window takes 10, and the start is 7.5 past its middle.
+  expect tab.attribute(css("tbody tr:first-child .band"), "style") == "width: 33%;"
+  expect tab.attribute(css("tbody tr:first-child .start"), "style") == "left: 75%;"
+}
+
+test "an old cycle that's added today doesn't turn a miss into a hit" {
+  tab = open_with(diary_with(starts))
+  for _ in 0..6 { tab.click("Earlier weeks") }
+  tab.click("Sep 7, 2026")
+  expect tab.texts(css(".window")) == ["Mar 5 – Mar 21"]
+  tab.click("Scorecard")
+  expect tab.texts(css(".stats dd")) == ["2 of 4", "10.0 days", "3 days"]
+  expect tab.texts(css("tbody tr")).last() == "Oct 15, 2026 – – Not scored: no window then"
+}
+
+test "the first score comes with a period that starts after its window was given" {
+  tab = open_tab("/")
+  tab.click("Feb 3, 2027")
+  tab.click("Scorecard")
+  expect tab.has_text(css(".empty"), "Nothing to score yet.")
+
+  wait(24h)
+  tab.click("Calendar")
+  tab.click("Mar 2, 2027, likely start")
+  tab.click("Scorecard")
+  expect tab.texts(css("tbody tr")) == ["Mar 2, 2027 Feb 24 – Mar 10 Mar 1 In the window"]
+  expect tab.texts(css(".stats dd")) == ["1 of 1", "15.0 days", "None"]
+}
+
+test "a queried cycle is neither a hit nor a miss" {
+  tab = open_with(diary_with(["2026-11-16", "2026-12-15", "2027-02-10"]))
+  tab.click("Scorecard")
+  expect tab.texts(css(".badge")) == ["Not scored: missed entry?", "In the window"]
+  expect tab.texts(css(".stats dd")) == ["1 of 1", "15.0 days", "None"]
+}
