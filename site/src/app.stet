@@ -8,6 +8,7 @@ import ./views/history { History }
 import ./views/outlook { Outlook }
 import ./views/queries { Queries }
 import ./views/scores { Scorecard }
+import ./views/symptoms { Symptoms }
 
 view Page() {
   <div class="page">
@@ -18,6 +19,7 @@ view Page() {
         match cursor.screen {
           :calendar => <CalendarScreen/>
           :cycles => <History/>
+          :symptoms => <Symptoms/>
           :scorecard => <Scorecard/>
         }
       </tabs.Panel>

@@ -1,4 +1,5 @@
 // Lines up symptoms by how many days before a period they came.
+import fields
 import ./days { Day, Span }
 import ./diary { Diary, common_symptoms }
 import ./median { median }
@@ -10,6 +11,7 @@ const periods_compared = 12
 // - `seen` is how many had it on any of those days.
 // - `onset` is the median of how many days before those periods it first came.
 pub data Pattern { symptom: Text, counts: List<Int>, seen: Int, onset: Int }
+pub Pattern is fields.Fields
 
 // One sighting says nothing about what tends to happen.
 pub fn Pattern.is_repeated(self) -> Bool { @seen >= 2 }

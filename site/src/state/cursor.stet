@@ -10,6 +10,7 @@ const weeks_shown = 10
 pub table Screen | label: Str {
   calendar       | "Calendar"
   cycles         | "Cycles"
+  symptoms       | "Symptoms"
   scorecard      | "Scorecard"
 }
 

@@ -46,7 +46,7 @@ pub view Scorecard() {
     <hgroup>
       <h2>"How the predictions did"</h2>
       <p>
-        "Each window is the one that this diary gave before the period began. Nothing that you logged or corrected afterward can improve it."
+        "Each window is the one that this diary gave before the period began. Nothing that you logged afterward goes into it."
       </p>
     </hgroup>
     if summarize(@scores) is some(summary) {
