@@ -1,7 +1,9 @@
+import widgets/dialog
 import widgets/tabs
 import widgets/toasts
 import ./state/cursor { Screen }
 import ./state/store
+import ./views/banners { Banners }
 import ./views/calendar { Calendar }
 import ./views/day_panel { DayPanel }
 import ./views/history { History }
@@ -9,11 +11,16 @@ import ./views/outlook { Outlook }
 import ./views/queries { Queries }
 import ./views/scores { Scorecard }
 import ./views/symptoms { Symptoms }
+import ./views/your_data { YourData }
+
+// The diary is never erased or replaced without a yes.
+claim before store.erase() { dialog.confirm returned true }
+claim before store.restore(_) { dialog.confirm returned true }
 
 view Page() {
   <div class="page">
     <Masthead/>
-    if store.is_sample { <SampleBanner/> }
+    <Banners/>
     <main>
       <tabs.Panel id="screens">
         match cursor.screen {
@@ -21,12 +28,14 @@ view Page() {
           :cycles => <History/>
           :symptoms => <Symptoms/>
           :scorecard => <Scorecard/>
+          :your_data => <YourData/>
         }
       </tabs.Panel>
     </main>
     <footer class="small-print">
       "Windows are estimates from your own entries. This diary gives no contraceptive or medical advice."
     </footer>
+    <dialog.ConfirmDialog/>
     <toasts.ToastList/>
   </div>
 }
@@ -52,12 +61,5 @@ view CalendarScreen() {
     <Calendar/>
     <Queries/>
     <DayPanel key={cursor.open_day} day={cursor.open_day}/>
-  </div>
-}
-
-view SampleBanner() {
-  <div class="banner" role="status">
-    <span><strong>"This is a sample diary."</strong>" Try anything: none of it is saved."</span>
-    <button class="small primary" on.click={store.show_sample(false)}>"Back to my diary"</button>
   </div>
 }

@@ -12,6 +12,7 @@ pub table Screen | label: Str {
   cycles         | "Cycles"
   symptoms       | "Symptoms"
   scorecard      | "Scorecard"
+  your_data      | "Your data"
 }
 
 pub var screen = Screen.calendar

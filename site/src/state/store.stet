@@ -10,12 +10,22 @@ import ../rules/periods { Flow, find_periods }
 import ../rules/sample { sample_diary }
 import ./clock
 
+const slot_key = "diary"
+
 // The `:unsent` area is the one that outlasts a crash of the browser. Nothing is ever sent from it.
-live saved = storage.slot("diary", Diary(), area: :unsent, on.outside_change: withdraw_undo())
+live saved = storage.slot(
+  slot_key,
+  Diary(),
+  area: :unsent,
+  shows_notice: false,
+  on.outside_change: withdraw_undo(),
+)
 
 // While the sample is on show, changes go to it, and nothing is saved.
 var trial: Diary? = none
 
+pub live has_save_failed = @saved.has_failed
+pub live is_unreadable = @saved.is_unreadable
 pub live is_sample = @trial is not none
 pub live shown = @trial else @saved.value
 pub live facts = @shown.facts()
@@ -78,3 +88,20 @@ pub fn set_symptom(day: Day, name: Str, is_present: Bool) {
 }
 
 pub fn set_text(day: Day, text: Str) { change(it => it.set_text(day, text)) }
+
+pub fn saved_text() -> Text { Storage.get(:unsent, slot_key) else "" }
+
+pub fn restore(backup: Diary) {
+  withdraw_undo()
+  @saved.set(backup)
+}
+
+pub fn erase() {
+  withdraw_undo()
+  @saved.set(Diary())
+
+  // A slot sets aside copies of any text that it couldn't fully read, and those have to go too.
+  for suffix in ["", ".unread", ".replaced"] {
+    _ = Storage.set(:unsent, "{slot_key}{suffix}", none)
+  }
+}

@@ -1,0 +1,87 @@
+import test_tabs { BrowserTab, css, open_tab, role }
+import ../helpers { diary_with, open_with }
+import ../rules/backup
+
+with test_tabs
+
+const starts = ["2026-12-15", "2027-01-12", "2027-02-10"]
+
+fn choose_backup(tab: BrowserTab, text: Str) {
+  tab.add_file("backup.json", "application/json", text.bytes)
+  tab.type(css("input[type=file]"), "backup.json")
+}
+
+test "a backup carries the notes and the scorecard to another device" {
+  laptop = open_with(diary_with(starts))
+  laptop.type("Note", "Café at noon")
+  laptop.click("Your data")
+  laptop.click("Download a backup")
+
+  phone = open_tab("/", browser: "phone")
+  phone.click("Your data")
+  choose_backup(phone, laptop.downloads()[0].text())
+  expect phone.has_text(css("dialog"), "The backup has 3 periods and 1 day of notes.")
+  phone.click("Replace my diary")
+  phone.reload()
+  expect phone.value("Note") == "Café at noon"
+  phone.click("Scorecard")
+  expect phone.texts(css(".stats dd")).first() == "2 of 2"
+}
+
+test "a wrong file, or a change of mind, leaves the diary alone" {
+  tab = open_with(diary_with(starts))
+  tab.click("Your data")
+  choose_backup(tab, `{}`)
+  expect tab.has_text(css(".toast"), "That file isn’t a backup")
+  choose_backup(tab, backup.write_backup(Diary()))
+  tab.click("Cancel")
+  tab.click("Erase everything")
+  tab.press("escape")
+  expect tab.is_visible("Your diary has 3 periods and 0 days of notes.")
+}
+
+test "erasing leaves nothing stored, nothing to undo and nothing in another tab" {
+  tab = open_with(diary_with(starts))
+  other = open_tab("/")
+  other.click("Feb 14, 2027")
+  tab.click("Feb 15, 2027")
+  tab.click("Your data")
+  tab.click("Erase everything")
+  tab.click("Erase it")
+  expect tab.stored_keys(:unsent).is_empty() and tab.stored_keys(:local).is_empty()
+  expect not tab.is_visible("Undo") and not other.is_visible("Undo")
+  expect other.is_visible("Begin with your last period")
+}
+
+test "a diary that can't be read is reported and kept, until it's erased" {
+  tab = open_tab("/")
+  tab.store(:unsent, "diary", "half a diar")
+  tab.click("Download what’s there")
+  expect tab.downloads()[0].text() == "half a diar"
+
+  tab.click("Cramps")
+  expect tab.stored(:unsent, "diary.unread") == "half a diar"
+  tab.click("Your data")
+  tab.click("Erase everything")
+  tab.click("Erase it")
+  expect tab.stored_keys(:unsent).is_empty()
+}
+
+test "she's told if a change couldn't be saved" {
+  tab = open_tab("/")
+  tab.set_storage_full(true)
+  tab.click("Heavy")
+  expect tab.has_text(css(".banner"), "couldn’t be saved")
+  tab.click("Your data")
+  expect tab.is_visible("Your diary has 1 period and 0 days of notes.")
+}
+
+test "her own diary is out of reach while the sample shows, and intact afterward" {
+  tab = open_with(diary_with(starts))
+  tab.click("Your data")
+  tab.click("Explore a sample diary")
+  tab.click("Your data")
+  expect not tab.is_visible("Erase everything")
+  tab.click("Back to my diary")
+  expect tab.is_visible("Your diary has 3 periods and 0 days of notes.")
+}
