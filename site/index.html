@@ -4,6 +4,8 @@
   <meta charset="utf-8">
   <meta name="viewport" content="width=device-width, initial-scale=1">
   <title>Cycle Calendar</title>
+  <meta name="description" content="A menstrual diary that stays on your own device.">
+  <link rel="icon" href="icon.png">
   %SCRIPTS%
   %STYLES%
 </head>

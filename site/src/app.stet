@@ -1,3 +1,4 @@
+import site
 import widgets/dialog
 import widgets/tabs
 import widgets/toasts
@@ -12,6 +13,12 @@ import ./views/queries { Queries }
 import ./views/scores { Scorecard }
 import ./views/symptoms { Symptoms }
 import ./views/your_data { YourData }
+
+const config = site.Config {
+  base: "./",
+  offline: site.Offline { files: ["icon.png"] },
+  install: site.Install { name: "Cycle Calendar", icon: "icon.png", theme_color: "#faf5f0" },
+}
 
 // The diary is never erased or replaced without a yes.
 claim before store.erase() { dialog.confirm returned true }

@@ -1,4 +1,6 @@
 import test_tabs { css, open_tab }
+import ./helpers { day, open_with }
+import ./rules/sample
 
 with test_tabs
 
@@ -17,4 +19,21 @@ test "nothing that's done in the sample reaches her own diary" {
   tab.click("Back to my diary")
   expect tab.is_visible("Begin with your last period") and tab.value("Note") == ""
   expect tab.stored(:unsent, "diary") is none and not tab.is_visible("Undo")
+}
+
+test "every screen fits a small phone, and none hints at fertile or safe days" {
+  tab = open_tab("/")
+  tab.resize(340, 700)
+  tab.click("Explore a sample diary")
+  for screen in Screen.all {
+    tab.click(css("[role=tab]", text: screen.label))
+    expect not tab.overflows_horizontally(css("html"))
+    expect not ["fertil", "ovulat", "safe"].any(word => tab.screen().lower_ascii().contains(word))
+  }
+}
+
+test "clicking about at random breaks nothing" {
+  set_time_limit(120s)
+  tab = open_with(sample.sample_diary(day("2027-03-01")))
+  tab.run_random_steps(120)
 }
