@@ -1,6 +1,7 @@
 import test_tabs { css, open_tab }
 import ./helpers { day, open_with }
 import ./rules/sample
+import ./rules/diary
 
 with test_tabs
 
@@ -36,4 +37,19 @@ test "clicking about at random breaks nothing" {
   set_time_limit(120s)
   tab = open_with(sample.sample_diary(day("2027-03-01")))
   tab.run_random_steps(120)
+}
+
+test "thirty years of periods can still be added to and scored" {
+  set_time_limit(120s)
+  var kept = diary.Diary()
+  for cycles_ago in reverse 1..=390 {
+    start = day("2027-03-01") - 28 * cycles_ago
+    for bled in start..start + 4 { kept.set_flow(bled, :medium, bled) }
+    for noted in start - 6..start { kept.set_text(noted, "A line or so about the day") }
+  }
+
+  tab = open_with(kept)
+  tab.click("Heavy")
+  tab.click("Scorecard")
+  expect tab.texts(css(".stats dd")).first() == "390 of 390"
 }
