@@ -75,15 +75,15 @@ h1, h2 { font-family: var(--font-heading); font-weight: 600; letter-spacing: 0 }
 .report .stats dd { font-family: var(--font-heading); font-variant-numeric: lining-nums }
 .report .stats { grid-template-columns: repeat(3, 1fr); gap: clamp(0.6rem, 3vw, 2.5rem); margin: 0 }
 
-@media (width >= 40rem) {
+@media (width >= 48rem) {
   .report td.drawing { width: 42% }
 }
 
 /* On a phone each row is a card, where a drawing takes the whole width and needs no label. */
-@media (width < 40rem) {
+@media (width < 48rem) {
   .page { padding-inline: 0.75rem }
   .masthead [role="tablist"] { flex: 1 0 100%; justify-content: space-between; gap: 0.5rem }
   .report .stats dd { font-size: 1.05rem }
-  .report td.drawing { display: block }
+  .report td.drawing { display: block; grid-column: 1 / -1; padding-inline: 0 }
   .report td.drawing::before { content: none }
 }

@@ -50,7 +50,7 @@ h2 { flex: 1; font-size: 1.15rem }
 .day:focus-visible .disc { outline: 2px solid var(--ring); outline-offset: 4px }
 
 @media (hover: hover) {
-  .flow-dry:enabled:hover .disc { background: var(--period-band) }
+  .flow-dry:enabled:hover .disc { background: var(--track) }
 }
 
 .flow-spotting .disc { border: 2px dotted var(--flow-medium) }
@@ -59,7 +59,7 @@ h2 { flex: 1; font-size: 1.15rem }
 .flow-heavy .disc { background: var(--flow-heavy); color: #fff }
 
 .noted { width: 0.44rem; height: 0.44rem; border-radius: 50%; background: var(--symptom) }
-.disc .noted { position: absolute; bottom: -0.05rem; left: calc(50% - 0.22rem); box-shadow: 0 0 0 1.5px var(--card) }
+.disc .noted { position: absolute; bottom: -0.15rem; left: calc(50% - 0.22rem); box-shadow: 0 0 0 1.5px var(--card) }
 
 .legend {
   display: flex;

@@ -9,7 +9,7 @@ import ../state/store
 import ./words { full_date, short_date }
 
 table TapMode | label: Str      | hint: Str {
-  bleeding    | "Mark bleeding" | "Tap the days you bled. Tap the ringed one to clear it."
+  bleeding    | "Mark bleeding" | "Tap the days you bled. Tap again to clear one."
   notes       | "Add notes"     | "Tap a day to add spotting, symptoms or a note."
 }
 
@@ -44,7 +44,11 @@ live tab_stop = cursor.open_day.clamp(cursor.days_shown.first, cursor.days_shown
 fn move_by_key(event: KeyEvent) {
   step = step_for(event.key) else return
   event.prevent_default()
-  cursor.open(@tab_stop + step)
+  focus_day(@tab_stop + step)
+}
+
+pub fn focus_day(day: Int) {
+  cursor.open(day)
   Window.focus("day-{cursor.open_day}")
 }
 

@@ -47,6 +47,19 @@ pub view Dial(period: Span, window: Span?, today: Int) {
   </svg>
 }
 
+// Stands in for the dial until there's a period to count from.
+pub view EmptyDial() {
+  whole = Span { first: 1, last: 30 }
+
+  <svg class="dial" viewBox="-100 -100 200 200" aria-hidden="true">
+    <path class="track" d={arc(whole, whole)}/>
+    <path class="bled" d={arc(Span { first: 1, last: 5 }, whole)}/>
+    <path class="likely" d={arc(Span { first: 25, last: 30 }, whole)}/>
+    <text class="caption" y="-24">"Cycle day"</text>
+    <text class="count" y="26">"?"</text>
+  </svg>
+}
+
 fn angle(day: Int, whole: Span) -> F64 {
   fraction = F64(day - whole.first) / F64(whole.last - whole.first)
   opening_radians / 2.0 + fraction * (full_turn - opening_radians)

@@ -5,11 +5,11 @@ import locale
 import time { Date }
 import extra/data_table
 import widgets/menus
-import ../rules/cycles { Answer, Cycle, Standing, recent_count, recent_counted }
+import ../rules/cycles { Answer, Cycle, Standing, recent_counted }
 import ../rules/days { date_of }
 import ../rules/median { median }
-import ../state/cursor
 import ../state/store
+import ./calendar { focus_day }
 import ./queries { answer_label }
 import ./words { full_date, in_days, range_of_days }
 
@@ -117,7 +117,7 @@ view RowMenu(cycle: Cycle) {
 
   <menus.Menu class="ghost icon" aria-label="Options for the cycle from {full_date(cycle.start)}">
     view label() { <Icon name={icons.ellipsis}/> }
-    <menus.MenuItem on.click={cursor.open(cycle.start)}>"Show in the calendar"</menus.MenuItem>
+    <menus.MenuItem on.click={focus_day(cycle.start)}>"Show in the calendar"</menus.MenuItem>
     <hr/>
     <menus.RadioItem checked={@given is none} on.click={store.set_answer(cycle, none)}>
       "Let the diary judge it"

@@ -46,4 +46,5 @@ test "a cycle can be opened in the calendar" {
   tab.click("Options for the cycle from Oct 19, 2026")
   tab.click("Show in the calendar")
   expect tab.name_of(css(".day.open")) == "Oct 19, 2026, medium"
+  expect tab.is_focused(css(".day.open"))
 }

@@ -14,12 +14,13 @@ h2 { font-size: 1.5rem }
 
 @media (width < 68rem) {
   .welcome h2 { font-size: 1.25rem }
-  .welcome li:not(:last-child) { display: none }
+  .welcome li:not(:last-child), .welcome :global(.dial) { display: none }
 }
 
 @media (width >= 68rem) {
   .prospect { grid-template-columns: minmax(0, 1fr) }
   .prospect, .basis { text-align: center; text-wrap: balance }
   h2 { font-size: 1.9rem; line-height: 1.15 }
-  .welcome, .welcome ul { gap: 1.25rem }
+  .welcome, .welcome ul { gap: 1.1rem; --dial-size: 12rem }
+  .welcome h2 { text-align: center }
 }

@@ -5,7 +5,7 @@ import ../rules/days { Span }
 import ../rules/forecast { margin }
 import ../state/clock
 import ../state/store
-import ./dial { Dial }
+import ./dial { Dial, EmptyDial }
 import ./words { date_range, in_days, range_of_days }
 
 pub view Outlook() {
@@ -69,6 +69,7 @@ fn explain(basis: [Cycle]) -> Text {
 
 view Welcome() {
   <div class="welcome">
+    <EmptyDial/>
     <h2>"Begin with your last period"</h2>
     <ul>
       <li>
@@ -84,6 +85,6 @@ view Welcome() {
         "Everything stays in this browser. There’s no account, and nothing is sent."
       </li>
     </ul>
-    <button on.click={store.show_sample(true)}>"Explore a sample diary"</button>
+    <button class="primary" on.click={store.show_sample(true)}>"Explore a sample diary"</button>
   </div>
 }

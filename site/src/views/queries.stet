@@ -2,6 +2,7 @@
 import ../rules/cycles { Answer, Cycle }
 import ../state/cursor
 import ../state/store
+import ./calendar { focus_day }
 import ./words { full_date, short_date }
 
 pub table answer_label(answer: Answer) -> Str {
@@ -17,11 +18,6 @@ pub view Queries() {
 }
 
 view Query(cycle: Cycle, others: Int) {
-  fn show_the_gap() {
-    cursor.open(cycle.start + store.usual)
-    Window.focus("day-{cursor.open_day}")
-  }
-
   <section class="card query" aria-label="A possible missed entry">
     <h2>"Did you miss an entry?"</h2>
     <p>
@@ -31,7 +27,9 @@ view Query(cycle: Cycle, others: Int) {
     for answer in Answer.all {
       <button on.click={store.answer_with_undo(cycle, answer)}>{answer_label(answer)}</button>
     }
-    <button class="link" on.click={show_the_gap()}>"Go to the gap to fill it in"</button>
+    <button class="link" on.click={focus_day(cycle.start + store.usual)}>
+      "Go to the gap to fill it in"
+    </button>
     if others > 0 { <small>"{others} more to check after this one"</small> }
   </section>
 }
