@@ -104,6 +104,8 @@ spec fn is_truthful(outcome: Outcome, window: Span, start: Int) -> Bool {
 
 // Returns a score for each period but the first, oldest first.
 pub fn score_all(log: Journal) -> List<Score> {
+  // No period is dropped, so a miss can't go unreported.
+  claim result.map(score => score.cycle) == cycles_between(find_periods(replay(log.entries).flows))
   claim every score in result {
     if score.prediction is some(prediction) {
       was_made_before(log, prediction, score.cycle.next_start)

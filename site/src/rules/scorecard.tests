@@ -23,6 +23,11 @@ test "each start is compared with the window from the cycles before it" {
     == Summary { scored: 4, inside: 2, average_width: 10.0, furthest_miss: 3 }
 }
 
+test "both ends of a window are inside it" {
+  results = [20, 21, 35, 36].flat_map(start => outcomes(kept_promptly([0, start])))
+  expect results == [:early(1), :inside, :inside, :late(1)]
+}
+
 test "periods that were filled in from memory earn no score" {
   var log = Journal()
   for start in [0, 28, 56] { log.record(:flow(start, :medium), 60) }

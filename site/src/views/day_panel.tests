@@ -49,3 +49,13 @@ test "typing a common symptom presses its button" {
   expect tab.texts(css(".symptoms [aria-pressed=true]")) == ["Headache"]
   expect tab.count(css(".chip")) == 0
 }
+
+test "her own symptoms are offered again on other days" {
+  tab = open_tab("/")
+  tab.type("Other symptoms", "Nausea,Dizziness,")
+  tab.click("Feb 21, 2027")
+  tab.type("Other symptoms", "nau")
+  expect tab.texts(css("[role=option]")) == ["Nausea"]
+  tab.click(css("[role=option]"))
+  expect tab.count(css(".chip")) == 1 and tab.has_text(css(".chip"), "Nausea")
+}

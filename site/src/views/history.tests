@@ -28,6 +28,15 @@ test "every cycle is listed, but a queried one is left out of the figures" {
   expect tab.texts(css(".stats dd")) == ["29 days", "28 to 31 days", "4 days"]
   expect tab.count(css(".bar span")) == 145 and tab.count(css(".bar .bled")) == 18
   expect tab.count(css(".bar.left-out span")) == 57
+  expect tab.attribute(css("tbody tr:last-child .bar"), "style") == "width: 54%;"
+}
+
+test "the usual period leaves out the latest, which may not be over" {
+  var kept = diary_with(["2027-02-01"])
+  kept.set_flow(day("2027-03-01"), :light, day("2027-03-01"))
+  tab = open_with(kept)
+  tab.click("Cycles")
+  expect tab.texts(css(".stats dd")) == ["28 days", "28 days", "4 days"]
 }
 
 test "any cycle can be left out, and put back" {

@@ -34,6 +34,13 @@ test "the dial puts today, the period and the window in their places" {
   expect tab.attribute(css(".dial .likely"), "d") == "M -81.0 -22.2 A 84 84 0 0 1 -16.7 -82.3"
 }
 
+test "the countdown ends on the window's first day" {
+  tab = open_with(diary_with(["2027-02-09"]))
+  expect tab.texts(css(".timing")) == ["In 1 to 15 days"]
+  wait(24h)
+  expect tab.texts(css(".timing")) == ["You’re in the window now"]
+}
+
 test "a window that has passed stays where it was" {
   tab = open_with(diary_with(["2027-01-25"]))
   expect tab.texts(css(".timing")) == ["You’re in the window now"]

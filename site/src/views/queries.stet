@@ -1,6 +1,5 @@
 // Asks about a cycle that's long enough to hide a period that wasn't logged.
 import ../rules/cycles { Answer, Cycle }
-import ../state/cursor
 import ../state/store
 import ./calendar { focus_day }
 import ./words { full_date, short_date }

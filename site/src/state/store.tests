@@ -1,0 +1,17 @@
+import json
+import test_tabs { wait }
+import ../helpers { day, diary_with, open_with }
+
+test "a change to the past is dated today, even just after midnight" with test_tabs {
+  tab = open_with(diary_with(["2026-11-16", "2026-12-15", "2027-02-10"]))
+
+  // The page looks at the clock each minute, so starting late leaves its date stale at midnight.
+  wait(40s)
+  tab.reload()
+  wait(15h - 30s)
+  expect tab.is_disabled("Mar 2, 2027")
+
+  tab.click(each("Feb 9, 2027", "It’s right: count it"))
+  kept = json.decode<Diary>(tab.stored(:unsent, "diary") else "")
+  expect kept.journal.entries.last()?.logged_on == day("2027-03-02")
+}
