@@ -1,5 +1,5 @@
 import test_tabs { BrowserTab, css }
-import ../helpers { diary_with, open_with }
+import ../helpers { day, diary_of_cycles, diary_with, open_with }
 
 with test_tabs
 
@@ -53,4 +53,51 @@ test "a double click answers only one query" {
   tab = open_with(diary_with(["2026-09-22", "2026-11-16", "2026-12-15", "2027-02-10"]))
   tab.double_click("It was a one-off: leave it out")
   expect tab.has_text(css(".query"), "is 55 days")
+}
+
+const long_year: List<Int> = [38, 40, 37, 39, 38, 41, 38, 37, 40, 39, 38, 39]
+
+// Returns the window, the usual length and how many cycles are queried.
+fn read_verdict(tab: BrowserTab) -> (Text, Text?, Int) {
+  window = tab.texts(css(".window"))[0]
+  tab.click("Cycles")
+  (window, tab.texts(css(".stats dd")).first(), tab.count(css(".badge", text: "Missed entry?")))
+}
+
+test "one short cycle doesn't overrule the year of long ones after it" {
+  expect read_verdict(open_with(diary_of_cycles([21] + long_year)))
+    == ("Mar 18 – Mar 23", "38 days", 0)
+}
+
+test "a light day that splits an old cycle doesn't overrule the rest" {
+  var kept = diary_of_cycles(long_year)
+  kept.set_flow(day("2025-11-22"), :light, day("2025-11-22"))
+  expect read_verdict(open_with(kept)) == ("Mar 18 – Mar 23", "38 days", 0)
+}
+
+test "one short cycle doesn't overrule the six long ones before it" {
+  tab = open_with(diary_of_cycles([45, 48, 50, 49, 48, 50, 28]))
+  expect read_verdict(tab) == ("Mar 9 – Apr 2", "48 days", 0)
+}
+
+test "among long cycles and a short one, only a doubled one is queried" {
+  tab = open_with(diary_of_cycles([21] + long_year + [77]))
+  expect tab.has_text(css(".query"), "is 77 days, where 38 is usual.")
+  expect read_verdict(tab) == ("Mar 18 – Mar 23", "38 days", 1)
+  tab.click("Scorecard")
+  expect tab.texts(css(".badge")).first() == "Not scored: missed entry?"
+}
+
+test "four doubled cycles in a row are all queried" {
+  tab = open_with(diary_of_cycles(List.filled(8, 28) + [56, 57, 55, 56]))
+  expect read_verdict(tab) == ("Mar 9 – Mar 11", "28 days", 4)
+}
+
+test "twice a short usual length is queried" {
+  tab = open_with(diary_of_cycles(List.filled(6, 22) + [44]))
+  expect read_verdict(tab) == ("Mar 3 – Mar 5", "22 days", 1)
+}
+
+test "a lone doubled cycle is queried, and leaves the typical window" {
+  expect read_verdict(open_with(diary_of_cycles([56]))) == ("Mar 3 – Mar 17", none, 1)
 }
