@@ -70,3 +70,51 @@ test "a skipped period is queried wherever it falls, at any steady length" {
   lengths[position] = 2 * steady
   expect lengths_that_are(:queried, lengths) == [2 * steady]
 }
+
+// A cycle without dates, so that others can be put before it.
+data Logged { length: Int, is_confirmed: Bool = false }
+
+fn queried_positions(history: [Logged]) -> List<Int> {
+  cycles = laid_end_to_end(history.map(logged => logged.length))
+  var answers = Answers()
+  for i, logged in history {
+    if logged.is_confirmed { answers[cycles[i]] = :real }
+  }
+
+  usual = usual_length(cycles, answers)
+  List
+    .filled_by(cycles.size, i => i)
+    .filter(i => standing_of(cycles[i], answers, usual) == :queried)
+}
+
+type Spread = Int where 0 <= it <= 5
+
+// Six or more cycles within five days of one another, with as many confirmed as it takes for all
+// of them to count.
+fn steady_history(shortest: Int, spreads: [Spread]) -> List<Logged> {
+  var history = spreads.map(spread => Logged { length: shortest + spread })
+  while queried_positions(history).first() is some(i) { history[i].is_confirmed = true }
+  history
+}
+
+type Spreads = List<Spread> where 6 <= it.size <= 30
+type Oddities = List<(u8, u8)> where 1 <= it.size <= 2
+
+test "one or two short cycles get none of a steady diary queried, nor hide a doubled one" (
+  spreads: Spreads,
+  oddities: Oddities,
+  gap_at: u8,
+) {
+  for shortest in 15..=60 {
+    var history = steady_history(shortest, spreads)
+    for (position, extra) in oddities {
+      history.insert(position % (history.size + 1), Logged { length: 8 + extra % (shortest - 8) })
+    }
+
+    expect (shortest, queried_positions(history)) == (shortest, [])
+
+    gap = gap_at % (history.size + 1)
+    history.insert(gap, Logged { length: 2 * shortest + 10 })
+    expect (shortest, queried_positions(history)) == (shortest, [gap])
+  }
+}
