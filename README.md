@@ -22,7 +22,7 @@ The brief gives no numbers. These are the page's own choices, and no clinician h
 | | |
 |-|-|
 | A new period | Light, medium or heavy bleeding after seven days without any. Spotting is ignored. |
-| The usual length | The median of the latest six cycles that count, or 28 days if none does. Of two middle values, it takes the lower. |
+| The usual length | The median of the latest six cycles that count. See below for how to work it out. |
 | "About twice" | 1.7 times the usual length, or more. It's judged afresh as the usual length changes, until you answer. An answer lapses if either of its cycle's dates moves. |
 | A very short cycle | One of under 15 days is left out, unless you count it. |
 | The window | From the shortest to the longest of those six, with a day more on each side. It's three days for one cycle, and two for two. With none, it's 21 to 35 days. It leaves out the week after the last bleeding. |
@@ -30,13 +30,27 @@ The brief gives no numbers. These are the page's own choices, and no clinician h
 | What isn't scored | A period with no window given in advance, and a cycle that's queried or has a missed entry. A one-off that's left out of predictions is still scored. |
 | When a symptom begins | The median of its earliest day in the 14 before each of the latest 12 periods, or on their first day. It needs two periods, and days of the period before don't count. |
 
+### Working out the usual length
+
+Cross out the cycles that are left out: those you answered were a missed entry or a one-off, and unanswered ones of under 15 days. One of the rest *counts*, by a given length, if it's under 1.7 times that length or you've confirmed it.
+
+1. **Guess short, but pass over two odd months.** With six cycles or fewer left, guess 21 days. With more, list the latest twelve that are under 48 days or confirmed, and guess the third shortest, or the longest if there are fewer than three. If that's under 21, or there are none, guess 21.
+2. **Take the median** of the latest six cycles that count by the guess. Of two middle values take the lower, and if none counts take 28. That's the new guess. Repeat this step until the guess stays the same: that's the usual length.
+
+For 45, 48, 50, 49, 48, 50, 28, the list is 45 and 28, so the guess is 45. By that they all count, and the median of the latest six is 48. By 48 they all still count, so 48 days is usual.
+
+**The limit.** Lengths alone can't tell short cycles from missed entries, so the rule can be wrong either way.
+
+- It mostly errs by asking. In a diary of six cycles or fewer, one short cycle can get the long ones queried: in 22, 44, 44, both 44s are. So can three short cycles among those twelve. Confirming the long ones puts that right.
+- In a longer diary with at most two short cycles among those twelve, it takes the rest of the twelve as real without asking. So 22 and then six of 44 gives 44, and 28, 28, 35 and then four of 56 gives 56, even if those were all missed entries. But cycles of 48 days or more never vouch for each other: among 28s, any number of 56s stay queried until you answer.
+
 ## The rules, and what's proved
 
 The proofs are about the functions in site/src/rules, for calls that return.
 
 **Spotting alone never starts a new cycle.** It's proved that periods start on exactly the days of bleeding that follow a clear week, that every day of bleeding is in just one period, and that no period starts or ends on a day of spotting.
 
-**A cycle of about twice the usual length is queried before it affects predictions.** It's proved that an unanswered cycle is queried exactly when it's 1.7 times the usual length or more, and that the window is worked out from the latest period and from cycles that count, which a queried one doesn't. None of those cycles is twice their median unless you confirmed it. The median itself, the choice of the latest six, the window's exact ends and the fact that the search for the usual length ends are only tested.
+**A cycle of about twice the usual length is queried before it affects predictions.** It's proved that an unanswered cycle is queried exactly when it's 1.7 times the usual length or more, and that the window is worked out from the latest period and from cycles that count, which a queried one doesn't. None of those cycles is twice their median unless you confirmed it. The first guess, the median itself, the choice of the latest six, the window's exact ends and the fact that the search for the usual length ends are only tested. So is this: among six or more cycles that all count and are within five days of one another, one or two short ones get none of those queried.
 
 **Each past prediction is scored using only what had been logged by then.** Bleeding and answers are kept in a journal, each with the day it was entered. It's proved that a change made today leaves what was known on earlier days alone, that every cycle gets a row, that each window there comes from the entries made by some day before its period started, and that "in the window", "before" and "after" are true of it. It's only tested that a window is found when there was one, that it's the last one given for that period, that the journal is replayed correctly, and that the page gives each entry today's date.
 

@@ -13,6 +13,10 @@ pub const shortest_plausible = 15
 // How many of the latest cycles the usual length and the predictions go by.
 pub const recent_count = 6
 
+// In about a year of cycles, this many short ones are odd months, and any more are a pattern.
+const year_count = 12
+const odd_count = 2
+
 // The time from the first day of one period up to the first day of the next.
 pub data Cycle { start: Int, next_start: Int }
 
@@ -79,16 +83,28 @@ pub fn median_length(cycles: [Cycle]) -> Int {
   median(cycles.map(cycle => cycle.length())) else typical_length
 }
 
+// Starting short is what stops several doubled cycles from vouching for each other. But once there
+// are enough cycles to tell, the guess passes over the odd months, or they'd get the rest queried.
+fn first_guess(cycles: [Cycle], answers: Answers) -> Int {
+  standings = cycles.map(cycle => standing_of(cycle, answers, typical_length))
+  if standings.count(it => it is :counted | :queried) <= recent_count { return typical_shortest }
+
+  credible = cycles.filter(cycle => standing_of(cycle, answers, typical_length) == :counted)
+  lengths = credible.last_items(year_count).map(cycle => cycle.length()).sorted()
+  ordinary = lengths.first_items(odd_count + 1).last() else return typical_shortest
+  max(ordinary, typical_shortest)
+}
+
 // The usual length is the median of the recent cycles that count, and which ones count depends on
-// the usual length. So this starts from a short guess, and refines it until the two agree. Starting
-// short is what stops several doubled cycles from vouching for each other.
+// the usual length. So this refines a guess until the two agree. Several lengths may agree, and the
+// first guess decides which is found.
 //
 // The loop ends because a guess that has been raised is never come back to: a higher guess only
 // lets in cycles that are longer than the old one.
 pub fn usual_length(cycles: [Cycle], answers: Answers) -> Int {
   claim result == median_length(recent_counted(cycles, answers, result))
 
-  var guess = typical_shortest
+  var guess = first_guess(cycles, answers)
   loop {
     refined = median_length(recent_counted(cycles, answers, guess))
     if refined == guess { return guess }

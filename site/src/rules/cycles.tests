@@ -42,6 +42,32 @@ test "one short cycle doesn't make the ordinary ones look doubled" {
   expect lengths_that_are(:too_short, [28, 14, 15, 28]) == [14]
 }
 
+fn usual_of(lengths: [Int]) -> Int { usual_length(laid_end_to_end(lengths), Map()) }
+
+test "a short cycle is passed over only in a diary of seven that aren't left out" {
+  expect usual_of([22, 44, 44, 44, 44, 44]) == 22
+  expect usual_of([22, 44, 44, 44, 44, 44, 14]) == 22
+  expect usual_of([19, 19, 38, 38, 38, 38, 38]) == 38
+
+  cycles = laid_end_to_end([22, 44, 44, 44, 44, 44, 44])
+  expect usual_length(cycles, Map()) == 44
+  expect usual_length(cycles, Map.of(cycles[6..], it => (it, Answer.missed_entry))) == 22
+}
+
+test "three short cycles set the usual length only while they're among the latest twelve" {
+  expect usual_of(List.filled(3, 21) + List.filled(9, 38)) == 21
+  expect usual_of(List.filled(3, 21) + List.filled(10, 38)) == 38
+}
+
+test "several very short cycles don't get typical ones queried" {
+  expect usual_of(List.filled(4, 15) + List.filled(6, 30)) == 30
+}
+
+test "twice the typical length stays queried, however often it comes" {
+  lengths = List.filled(each(0..=8), 28) + List.filled(each(1..=20), 56)
+  expect usual_of(lengths) == 28
+}
+
 test "the usual length follows the latest six cycles" {
   cycles = laid_end_to_end([25, 25, 25, 25, 25, 30, 31, 32, 33])
   expect usual_length(cycles, Map()) == 30
