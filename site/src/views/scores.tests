@@ -1,5 +1,5 @@
 import test_tabs { css, open_tab, wait }
-import ../helpers { diary_with, open_with }
+import ../helpers { diary_of_cycles, diary_with, open_with }
 
 with test_tabs
 
@@ -51,4 +51,34 @@ test "a queried cycle is neither a hit nor a miss" {
   tab.click("Scorecard")
   expect tab.texts(css(".badge")) == ["Not scored: missed entry?", "In the window"]
   expect tab.texts(css(".stats dd")) == ["1 of 1", "15.0 days", "None"]
+}
+
+const long_then_short = [45, 48, 50, 49, 48, 50, 28, 28, 28, 28, 28, 28]
+
+test "long cycles keep their scores after shorter ones have become usual" {
+  tab = open_with(diary_of_cycles(long_then_short))
+  expect tab.texts(css(".window")) == ["Mar 9 – Mar 11"]
+  tab.click("Scorecard")
+  expect tab.texts(css("tbody tr"))[6..] == [
+    "Aug 26, 2026 Aug 20 – Aug 27 Jul 10 In the window",
+    "Jul 7, 2026 Jul 3 – Jul 10 May 23 In the window",
+    "May 20, 2026 May 15 – May 22 Apr 4 In the window",
+    "Apr 1, 2026 Mar 25 – Apr 1 Feb 13 In the window",
+    "Feb 10, 2026 Feb 4 – Feb 10 Dec 27 In the window",
+    "Dec 24, 2025 Nov 30 – Dec 14 Nov 12 10 days after",
+  ]
+  expect tab.texts(css(".stats dd")).first() == "10 of 12"
+}
+
+test "her answer that she missed an entry removes that one score" {
+  tab = open_with(diary_of_cycles(long_then_short))
+  tab.click("Scorecard")
+  var rows = tab.texts(css("tbody tr"))
+  tab.click("Cycles")
+  tab.click("Options for the cycle from Feb 10, 2026")
+  tab.click("I missed logging a period")
+  tab.click("Scorecard")
+  rows[9] = "Apr 1, 2026 Mar 25 – Apr 1 Feb 13 Not scored: missed entry"
+  expect tab.texts(css("tbody tr")) == rows
+  expect tab.texts(css(".stats dd")).first() == "9 of 11"
 }
