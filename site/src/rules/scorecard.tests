@@ -91,3 +91,35 @@ test "every scored window is one that was really showing before the start" (
     expect showing[prediction.as_of] == prediction.window
   }
 }
+
+// Some cycles of one length. Their periods are logged as they come, or all on the day of the last.
+data Stretch { length: Int, count: Int, is_logged_late: Bool }
+  where 8 <= length <= 100 and 1 <= count <= 6
+
+type Stretches = List<Stretch> where it.size <= 5
+
+test "later periods change a row only if its cycle was queried when it ended" (
+  stretches: Stretches,
+) {
+  var log = kept_promptly([0]), start = 0
+  var first_rows = List<Score>()
+  for stretch in stretches {
+    last_start = start + stretch.count * stretch.length
+    for _ in 0..stretch.count {
+      start += stretch.length
+      log.record(:flow(start, :medium), if stretch.is_logged_late { last_start } else { start })
+      rows = score_all(log)
+      first_rows.push(rows[first_rows.size])
+
+      usual = usual_length(rows.map(row => row.cycle), Map())
+      for i, row in rows {
+        if i == rows.size - 1 or first_rows[i].outcome == :queried {
+          is_queried = standing_of(row.cycle, Map(), usual) == :queried
+          expect row.outcome.is_scored() == (row.prediction is not none and not is_queried)
+        } else {
+          expect row == first_rows[i]
+        }
+      }
+    }
+  }
+}
