@@ -27,7 +27,8 @@ The brief gives no numbers. These are the page's own choices, and no clinician h
 | A very short cycle | One of under 15 days is left out, unless you count it. |
 | The window | From the shortest to the longest of those six, with a day more on each side. It's three days for one cycle, and two for two. With none, it's 21 to 35 days. It leaves out the week after the last bleeding. |
 | "Logged by then" | Entered by the end of the day before the period started, by the device's clock. So periods that are filled in from memory improve the next window, but never an earlier one. |
-| What isn't scored | A period with no window given in advance, and a cycle that's queried or has a missed entry. A one-off that's left out of predictions is still scored. |
+| What isn't scored | A period with no window given in advance, a cycle that you say has a missed entry, and one that was queried when the period that ended it was logged, for as long as it's queried. Any other keeps its score whatever periods come later, even if the other screens now query it or it's a one-off. |
+| A corrected cycle | Moving either of its dates makes it a new cycle, which the scorecard judges as logged at that moment. Putting the date back restores its row. |
 | When a symptom begins | The median of its earliest day in the 14 before each of the latest 12 periods, or on their first day. It needs two periods, and days of the period before don't count. |
 
 ### Working out the usual length
@@ -52,7 +53,7 @@ The proofs are about the functions in site/src/rules, for calls that return.
 
 **A cycle of about twice the usual length is queried before it affects predictions.** It's proved that an unanswered cycle is queried exactly when it's 1.7 times the usual length or more, and that the window is worked out from the latest period and from cycles that count, which a queried one doesn't. None of those cycles is twice their median unless you confirmed it. The first guess, the median itself, the choice of the latest six, the window's exact ends and the fact that the search for the usual length ends are only tested. So is this: among six or more cycles that all count and are within five days of one another, one or two short ones get none of those queried.
 
-**Each past prediction is scored using only what had been logged by then.** Bleeding and answers are kept in a journal, each with the day it was entered. It's proved that a change made today leaves what was known on earlier days alone, that every cycle gets a row, that each window there comes from the entries made by some day before its period started, and that "in the window", "before" and "after" are true of it. It's only tested that a window is found when there was one, that it's the last one given for that period, that the journal is replayed correctly, and that the page gives each entry today's date.
+**Each past prediction is scored using only what had been logged by then.** Bleeding and answers are kept in a journal, each with the day it was entered. It's proved that a change made today leaves what was known on earlier days alone, that every cycle gets a row, that each window there comes from the entries made by some day before its period started, and that "in the window", "before" and "after" are true of it. It's also proved that a row with a window goes unscored exactly when you've said that you missed an entry, or its cycle was queried when it was logged and still is, and that no later entry changes whether it was queried then. Finding the entry that logged a cycle is only tested. It's also only tested that a window is found when there was one, that it's the last one given for that period, that the journal is replayed correctly, and that the page gives each entry today's date.
 
 **The diary stays on the device.** The compiler checks that the page's code makes no request and has no link or picture to load (package.stet). It's also proved, on Stet's experimental model of a page, that Erase and Restore run only after a yes.
 

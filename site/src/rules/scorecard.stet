@@ -3,7 +3,7 @@ import ./cycles { Cycle, Standing, cycles_between, standing_of, usual_length }
 import ./days { Span }
 import ./forecast { Forecast, predict }
 import ./journal { Entry, Journal, replay }
-import ./periods { find_periods }
+import ./periods { clear_days, find_periods }
 
 // A window as it stood at the end of the day `as_of`.
 pub data Prediction { as_of: Int, window: Span }
@@ -82,6 +82,39 @@ pub proof fn hindsight_changes_nothing(
   claim prediction_for(after, previous, start) == prediction_for(before, previous, start)
 }
 
+// Returns none if these entries don't have the cycle.
+fn standing_from(entries: [Entry], cycle: Cycle) -> Standing? {
+  facts = replay(entries)
+  measured = cycles_between(find_periods(facts.flows))
+  if not measured.has(cycle) { return none }
+  standing_of(cycle, facts.answers, usual_length(measured, facts.answers))
+}
+
+// A cycle's dates depend only on its own days, the clear week before them and the next start.
+fn bears_on(entry: Entry, cycle: Cycle) -> Bool {
+  entry.change is :flow(day, _) and cycle.start - clear_days <= day <= cycle.next_start
+}
+
+// Returns how the cycle stood after the entry that first gave it these dates, if any did. The end
+// of that day would be too late, since later periods may have been filled in on the same one.
+fn standing_when_logged(entries: [Entry], cycle: Cycle) -> Standing? {
+  earliest = try entries.find_where(it => it.change is :flow(day, _) and day == cycle.next_start)
+  for i in earliest..entries.size {
+    if not bears_on(entries[i], cycle) { continue }
+    if standing_from(entries[..=i], cycle) is some(standing) { return standing }
+  }
+
+  none
+}
+
+// Once a cycle has been logged, nothing that's logged after it changes how it stood then.
+pub proof fn first_standing_lasts(before: [Entry], after: [Entry], cycle: Cycle) {
+  require before.size <= after.size and identical(after[..before.size], before)
+  require standing_when_logged(before, cycle) is not none
+
+  claim standing_when_logged(after, cycle) == standing_when_logged(before, cycle)
+}
+
 fn judge(start: Int, prediction: Prediction?, standing: Standing) -> Outcome {
   claim result.is_scored() == (prediction is not none and standing is not :queried | :missed_entry)
 
@@ -115,6 +148,15 @@ pub fn score_all(log: Journal) -> List<Score> {
     }
   }
 
+  // A window goes unscored only if she says that she missed an entry, or if its cycle was queried
+  // when it was logged and still is.
+  claim every score in result {
+    now = standing_from(log.entries, score.cycle)
+    is_in_doubt = now == :queried and standing_when_logged(log.entries, score.cycle) == :queried
+    score.outcome.is_scored()
+      == (score.prediction is not none and now != :missed_entry and not is_in_doubt)
+  }
+
   facts = replay(log.entries)
   found = find_periods(facts.flows)
   measured = cycles_between(found)
@@ -123,7 +165,14 @@ pub fn score_all(log: Journal) -> List<Score> {
   var scores = List<Score>()
   for i, cycle in measured {
     prediction = prediction_for(log, found[i], cycle.next_start)
-    outcome = judge(cycle.next_start, prediction, standing_of(cycle, facts.answers, usual))
+
+    // A query that only hindsight raised doesn't take a score away.
+    var standing = standing_of(cycle, facts.answers, usual)
+    if standing == :queried and standing_when_logged(log.entries, cycle) != :queried {
+      standing = :counted
+    }
+
+    outcome = judge(cycle.next_start, prediction, standing)
     scores.push(Score { cycle, prediction, outcome })
   }
 

@@ -74,6 +74,33 @@ test "a first day that's later changed to spotting keeps its window" {
   expect windows(log) == [(21, 35), (53, 59)]
 }
 
+// The cycles are of 47 and 50 days, and then three of 28, by which the second looks doubled.
+fn shortened() -> Journal { kept_promptly([0, 47, 97, 125, 153, 181]) }
+
+test "a cycle whose dates are corrected is judged afresh, and Undo brings its score back" {
+  var log = shortened()
+  corrected: Day = each(46, 96)
+  log.record(:flow(corrected, :medium), 190)
+  expect outcomes(log)[1] == :queried
+  log.record(:flow(corrected, :dry), 190)
+  expect outcomes(log)[1] == :inside
+}
+
+test "a score comes back when she takes back the answer that removed it" {
+  var log = shortened()
+  cycle = Cycle { start: 47, next_start: 97 }
+  log.record(:answer(cycle, :missed_entry), 190)
+  expect outcomes(log)[1] == :missed_entry
+  log.record(:answer(cycle, none), 191)
+  expect outcomes(log)[1] == :inside
+}
+
+test "a cycle can get its dates when a day in the week before it is cleared" {
+  var log = kept_promptly([0, 7, 63])
+  log.record(:flow(0, :dry), 64)
+  expect outcomes(log) == [:queried]
+}
+
 test "every scored window is one that was really showing before the start" (
   steps: List<(u8, u8, Flow)>,
 ) {
@@ -122,4 +149,22 @@ test "later periods change a row only if its cycle was queried when it ended" (
       }
     }
   }
+}
+
+test "a cycle's first standing is the one that the page showed, however the days were edited" (
+  steps: List<(u8, Flow)>,
+) {
+  var log = Journal()
+  var first_shown = Map<Cycle, Standing>()
+  for (position, flow) in steps.first_items(40) {
+    // On so few days, a step often joins, splits or clears what's already there.
+    log.record(:flow(7 * Int(position % 24), flow), 200)
+    measured = cycles_between(find_periods(replay(log.entries).flows))
+    usual = usual_length(measured, Map())
+    for cycle in measured {
+      if not first_shown.has(cycle) { first_shown[cycle] = standing_of(cycle, Map(), usual) }
+    }
+  }
+
+  for cycle, standing in first_shown { expect standing_when_logged(log.entries, cycle) == standing }
 }
