@@ -15,9 +15,9 @@ It's written in Stet, whose pages are experimental, and has been tried only in C
     stet prove
     stet release        # writes a static site to site/dist, which works in any folder
 
-## Open questions
+## The page's rules
 
-The brief gives no numbers. These are the page's own choices, and no clinician has reviewed them.
+No clinician has reviewed these.
 
 | | |
 |-|-|
@@ -45,7 +45,7 @@ For 45, 48, 50, 49, 48, 50, 28, the list is 45 and 28, so the guess is 45. By th
 - It mostly errs by asking. In a diary of six cycles or fewer, one short cycle can get the long ones queried: in 22, 44, 44, both 44s are. So can three short cycles among those twelve. Confirming the long ones puts that right.
 - In a longer diary with at most two short cycles among those twelve, it takes the rest of the twelve as real without asking. So 22 and then six of 44 gives 44, and 28, 28, 35 and then four of 56 gives 56, even if those were all missed entries. But cycles of 48 days or more never vouch for each other: among 28s, any number of 56s stay queried until you answer.
 
-## The rules, and what's proved
+## What's proved
 
 The proofs are about the functions in site/src/rules, for calls that return.
 
@@ -63,6 +63,7 @@ The symptoms' order, the scorecard's totals, saving, backups and everything that
 
 - Neither the diary nor a backup is encrypted. Other pages on the same site could read the diary, so give it a site of its own.
 - Clearing the browser's data erases it, so download a backup now and then. Restoring one replaces the diary.
+- Past windows aren't stored. They're worked out again from the journal by the rules above, so one may differ from what an older version of the page showed.
 - A deleted note is gone, but a day of bleeding that you clear stays in the journal, for the scorecard, until you erase everything.
 
 ## The code
