@@ -43,7 +43,7 @@ For 45, 48, 50, 49, 48, 50, 28, the list is 45 and 28, so the guess is 45. By th
 **The limit.** Lengths alone can't tell short cycles from missed entries, so the rule can be wrong either way.
 
 - It mostly errs by asking. In a diary of six cycles or fewer, one short cycle can get the long ones queried: in 22, 44, 44, both 44s are. So can three short cycles among those twelve. Confirming the long ones puts that right.
-- In a longer diary with at most two short cycles among those twelve, it takes the rest of the twelve as real without asking. So 22 and then six of 44 gives 44, and 28, 28, 35 and then four of 56 gives 56, even if those were all missed entries. But cycles of 48 days or more never vouch for each other: among 28s, any number of 56s stay queried until you answer.
+- In a longer diary with at most two short cycles among those twelve, it can take the long ones as real without asking. So 22 and then six of 44 gives 44, and 28, 28, 35 and then four of 56 gives 56, even if those were all missed entries. But cycles of 48 days or more never vouch for each other: among 28s, any number of 56s stay queried until you answer.
 
 ## What's proved
 
