@@ -1,6 +1,6 @@
 // Measures the cycles, and decides which of them a prediction may learn from.
 import ./days { Span }
-import ./median { median }
+import ./median { is_median, median }
 
 // Most adults' cycles are about this long. These stand in until the diary has cycles of its own.
 pub const typical_shortest = 21
@@ -54,6 +54,9 @@ pub fn standing_of(cycle: Cycle, answers: Answers, usual: Int) -> Standing {
   claim (result == :counted)
     == (answers.get(cycle) == :real or (is_unanswered and not is_long and cycle.length() >= 15))
 
+  claim (result == :missed_entry) == (answers.get(cycle) == :missed_entry)
+  claim (result == :one_off) == (answers.get(cycle) == :one_off)
+
   match answers.get(cycle) {
     some(:missed_entry) => :missed_entry
     some(:one_off) => :one_off
@@ -64,8 +67,26 @@ pub fn standing_of(cycle: Cycle, answers: Answers, usual: Int) -> Standing {
   }
 }
 
+// These are the README's words, for claims to use. They have their own numbers and call none of the
+// code, so that one slip can't change both.
+pub spec fn length_of(cycle: Cycle) -> Int { cycle.next_start - cycle.start }
+
+spec fn counts_by(cycle: Cycle, answers: Answers, usual: Int) -> Bool {
+  if answers.has(cycle) { return answers[cycle] == :real }
+  length_of(cycle) >= 15 and 100 * length_of(cycle) < 170 * usual
+}
+
+pub spec fn counted_by(cycles: [Cycle], answers: Answers, usual: Int) -> [Cycle] {
+  cycles.filter(cycle => counts_by(cycle, answers, usual))
+}
+
+pub spec fn latest(count: Size, cycles: [Cycle]) -> [Cycle] {
+  cycles[max(cycles.size - count, 0)..]
+}
+
 // Returns the latest of the cycles that count, oldest first.
 pub fn recent_counted(cycles: [Cycle], answers: Answers, usual: Int) -> List<Cycle> {
+  claim result == latest(6, counted_by(cycles, answers, usual))
   claim every cycle in result {
     cycles.has(cycle) and standing_of(cycle, answers, usual) == :counted
   }
@@ -79,7 +100,13 @@ pub fn recent_counted(cycles: [Cycle], answers: Answers, usual: Int) -> List<Cyc
     .list()
 }
 
+pub spec fn is_median_length(length: Int, cycles: [Cycle]) -> Bool {
+  if cycles.is_empty() { length == 28 } else { is_median(length, cycles.map(length_of)) }
+}
+
 pub fn median_length(cycles: [Cycle]) -> Int {
+  claim is_median_length(result, cycles)
+
   median(cycles.map(cycle => cycle.length())) else typical_length
 }
 
@@ -103,6 +130,7 @@ fn first_guess(cycles: [Cycle], answers: Answers) -> Int {
 // lets in cycles that are longer than the old one.
 pub fn usual_length(cycles: [Cycle], answers: Answers) -> Int {
   claim result == median_length(recent_counted(cycles, answers, result))
+  claim is_median_length(result, latest(6, counted_by(cycles, answers, result)))
 
   var guess = first_guess(cycles, answers)
   loop {

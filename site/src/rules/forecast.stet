@@ -1,5 +1,8 @@
 // Predicts the days on which the next period is likely to start.
-import ./cycles { Answers, Cycle, cycles_between, median_length, recent_counted, usual_length }
+import ./cycles {
+  Answers, Cycle, counted_by, cycles_between, latest, length_of, median_length, recent_counted,
+  usual_length,
+}
 import ./days { Span }
 import ./periods { clear_days }
 
@@ -11,6 +14,18 @@ pub table margin(cycle_count: Int) -> Int {
   1    => 3
   2    => 2
   else => 1
+}
+
+// The page's rule for the window, with its numbers written out so that a slip in the code's shows.
+spec fn is_likely_start(day: Int, period: Span, basis: [Cycle]) -> Bool {
+  day > period.last + 7 and is_likely_length(day - period.first, basis)
+}
+
+spec fn is_likely_length(length: Int, basis: [Cycle]) -> Bool {
+  if basis.is_empty() { return 21 <= length <= 35 }
+  spare = max(4 - basis.size, 1)
+  (any cycle in basis { length_of(cycle) - spare <= length })
+    and any cycle in basis { length <= length_of(cycle) + spare }
 }
 
 // Returns the shortest and the longest that the next cycle is likely to be.
@@ -28,6 +43,9 @@ fn likely_lengths(basis: [Cycle]) -> (Int, Int) {
 // Returns none if the bleeding has gone on so long that no period could start on any likely day.
 fn window_after(period: Span, basis: [Cycle]) -> Span? {
   claim if result is some(window) { period.last + clear_days < window.first <= window.last }
+  claim every day: Int {
+    (result?.has(day) == true) == is_likely_start(day, period, basis)
+  }
 
   (shortest, longest) = likely_lengths(basis)
   first = max(period.first + shortest, period.last + clear_days + 1)
@@ -37,6 +55,15 @@ fn window_after(period: Span, basis: [Cycle]) -> Span? {
 }
 
 pub fn predict(periods: [Span], answers: Answers) -> Forecast? {
+  // Every likely day is in the window, and no other is. So there's a window if any day is likely.
+  claim if periods.last() is some(period) {
+    measured = cycles_between(periods)
+    recent = latest(6, counted_by(measured, answers, usual_length(measured, answers)))
+    (every day: Int {
+      (result?.window.has(day) == true) == is_likely_start(day, period, recent)
+    }) and if result is some(forecast) { forecast.basis == recent }
+  }
+
   // The window depends on nothing but the latest period and the cycles in its basis.
   claim if result is some(forecast) {
     periods.last() == forecast.after
