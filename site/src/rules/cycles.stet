@@ -2,6 +2,8 @@
 import ./days { Span }
 import ./median { is_median, median }
 
+part proofs/cycles
+
 // Most adults' cycles are about this long. These stand in until the diary has cycles of its own.
 pub const typical_shortest = 21
 pub const typical_length = 28
@@ -131,11 +133,27 @@ fn first_guess(cycles: [Cycle], answers: Answers) -> Int {
 pub fn usual_length(cycles: [Cycle], answers: Answers) -> Int {
   claim result == median_length(recent_counted(cycles, answers, result))
   claim is_median_length(result, latest(6, counted_by(cycles, answers, result)))
+  claim terminates
 
   var guess = first_guess(cycles, answers)
+
+  // This is the last guess that was raised, and starts below every Int.
+  spec var floor = Int.min_value() - 1
   loop {
-    refined = median_length(recent_counted(cycles, answers, guess))
+    invariant floor < guess
+    invariant floor < Int.min_value() or leads_above(floor, floor, cycles, answers)
+    decreases (Int.max_value() - floor, guess - floor)
+
+    recent = recent_counted(cycles, answers, guess)
+    refined = median_length(recent)
     if refined == guess { return guess }
+    proof {
+      median_is_above(guess, refined, recent)
+      median_is_above(floor, refined, recent)
+      raised_guess_is_a_floor(floor, guess, cycles, answers)
+    }
+
+    spec floor = if refined > guess { guess } else { floor }
     guess = refined
   }
 }
