@@ -73,6 +73,10 @@ pub fn standing_of(cycle: Cycle, answers: Answers, usual: Int) -> Standing {
 // code, so that one slip can't change both.
 pub spec fn length_of(cycle: Cycle) -> Int { cycle.next_start - cycle.start }
 
+spec fn is_left_in(cycle: Cycle, answers: Answers) -> Bool {
+  if answers.has(cycle) { answers[cycle] == :real } else { length_of(cycle) >= 15 }
+}
+
 spec fn counts_by(cycle: Cycle, answers: Answers, usual: Int) -> Bool {
   if answers.has(cycle) { return answers[cycle] == :real }
   length_of(cycle) >= 15 and 100 * length_of(cycle) < 170 * usual
@@ -115,13 +119,39 @@ pub fn median_length(cycles: [Cycle]) -> Int {
 // Starting short is what stops several doubled cycles from vouching for each other. But once there
 // are enough cycles to tell, the guess passes over the odd months, or they'd get the rest queried.
 fn first_guess(cycles: [Cycle], answers: Answers) -> Int {
+  spec listed = latest(12, counted_by(cycles, answers, 28)).map(length_of)
+  claim if cycles.count(cycle => is_left_in(cycle, answers)) <= 6 or listed.is_empty() {
+    result == 21
+  } else {
+    result >= 21 and listed.count(length => length <= result) >= min(listed.size, 3)
+  }
+
+  claim result == 21 or (listed.has(result) and listed.count(length => length < result) < 3)
+
   standings = cycles.map(cycle => standing_of(cycle, answers, typical_length))
   if standings.count(it => it is :counted | :queried) <= recent_count { return typical_shortest }
 
   credible = cycles.filter(cycle => standing_of(cycle, answers, typical_length) == :counted)
   lengths = credible.last_items(year_count).map(cycle => cycle.length()).sorted()
   ordinary = lengths.first_items(odd_count + 1).last() else return typical_shortest
+  prove identical(credible, counted_by(cycles, answers, 28))
+  prove is_permutation(lengths, listed)
+  proof rank_in_sorted(lengths, min(lengths.size, 3) - 1, max(ordinary, 21))
   max(ordinary, typical_shortest)
+}
+
+// Whether every cycle that's longer than `limit` is about twice as long, and isn't confirmed.
+spec fn has_gap_above(limit: Int, cycles: [Cycle], answers: Answers) -> Bool {
+  every cycle in cycles {
+    length_of(cycle) <= limit
+      or (100 * length_of(cycle) >= 170 * limit and answers.get(cycle) != :real)
+  }
+}
+
+spec fn stays_below_gaps(usual: Int, cycles: [Cycle], answers: Answers) -> Bool {
+  every limit: Int {
+    if limit >= 28 and has_gap_above(limit, cycles, answers) { usual <= limit }
+  }
 }
 
 // The usual length is the median of the recent cycles that count, and which ones count depends on
@@ -135,11 +165,15 @@ pub fn usual_length(cycles: [Cycle], answers: Answers) -> Int {
   claim is_median_length(result, latest(6, counted_by(cycles, answers, result)))
   claim terminates
 
+  // Doubled cycles never vouch for each other, however many there are.
+  claim stays_below_gaps(result, cycles, answers)
+
   var guess = first_guess(cycles, answers)
 
   // This is the last guess that was raised, and starts below every Int.
   spec var floor = Int.min_value() - 1
   loop {
+    invariant stays_below_gaps(guess, cycles, answers)
     invariant floor < guess
     invariant floor < Int.min_value() or leads_above(floor, floor, cycles, answers)
     decreases (Int.max_value() - floor, guess - floor)

@@ -1,3 +1,5 @@
+import random
+
 fn laid_end_to_end(lengths: [Int]) -> List<Cycle> {
   List.filled_by(lengths.size, i => Cycle {
     start: lengths[..i].sum(),
@@ -142,5 +144,39 @@ test "one or two short cycles get none of a steady diary queried, nor hide a dou
     gap = gap_at % (history.size + 1)
     history.insert(gap, Logged { length: 2 * shortest + 10 })
     expect (shortest, queried_positions(history)) == (shortest, [gap])
+  }
+}
+
+// The two steps that the README gives for working it out by hand.
+fn usual_by_hand(history: [(Int, Answer?)]) -> Int {
+  left = history.filter(((length, answer)) => answer == :real or (answer is none and length >= 15))
+  var guess = 21
+  if left.size > 6 {
+    listed = left.filter(((length, answer)) => length < 48 or answer == :real).last_items(12)
+    for length in listed.map(it => it.0).sorted().first_items(3) { guess = max(guess, length) }
+  }
+
+  loop {
+    counting = left.filter(((length, answer)) => 10 * length < 17 * guess or answer == :real)
+    lengths = counting.last_items(6).map(it => it.0).sorted()
+    next = if lengths.is_empty() { 28 } else { lengths[(lengths.size - 1) / 2] }
+    if next == guess { return guess }
+    guess = next
+  }
+}
+
+test "the usual length is the one that she'd work out by hand" (seed: u32) {
+  var rng = random.new(seed)
+  var history = List<(Int, Answer?)>()
+  for _ in 0..30 {
+    // Most cycles go unanswered.
+    history.push((8 + rng.below(80), Answer.all.get(rng.below(16))))
+    cycles = laid_end_to_end(history.map(it => it.0))
+    var answers = Answers()
+    for i, cycle in cycles {
+      if history[i].1 is some(answer) { answers[cycle] = answer }
+    }
+
+    expect (history, usual_length(cycles, answers)) == (history, usual_by_hand(history))
   }
 }

@@ -1,5 +1,11 @@
-// Why the search for the usual length ends.
+// Lemmas for the first guess at the usual length, and for why the search from it ends.
 part of cycles
+
+proof fn rank_in_sorted(lengths: [Int], at: Int, limit: Int) {
+  require lengths.is_sorted() and 0 <= at < lengths.size and lengths[at] <= limit
+  claim lengths.count(length => length <= limit) > at
+  claim lengths.count(length => length < lengths[at]) <= at
+}
 
 spec fn count_up_to(limit: Int, cycles: [Cycle]) -> Int {
   cycles.count(cycle => length_of(cycle) <= limit)
