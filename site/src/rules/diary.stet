@@ -3,7 +3,7 @@ import json { Json }
 import unicode
 import ./cycles { Answer, Cycle }
 import ./days { Day }
-import ./journal { Facts, Journal, replay }
+import ./journal { Entry, Facts, Journal, replay }
 import ./periods { Flow }
 
 pub const common_symptoms: List<Text> = [
@@ -14,11 +14,25 @@ pub data Note { symptoms: List<Text> = [], text: Text = "" }
 
 // No prediction depends on the notes, so they stay out of the journal, and a deleted one is gone.
 pub type Diary { pub readonly journal: Journal, pub readonly notes: Map<Day, Note> }
+  // Only these two add to the journal, so no other change can move a window or a score.
+  claim every method except [set_flow, set_answer] { identical(@journal, old @journal) }
+
 pub Diary is Json
 
 pub fn Diary.new() -> Diary { Diary { journal: Journal(), notes: Map() } }
 
-pub fn Diary.facts(self) -> Facts { replay(@journal.entries) }
+spec fn Diary.last_flow(self, day: Day) -> Flow { journal.last_flow(@journal.entries, day) }
+
+spec fn Diary.last_answer(self, cycle: Cycle) -> Answer? {
+  journal.last_answer(@journal.entries, cycle)
+}
+
+pub fn Diary.facts(self) -> Facts {
+  claim every day: Day { result.flow_on(day) == @last_flow(day) }
+  claim every cycle: Cycle { result.answers.get(cycle) == @last_answer(cycle) }
+
+  replay(@journal.entries)
+}
 
 spec fn have_same_past(a: Diary, b: Diary, today: Day) -> Bool {
   every day: Int {
@@ -26,10 +40,20 @@ spec fn have_same_past(a: Diary, b: Diary, today: Day) -> Bool {
   }
 }
 
+spec fn adds_just(entry: Entry, before: Diary, after: Diary) -> Bool {
+  after.journal.entries == before.journal.entries + [entry] and identical(after.notes, before.notes)
+}
+
 // A day that hasn't come yet is left alone.
 pub fn Diary.set_flow(edit self, day: Day, flow: Flow, today: Day) {
   claim have_same_past(self, old self, today)
-  claim if day > today { identical(self, old self) }
+  claim if day > today { identical(self, old self) } else { @last_flow(day) == flow }
+  claim every other: Day {
+    other == day or @last_flow(other) == (old self).last_flow(other)
+  }
+
+  claim identical(self, old self)
+    or adds_just(Entry { logged_on: today, change: :flow(day, flow) }, old self, self)
 
   if day > today or @facts().flow_on(day) == flow { return }
   @journal.record(:flow(day, flow), today)
@@ -37,6 +61,13 @@ pub fn Diary.set_flow(edit self, day: Day, flow: Flow, today: Day) {
 
 pub fn Diary.set_answer(edit self, cycle: Cycle, answer: Answer?, today: Day) {
   claim have_same_past(self, old self, today)
+  claim @last_answer(cycle) == answer
+  claim every other: Cycle {
+    other == cycle or @last_answer(other) == (old self).last_answer(other)
+  }
+
+  claim identical(self, old self)
+    or adds_just(Entry { logged_on: today, change: :answer(cycle, answer) }, old self, self)
 
   if @facts().answers.get(cycle) == answer { return }
   @journal.record(:answer(cycle, answer), today)

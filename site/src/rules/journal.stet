@@ -26,8 +26,14 @@ pub fn Journal.record(edit self, change: Change, today: Day) {
   @entries.push(Entry { logged_on: today, change })
 }
 
+pub spec fn made_by(entries: [Entry], day: Int) -> [Entry] {
+  entries.filter(entry => entry.logged_on <= day)
+}
+
 // Returns the entries that had been made by the end of `day`.
 pub fn Journal.logged_by(self, day: Int) -> List<Entry> {
+  claim result == made_by(@entries, day)
+
   @entries.filter(entry => entry.logged_on <= day)
 }
 
@@ -36,7 +42,23 @@ pub data Facts { flows: Flows = Map(), answers: Answers = Map() }
 
 pub fn Facts.flow_on(self, day: Day) -> Flow { @flows.get(day) else :dry }
 
+// A day has the flow that its latest entry gave it.
+pub spec fn last_flow(entries: [Entry], day: Int) -> Flow {
+  newest = entries.last() else return :dry
+  if newest.change is :flow(marked, flow) and marked == day { return flow }
+  last_flow(entries[..entries.size - 1], day)
+}
+
+pub spec fn last_answer(entries: [Entry], cycle: Cycle) -> Answer? {
+  newest = try entries.last()
+  if newest.change is :answer(answered, answer) and answered == cycle { return answer }
+  last_answer(entries[..entries.size - 1], cycle)
+}
+
 pub fn replay(entries: [Entry]) -> Facts {
+  claim every day: Day { result.flow_on(day) == last_flow(entries, day) }
+  claim every cycle: Cycle { result.answers.get(cycle) == last_answer(entries, cycle) }
+
   var facts = Facts {}
   for entry in entries {
     match entry.change {
