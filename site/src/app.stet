@@ -2,6 +2,10 @@ import site
 import widgets/dialog
 import widgets/tabs
 import widgets/toasts
+import ./rules/diary { Diary }
+import ./rules/journal { Journal }
+import ./rules/sample
+import ./state/clock
 import ./state/cursor { Screen }
 import ./state/store
 import ./views/banners { Banners }
@@ -23,6 +27,11 @@ const config = site.Config {
 // The diary is never erased or replaced without a yes.
 claim before store.erase() { dialog.confirm returned true }
 claim before store.restore(_) { dialog.confirm returned true }
+
+// Apart from the sample's, each entry gets a date that its own event read from the device.
+claim before Diary.set_flow(_, _, _, today) { clock.read_date returned today }
+claim before Diary.set_answer(_, _, _, today) { clock.read_date returned today }
+claim never uses Journal.record except [Diary.set_flow, Diary.set_answer, sample.sample_diary]
 
 view Page() {
   <div class="page">

@@ -1,7 +1,5 @@
 import test_tabs { css, open_tab }
 import ./helpers { day, open_with }
-import ./rules/sample
-import ./rules/diary
 
 with test_tabs
 
@@ -41,7 +39,7 @@ test "clicking about at random breaks nothing" {
 
 test "thirty years of periods can still be added to and scored" {
   set_time_limit(120s)
-  var kept = diary.Diary()
+  var kept = Diary()
   for cycles_ago in reverse 1..=390 {
     start = day("2027-03-01") - 28 * cycles_ago
     for bled in start..start + 4 { kept.set_flow(bled, :medium, bled) }

@@ -19,7 +19,7 @@ pub type Diary { pub readonly journal: Journal, pub readonly notes: Map<Day, Not
 
 pub Diary is Json
 
-pub fn Diary.new() -> Diary { Diary { journal: Journal(), notes: Map() } }
+pub fn Diary.new(log: Journal = Journal()) -> Diary { Diary { journal: log, notes: Map() } }
 
 spec fn Diary.last_flow(self, day: Day) -> Flow { journal.last_flow(@journal.entries, day) }
 

@@ -1,6 +1,7 @@
 // A made-up year that ends today, to show what the page does before someone has logged her own.
 import ./days { Day }
 import ./diary { Diary }
+import ./journal { Journal }
 import ./periods { Flow }
 
 // The cycle of 57 days hides a period that wasn't logged. The last one hasn't ended yet.
@@ -19,20 +20,30 @@ table Habit | symptom: Str     | lead: Int | lasts: Int | skips_every: Int {
 }
 
 pub fn sample_diary(today: Day) -> Diary {
-  var kept = Diary()
   var start = today + days_left - lengths.sum()
+  var kept = Diary(log: journal_from(start))
   for number, length in lengths {
-    for offset, flow in flows[..4 + number % 2] {
-      kept.set_flow(start + offset, flow, start + offset)
-    }
-
-    if number % 4 == 3 { kept.set_flow(start + 15, :spotting, start + 15) }
     start += length
     add_symptoms(edit kept, number, start, today)
   }
 
   kept.set_text(today, "Slept badly. A walk helped.")
   kept
+}
+
+// Each day is logged as it comes.
+fn journal_from(first_start: Int) -> Journal {
+  var log = Journal(), start = first_start
+  for number, length in lengths {
+    for offset, flow in flows[..4 + number % 2] {
+      log.record(:flow(start + offset, flow), start + offset)
+    }
+
+    if number % 4 == 3 { log.record(:flow(start + 15, :spotting), start + 15) }
+    start += length
+  }
+
+  log
 }
 
 fn add_symptoms(edit kept: Diary, number: Int, next_start: Int, today: Day) {

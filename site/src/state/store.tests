@@ -15,3 +15,15 @@ test "a change to the past is dated today, even just after midnight" with test_t
   kept = json.decode<Diary>(tab.stored(:unsent, "diary") else "")
   expect kept.journal.entries.last()?.logged_on == day("2027-03-02")
 }
+
+test "an Undo just after midnight gets the new date, and not the tap's" with test_tabs {
+  tab = open_with(diary_with(["2026-11-16", "2026-12-15", "2027-02-10"]))
+  wait(15h - 3s)
+  tab.click(each("Feb 9, 2027", "It’s right: count it"))
+  wait(4s)
+  tab.click("Undo")
+
+  kept = json.decode<Diary>(tab.stored(:unsent, "diary") else "")
+  expect kept.journal.entries.last_items(2).map(entry => entry.logged_on)
+    == [day("2027-03-01"), day("2027-03-02")]
+}
