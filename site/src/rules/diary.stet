@@ -3,7 +3,7 @@ import json { Json }
 import unicode
 import ./cycles { Answer, Cycle }
 import ./days { Day }
-import ./journal { Entry, Facts, Journal, replay }
+import ./journal { Entry, Facts, Journal, has_none_in_advance, replay }
 import ./periods { Flow }
 
 pub const common_symptoms: List<Text> = [
@@ -16,6 +16,9 @@ pub data Note { symptoms: List<Text> = [], text: Text = "" }
 pub type Diary { pub readonly journal: Journal, pub readonly notes: Map<Day, Note> }
   // Only these two add to the journal, so no other change can move a window or a score.
   claim every method except [set_flow, set_answer] { identical(@journal, old @journal) }
+  claim every method {
+    if has_none_in_advance(old @journal.entries) { has_none_in_advance(@journal.entries) }
+  }
 
 pub Diary is Json
 

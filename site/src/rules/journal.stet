@@ -26,6 +26,13 @@ pub fn Journal.record(edit self, change: Change, today: Day) {
   @entries.push(Entry { logged_on: today, change })
 }
 
+// The page never logs bleeding in advance, and refuses a backup that has any.
+pub spec fn has_none_in_advance(entries: [Entry]) -> Bool {
+  every entry in entries {
+    not (entry.change is :flow(day, _) and day > entry.logged_on)
+  }
+}
+
 pub spec fn made_by(entries: [Entry], day: Int) -> [Entry] {
   entries.filter(entry => entry.logged_on <= day)
 }

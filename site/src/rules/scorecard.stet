@@ -2,8 +2,10 @@
 import ./cycles { Cycle, Standing, cycles_between, standing_of, usual_length }
 import ./days { Span }
 import ./forecast { Forecast, predict }
-import ./journal { Entry, Journal, replay }
+import ./journal { Entry, Journal, has_none_in_advance, last_flow, made_by, replay }
 import ./periods { clear_days, find_periods }
+
+part proofs/scorecard
 
 // A window as it stood at the end of the day `as_of`.
 pub data Prediction { as_of: Int, window: Span }
@@ -21,8 +23,18 @@ pub fn Outcome.is_scored(self) -> Bool { self is :inside | :early(_) | :late(_) 
 pub data Score { cycle: Cycle, prediction: Prediction?, outcome: Outcome }
 
 fn forecast_from(entries: [Entry]) -> Forecast? {
+  claim result == predict(find_periods(replay(entries).flows), replay(entries).answers)
+  claim if result is some(shown) { last_flow(entries, shown.after.last).is_bleeding }
+
   facts = replay(entries)
   predict(find_periods(facts.flows), facts.answers)
+}
+
+// The window that the page showed at the end of `day`, if it was for the period after `previous`.
+spec fn window_on(entries: [Entry], day: Int, previous: Span) -> Span? {
+  shown = try forecast_from(made_by(entries, day))
+  if shown.after.last < previous.first or shown.after.first > previous.last { return none }
+  shown.window
 }
 
 // Returns the last window that these entries gave for the period after `previous`. That's usually
@@ -32,6 +44,17 @@ fn last_prediction(known: [Entry], previous: Span) -> Prediction? {
     (any entry in known { entry.logged_on == prediction.as_of })
       and forecast_from(known.filter(entry => entry.logged_on <= prediction.as_of))?.window
         == prediction.window
+  }
+
+  claim if result is some(prediction) {
+    window_on(known, prediction.as_of, previous) == prediction.window
+  }
+
+  claim every entry in known {
+    if entry.logged_on >= previous.first
+        and window_on(known, entry.logged_on, previous) is not none {
+      result is some(prediction) and entry.logged_on <= prediction.as_of
+    }
   }
 
   logging_days = known.map(entry => entry.logged_on).filter(day => day >= previous.first).sorted()
@@ -45,22 +68,40 @@ fn last_prediction(known: [Entry], previous: Span) -> Prediction? {
 
 fn prediction_for(log: Journal, previous: Span, start: Int) -> Prediction? {
   claim if result is some(prediction) { was_made_before(log, prediction, start) }
+  claim is_last_given(result, log.entries, previous, start)
 
-  prediction = try last_prediction(log.logged_by(start - 1), previous)
-  proof earlier_cutoff_decides(log.entries, prediction.as_of, start - 1)
+  prediction = last_prediction(log.logged_by(start - 1), previous)
+  proof if prediction is some(given) { earlier_cutoff_decides(log.entries, given.as_of, start - 1) }
+  prove every day: Int {
+    if day < start
+        and has_none_in_advance(log.entries)
+        and window_on(log.entries, day, previous) is not none {
+      prediction is some(given)
+        and (day <= given.as_of or window_on(log.entries, day, previous) == given.window)
+    }
+  } by {
+    window_dates_from_an_entry(log.entries, day, start - 1, previous)
+  }
+
   prediction
 }
 
-proof fn earlier_cutoff_decides(entries: [Entry], earlier: Int, later: Int) {
-  require earlier <= later
-  claim identical(
-    entries.filter(entry => entry.logged_on <= later).filter(entry => entry.logged_on <= earlier),
-    entries.filter(entry => entry.logged_on <= earlier),
-  )
-
-  if entries.size > 0 {
-    earlier_cutoff_decides(entries[..entries.size - 1], earlier, later)
-  }
+// There's a prediction if any day before `start` had a window. It was showing on its own day, and
+// no other took its place.
+spec fn is_last_given(
+  prediction: Prediction?,
+  entries: [Entry],
+  previous: Span,
+  start: Int,
+) -> Bool {
+  (if prediction is some(given) { window_on(entries, given.as_of, previous) == given.window })
+    and every day: Int {
+      if day < start
+          and has_none_in_advance(entries)
+          and window_on(entries, day, previous) is some(shown) {
+        prediction is some(given) and (day <= given.as_of or shown == given.window)
+      }
+    }
 }
 
 spec fn was_made_before(log: Journal, prediction: Prediction, start: Int) -> Bool {
@@ -137,6 +178,8 @@ spec fn is_truthful(outcome: Outcome, window: Span, start: Int) -> Bool {
 
 // Returns a score for each period but the first, oldest first.
 pub fn score_all(log: Journal) -> List<Score> {
+  claim terminates
+
   // No period is dropped, so a miss can't go unreported.
   claim result.map(score => score.cycle) == cycles_between(find_periods(replay(log.entries).flows))
   claim every score in result {
@@ -146,6 +189,13 @@ pub fn score_all(log: Journal) -> List<Score> {
     } else {
       not score.outcome.is_scored()
     }
+  }
+
+  // Each row has the last window that was given for its period, if one ever was.
+  claim every i, score in result {
+    previous = find_periods(replay(log.entries).flows).get(i)
+    previous is some(period)
+      and is_last_given(score.prediction, log.entries, period, score.cycle.next_start)
   }
 
   // A window goes unscored only if she says that she missed an entry, or if its cycle was queried
