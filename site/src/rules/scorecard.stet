@@ -3,7 +3,7 @@ import ./cycles { Cycle, Standing, cycles_between, standing_of, usual_length }
 import ./days { Span }
 import ./forecast { Forecast, predict }
 import ./journal { Entry, Journal, has_none_in_advance, last_flow, made_by, replay }
-import ./periods { clear_days, find_periods }
+import ./periods { Flows, are_apart, clear_days, find_periods }
 
 part proofs/scorecard
 
@@ -123,10 +123,33 @@ pub proof fn hindsight_changes_nothing(
   claim prediction_for(after, previous, start) == prediction_for(before, previous, start)
 }
 
+spec fn bled_on(entries: [Entry], day: Int) -> Bool {
+  last_flow(entries, day) is :light | :medium | :heavy
+}
+
+spec fn starts_on(entries: [Entry], day: Int) -> Bool {
+  bled_on(entries, day) and every other in day - 7..day { not bled_on(entries, other) }
+}
+
+spec fn has_cycle(entries: [Entry], cycle: Cycle) -> Bool {
+  cycle.start < cycle.next_start
+    and starts_on(entries, cycle.start)
+    and starts_on(entries, cycle.next_start)
+    and every day in cycle.start + 1..cycle.next_start { not starts_on(entries, day) }
+}
+
 // Returns none if these entries don't have the cycle.
 fn standing_from(entries: [Entry], cycle: Cycle) -> Standing? {
+  claim (result is not none) == has_cycle(entries, cycle)
+
   facts = replay(entries)
-  measured = cycles_between(find_periods(facts.flows))
+  found = find_periods(facts.flows)
+  measured = cycles_between(found)
+  proof {
+    periods_follow_the_entries(entries, facts.flows, found)
+    cycles_join_starts(entries, found, measured, cycle)
+  }
+
   if not measured.has(cycle) { return none }
   standing_of(cycle, facts.answers, usual_length(measured, facts.answers))
 }
@@ -136,11 +159,33 @@ fn bears_on(entry: Entry, cycle: Cycle) -> Bool {
   entry.change is :flow(day, _) and cycle.start - clear_days <= day <= cycle.next_start
 }
 
+// How many entries had been made when the cycle first had these dates.
+spec fn when_logged(entries: [Entry], cycle: Cycle) -> Int? {
+  claim if result is some(count) {
+    0 < count <= entries.size and has_cycle(entries[..count], cycle)
+  }
+
+  if entries.is_empty() { return none }
+  if when_logged(entries[..entries.size - 1], cycle) is some(count) { return count }
+  if has_cycle(entries, cycle) { entries.size } else { none }
+}
+
 // Returns how the cycle stood after the entry that first gave it these dates, if any did. The end
 // of that day would be too late, since later periods may have been filled in on the same one.
 fn standing_when_logged(entries: [Entry], cycle: Cycle) -> Standing? {
+  claim (result is none) == (when_logged(entries, cycle) is none)
+  claim if when_logged(entries, cycle) is some(count) {
+    result == standing_from(entries[..count], cycle)
+  }
+
+  proof needs_its_last_day(entries, cycle)
   earliest = try entries.find_where(it => it.change is :flow(day, _) and day == cycle.next_start)
+  proof needs_its_last_day(entries[..earliest], cycle)
   for i in earliest..entries.size {
+    invariant when_logged(entries[..i], cycle) is none
+
+    proof other_entries_add_no_cycle(entries[..=i], cycle)
+    proof logging_lasts(entries, i + 1, cycle)
     if not bears_on(entries[i], cycle) { continue }
     if standing_from(entries[..=i], cycle) is some(standing) { return standing }
   }
@@ -154,6 +199,8 @@ pub proof fn first_standing_lasts(before: [Entry], after: [Entry], cycle: Cycle)
   require standing_when_logged(before, cycle) is not none
 
   claim standing_when_logged(after, cycle) == standing_when_logged(before, cycle)
+
+  logging_lasts(after, before.size, cycle)
 }
 
 fn judge(start: Int, prediction: Prediction?, standing: Standing) -> Outcome {

@@ -52,3 +52,69 @@ proof fn window_dates_from_an_entry(entries: [Entry], day: Int, cutoff: Int, pre
     prove any entry in made_by(entries, cutoff) { entry.logged_on == logged_on }
   }
 }
+
+// What `find_periods` claims, in terms of the entries that the flows came from.
+spec fn are_periods_of(entries: [Entry], found: [Span]) -> Bool {
+  are_apart(found)
+    and (every period in found {
+      starts_on(entries, period.first) and bled_on(entries, period.last)
+    })
+    and (every day: Int {
+      if starts_on(entries, day) {
+        any period in found { period.first == day }
+      }
+    })
+    and every day: Int {
+      if bled_on(entries, day) {
+        any period in found { period.first <= day <= period.last }
+      }
+    }
+}
+
+proof fn periods_follow_the_entries(entries: [Entry], flows: Flows, found: [Span]) {
+  require every day: days.Day { (flows.get(day) else :dry) == last_flow(entries, day) }
+  require find_periods(flows) returns _ and identical(find_periods(flows), found)
+  claim are_periods_of(entries, found)
+
+  prove every day: Int {
+    if bled_on(entries, day) { flows.get(day) is some(flow) and flow.is_bleeding }
+  } by {
+    bleeding_has_an_entry(entries, day)
+  }
+}
+
+proof fn cycles_join_starts(entries: [Entry], found: [Span], measured: [Cycle], cycle: Cycle) {
+  require are_periods_of(entries, found)
+  require measured.size == max(found.size - 1, 0)
+  require every i, it in measured {
+    it.start == found[i].first and it.next_start == found[i + 1].first
+  }
+
+  claim measured.has(cycle) == has_cycle(entries, cycle)
+}
+
+proof fn needs_its_last_day(entries: [Entry], cycle: Cycle) {
+  claim if when_logged(entries, cycle) is not none {
+    any entry in entries { entry.change is :flow(day, _) and day == cycle.next_start }
+  }
+
+  if when_logged(entries, cycle) is some(count) {
+    bleeding_has_an_entry(entries[..count], cycle.next_start)
+  }
+}
+
+proof fn other_entries_add_no_cycle(entries: [Entry], cycle: Cycle) {
+  require entries.size > 0
+  claim if has_cycle(entries, cycle) and not has_cycle(entries[..entries.size - 1], cycle) {
+    entries[entries.size - 1].change is :flow(day, _) and cycle.start - 7 <= day <= cycle.next_start
+  }
+}
+
+proof fn logging_lasts(entries: [Entry], count: Int, cycle: Cycle) {
+  require 0 <= count <= entries.size
+  claim if when_logged(entries[..count], cycle) is some(first) {
+    when_logged(entries, cycle) == first
+  }
+
+  if count < entries.size { logging_lasts(entries[..entries.size - 1], count, cycle) }
+}
