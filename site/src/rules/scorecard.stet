@@ -2,7 +2,7 @@
 import ./cycles { Cycle, Standing, cycles_between, standing_of, usual_length }
 import ./days { Span }
 import ./forecast { Forecast, predict }
-import ./journal { Entry, Journal, has_none_in_advance, last_flow, made_by, replay }
+import ./journal { Entry, Journal, has_none_in_advance, last_answer, last_flow, made_by, replay }
 import ./periods { Flows, are_apart, clear_days, find_periods }
 
 part proofs/scorecard
@@ -254,6 +254,13 @@ pub fn score_all(log: Journal) -> List<Score> {
       == (score.prediction is not none and now != :missed_entry and not is_in_doubt)
   }
 
+  // A row that isn't scored gives the true reason.
+  claim every score in result {
+    (score.outcome == :no_window) == (score.prediction is none)
+      and (score.outcome == :missed_entry)
+        == (score.prediction is not none and last_answer(log.entries, score.cycle) == :missed_entry)
+  }
+
   facts = replay(log.entries)
   found = find_periods(facts.flows)
   measured = cycles_between(found)
@@ -279,8 +286,40 @@ pub fn score_all(log: Journal) -> List<Score> {
 // A wide window is easy to hit, so its width is reported beside the hits.
 pub data Summary { scored: Int, inside: Int, average_width: F64, furthest_miss: Int }
 
+spec fn missed_by(score: Score) -> Int? {
+  match score.outcome {
+    :inside => 0
+    :early(gap) | :late(gap) => gap
+    else => none
+  }
+}
+
+spec fn scored_width(score: Score) -> Int {
+  window = score.prediction?.window else return 0
+  if missed_by(score) is none { 0 } else { window.last - window.first + 1 }
+}
+
 // Returns none if nothing has been scored.
 pub fn summarize(scores: [Score]) -> Summary? {
+  spec hits = scores.count(score => score.outcome == :inside)
+  spec missed = scores.count(score => score.outcome is :early(_) | :late(_))
+  claim (result is none) == (hits + missed == 0)
+  claim if result is some(summary) { summary.inside == hits and summary.scored == hits + missed }
+  claim if result is some(summary) {
+    (any score in scores { missed_by(score) == summary.furthest_miss }) and every score in scores {
+      if missed_by(score) is some(gap) { gap <= summary.furthest_miss }
+    }
+  }
+
+  // `score_all` claims that a row with no window isn't scored.
+  claim if result is some(summary)
+      and every score in scores { score.prediction is not none or missed_by(score) is none } {
+    any total: Int {
+      total == scores.sum(scored_width)
+        and identical(summary.average_width, F64(total) / F64(summary.scored))
+    }
+  }
+
   scored = scores.filter(score => score.outcome.is_scored())
   misses = scored.map(score => match score.outcome {
     :early(gap) | :late(gap) => gap
@@ -289,6 +328,9 @@ pub fn summarize(scores: [Score]) -> Summary? {
 
   furthest_miss = try misses.max()
   widths = scored.filter_map(score => score.prediction?.window.length())
+  prove identical(scored, scores.filter(score => missed_by(score) is not none))
+  prove widths == scored.filter_map(width_of)
+  proof widths_add_up(scores)
 
   Summary {
     scored: scored.size,

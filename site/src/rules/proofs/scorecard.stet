@@ -1,4 +1,4 @@
-// Lemmas for why the scorecard's two searches may skip the entries that they do.
+// Lemmas for the scorecard. Most are about why its two searches may skip the entries that they do.
 part of scorecard
 
 proof fn earlier_cutoff_decides(entries: [Entry], earlier: Int, later: Int) {
@@ -117,4 +117,19 @@ proof fn logging_lasts(entries: [Entry], count: Int, cycle: Cycle) {
   }
 
   if count < entries.size { logging_lasts(entries[..entries.size - 1], count, cycle) }
+}
+
+spec fn width_of(score: Score) -> Int? {
+  window = try score.prediction?.window
+  window.last - window.first + 1
+}
+
+proof fn widths_add_up(scores: [Score]) {
+  spec scored = scores.filter(score => missed_by(score) is not none)
+  claim scored.filter_map(width_of).sum() == scores.sum(scored_width)
+  claim if every score in scores { score.prediction is not none or missed_by(score) is none } {
+    scored.filter_map(width_of).size == scored.size
+  }
+
+  if scores.size > 0 { widths_add_up(scores[..scores.size - 1]) }
 }
