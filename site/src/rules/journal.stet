@@ -77,3 +77,32 @@ pub fn replay(entries: [Entry]) -> Facts {
 
   facts
 }
+
+// Whether `longer` is `entries` with a day's flow put in at the position `at`.
+pub spec fn adds_a_flow(entries: [Entry], longer: [Entry], at: Int) -> Bool {
+  0 <= at <= entries.size
+    and longer.size == entries.size + 1
+    and identical(longer[..at], entries[..at])
+    and identical(longer[at + 1..], entries[at..])
+    and longer[at].change is :flow(_, _)
+}
+
+pub proof fn flows_leave_the_answers(entries: [Entry], longer: [Entry], at: Int) {
+  require adds_a_flow(entries, longer, at)
+  require replay(entries) returns _ and replay(longer) returns _
+  claim identical(replay(entries).answers, replay(longer).answers)
+
+  prove every count in 0..at + 1 {
+    identical(
+      replay.given(entries).after(count).facts.answers,
+      replay.given(longer).after(count).facts.answers,
+    )
+  }
+
+  prove every count in at..entries.size + 1 {
+    identical(
+      replay.given(entries).after(count).facts.answers,
+      replay.given(longer).after(count + 1).facts.answers,
+    )
+  }
+}

@@ -2,10 +2,15 @@
 import ./cycles { Cycle, Standing, cycles_between, standing_of, usual_length }
 import ./days { Span }
 import ./forecast { Forecast, predict }
-import ./journal { Entry, Journal, has_none_in_advance, last_answer, last_flow, made_by, replay }
+import ./journal {
+  Entry, Journal, adds_a_flow, flows_leave_the_answers, has_none_in_advance, last_answer, last_flow,
+  made_by, replay,
+}
 import ./periods { Flows, are_apart, clear_days, find_periods }
 
+part spotting
 part proofs/scorecard
+part proofs/spotting
 
 // A window as it stood at the end of the day `as_of`.
 pub data Prediction { as_of: Int, window: Span }
