@@ -168,3 +168,20 @@ test "a cycle's first standing is the one that the page showed, however the days
 
   for cycle, standing in first_shown { expect standing_when_logged(log.entries, cycle) == standing }
 }
+
+test "spotting that's logged along the way changes no window and no result" (
+  steps: List<(u8, u8, Flow)>,
+) {
+  var plain = Journal(), spotted = Journal(), today = 100
+  for (days_later, days_back, flow) in steps.first_items(40) {
+    today += days_later % 40
+    day: Day = today - days_back % 10
+    spotted.record(:flow(day, flow), today)
+    if flow != :spotting or replay(plain.entries).flow_on(day).is_bleeding {
+      plain.record(:flow(day, flow), today)
+    }
+  }
+
+  expect forecast_from(spotted.entries) == forecast_from(plain.entries)
+  expect windows(spotted) == windows(plain) and outcomes(spotted) == outcomes(plain)
+}
