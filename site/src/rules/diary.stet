@@ -96,6 +96,10 @@ pub fn Diary.set_symptom(edit self, day: Day, typed: Str, is_present: Bool) {
 
 // Returns the symptoms that she has named herself, in order.
 pub fn Diary.own_symptoms(self) -> List<Text> {
+  claim every _, note in @notes {
+    every name in note.symptoms { common_symptoms.has(name) or result.has(name) }
+  }
+
   var names = List<Text>()
   for _, note in @notes {
     for name in note.symptoms {
