@@ -191,3 +191,14 @@ pub fn usual_length(cycles: [Cycle], answers: Answers) -> Int {
     guess = refined
   }
 }
+
+// Returns the median length of the periods that began these cycles. That leaves out the latest
+// period, which may not be over.
+pub fn usual_period(periods: [Span], recent: [Cycle]) -> Int? {
+  spec theirs = periods.filter(period => any cycle in recent { cycle.start == period.first })
+  claim (result is none) == theirs.is_empty()
+  claim if result is some(usual) { is_median(usual, theirs.map(it => it.last - it.first + 1)) }
+
+  their_periods = periods.filter(period => recent.any(cycle => cycle.start == period.first))
+  median(their_periods.map(period => period.length()))
+}

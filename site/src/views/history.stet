@@ -5,9 +5,8 @@ import locale
 import time { Date }
 import extra/data_table
 import widgets/menus
-import ../rules/cycles { Answer, Cycle, Standing, recent_counted }
+import ../rules/cycles { Answer, Cycle, Standing, recent_counted, usual_period }
 import ../rules/days { date_of }
-import ../rules/median { median }
 import ../state/store
 import ./calendar { focus_day }
 import ./queries { answer_label }
@@ -86,11 +85,9 @@ pub view History() {
 view Figures() {
   live recent = recent_counted(store.all_cycles, store.facts.answers, store.usual)
   live lengths = @recent.map(cycle => cycle.length())
-  live their_periods =
-    store.all_periods.filter(period => @recent.any(it => it.start == period.first))
 
   (some(shortest), some(longest)) = (@lengths.min(), @lengths.max()) else return
-  bleeding = median(@their_periods.map(period => period.length())) else return
+  bleeding = usual_period(store.all_periods, @recent) else return
 
   <dl class="stats">
     <div><dt>"Usual cycle"</dt><dd>{in_days(store.usual)}</dd></div>

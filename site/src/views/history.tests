@@ -39,6 +39,21 @@ test "the usual period leaves out the latest, which may not be over" {
   expect tab.texts(css(".stats dd")) == ["28 days", "28 days", "4 days"]
 }
 
+test "the figures come from the latest six cycles that count, and from their periods" {
+  // Each pair is a cycle's length and its period's. The first is too old and the 57 is queried, and
+  // either one would make the usual period 6 days. So would the latest, or the mean.
+  history = [(33, 8), (26, 1), (28, 3), (57, 8), (29, 11), (30, 2), (27, 6), (31, 13), (0, 8)]
+  var kept = diary_with([])
+  for i, (_, bleeding) in history {
+    start = day("2027-02-10") - history[i..].sum(it => it.0)
+    for bled in start..start + bleeding { kept.set_flow(bled, :medium, bled) }
+  }
+
+  tab = open_with(kept)
+  tab.click("Cycles")
+  expect tab.texts(css(".stats dd")) == ["28 days", "26 to 31 days", "3 days"]
+}
+
 test "any cycle can be left out, and put back" {
   tab = open_history()
   tab.click("Options for the cycle from Sep 18, 2026")
