@@ -1,5 +1,5 @@
 import test_tabs { css, open_tab }
-import ./helpers { day, open_with }
+import ./helpers { day, diary_with, open_with }
 
 with test_tabs
 
@@ -18,6 +18,15 @@ test "nothing that's done in the sample reaches her own diary" {
   tab.click("Back to my diary")
   expect tab.is_visible("Begin with your last period") and tab.value("Note") == ""
   expect tab.stored(:unsent, "diary") is none and not tab.is_visible("Undo")
+}
+
+test "the diary opens without a network, and keeps what's logged there" {
+  tab = open_with(diary_with(["2027-01-13"]))
+  tab.set_network(:offline)
+  tab.reload()
+  tab.click("Feb 10, 2027, likely start")
+  tab.reload()
+  expect tab.texts(css(".window")) == ["Mar 7 – Mar 13"]
 }
 
 test "every screen fits a small phone, and none hints at fertile or safe days" {
