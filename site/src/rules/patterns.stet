@@ -102,7 +102,6 @@ fn pattern_of(symptom: Str, spans: [Span], kept: Diary) -> Pattern? {
   leads = spans.map(run_up => leads_in(run_up, symptom, kept))
   onsets = leads.filter_map(of_period => of_period.max())
   counts = List.filled_by(longest_lead + 1, lead => leads.count(of_period => of_period.has(lead)))
-  prove every i, run_up in spans { leads[i].max() == onset_in(run_up, symptom, kept) }
   proof onsets_agree(leads, spans, symptom, kept)
   prove every lead, count in counts {
     count == spans.count(run_up => comes_at(lead, symptom, run_up, kept))

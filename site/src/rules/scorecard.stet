@@ -150,11 +150,7 @@ fn standing_from(entries: [Entry], cycle: Cycle) -> Standing? {
   facts = replay(entries)
   found = find_periods(facts.flows)
   measured = cycles_between(found)
-  proof {
-    periods_follow_the_entries(entries, facts.flows, found)
-    cycles_join_starts(entries, found, measured, cycle)
-  }
-
+  proof periods_follow_the_entries(entries, facts.flows, found)
   if not measured.has(cycle) { return none }
   standing_of(cycle, facts.answers, usual_length(measured, facts.answers))
 }
@@ -185,7 +181,6 @@ fn standing_when_logged(entries: [Entry], cycle: Cycle) -> Standing? {
 
   proof needs_its_last_day(entries, cycle)
   earliest = try entries.find_where(it => it.change is :flow(day, _) and day == cycle.next_start)
-  proof needs_its_last_day(entries[..earliest], cycle)
   for i in earliest..entries.size {
     invariant when_logged(entries[..i], cycle) is none
 

@@ -38,8 +38,6 @@ proof fn latest_ends_with_newest(limit: Int, count: Size, older: [Cycle], newest
   require count > 0
   claim count_up_to(limit, latest(count, older + [newest]))
     == count_up_to(limit, latest(count - 1, older)) + Int(length_of(newest) <= limit)
-
-  prove identical(latest(count, older + [newest]), latest(count - 1, older) + [newest])
 }
 
 // A higher guess only lets in cycles that are longer than the lower one, and they push others out.
@@ -57,7 +55,6 @@ proof fn raising_adds_no_short_cycle(
 
   if fewer > 0 and cycles.last() is some(newest) {
     older = cycles[..cycles.size - 1]
-    prove identical(cycles, older + [newest])
     latest_ends_with_newest(low, more, counted_by(older, answers, low), newest)
     latest_ends_with_newest(low, fewer, counted_by(older, answers, high), newest)
     raising_adds_no_short_cycle(

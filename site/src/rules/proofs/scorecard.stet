@@ -48,8 +48,6 @@ proof fn window_dates_from_an_entry(entries: [Entry], day: Int, cutoff: Int, pre
     }
 
     earlier_cutoff_decides(entries, logged_on, cutoff)
-    prove identical(made_by(entries, logged_on), known)
-    prove any entry in made_by(entries, cutoff) { entry.logged_on == logged_on }
   }
 }
 
@@ -83,23 +81,9 @@ proof fn periods_follow_the_entries(entries: [Entry], flows: Flows, found: [Span
   }
 }
 
-proof fn cycles_join_starts(entries: [Entry], found: [Span], measured: [Cycle], cycle: Cycle) {
-  require are_periods_of(entries, found)
-  require measured.size == max(found.size - 1, 0)
-  require every i, it in measured {
-    it.start == found[i].first and it.next_start == found[i + 1].first
-  }
-
-  claim measured.has(cycle) == has_cycle(entries, cycle)
-}
-
 proof fn needs_its_last_day(entries: [Entry], cycle: Cycle) {
   claim if when_logged(entries, cycle) is not none {
     any entry in entries { entry.change is :flow(day, _) and day == cycle.next_start }
-  }
-
-  if when_logged(entries, cycle) is some(count) {
-    bleeding_has_an_entry(entries[..count], cycle.next_start)
   }
 }
 

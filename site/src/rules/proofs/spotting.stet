@@ -14,34 +14,7 @@ proof fn periods_are_unique(entries: [Entry], a: [Span], b: [Span]) {
   require are_periods_of(entries, a) and are_periods_of(entries, b)
   claim identical(a, b)
 
-  prove every period in a { b.has(period) } by { period_is_shared(entries, a, b, period) }
-  prove every period in b { a.has(period) } by { period_is_shared(entries, b, a, period) }
-
   same_members_sorted(a, b, (x, y) => x.first < y.first)
-}
-
-proof fn period_is_shared(entries: [Entry], a: [Span], b: [Span], period: Span) {
-  require are_periods_of(entries, a) and are_periods_of(entries, b) and a.has(period)
-  claim b.has(period)
-
-  if b.first_where(it => it.first == period.first) is some(twin) {
-    ends_no_later(entries, a, b, period, twin)
-    ends_no_later(entries, b, a, twin, period)
-  }
-}
-
-proof fn ends_no_later(entries: [Entry], a: [Span], b: [Span], period: Span, twin: Span) {
-  require are_periods_of(entries, a) and are_periods_of(entries, b)
-  require a.has(period) and b.has(twin) and period.first == twin.first
-  claim period.last <= twin.last
-
-  prove bled_on(entries, period.last)
-
-  if b.first_where(it => it.first <= period.last <= it.last) is some(holder) {
-    prove starts_on(entries, holder.first)
-    prove any other in a { other.first == holder.first }
-    prove holder.first <= period.first
-  }
 }
 
 proof fn same_periods_and_answers(plain: [Entry], spotted: [Entry], at: Int) {
@@ -83,12 +56,8 @@ proof fn cutoff_keeps_spotting(plain: [Entry], spotted: [Entry], at: Int, cutoff
     )
   }
 
-  prove identical(plain, plain[..at] + plain[at..])
   prove identical(spotted, plain[..at] + [spotted[at]] + plain[at..])
 
-  (earlier, later) = (made_by(plain[..at], cutoff), made_by(plain[at..], cutoff))
-  prove identical(made_by(plain, cutoff), earlier + later)
-  prove identical(made_by(spotted, cutoff), earlier + made_by([spotted[at]], cutoff) + later)
   if spotted[at].change is :flow(day, _) and spotted[at].logged_on <= cutoff {
     cutoff_keeps_flow(plain[..at], day, cutoff)
   }
@@ -151,7 +120,6 @@ proof fn same_logging_entry(plain: [Entry], spotted: [Entry], at: Int, cycle: Cy
 
   same_bleeding(plain, spotted, at)
   prove every day: Int { starts_on(plain, day) == starts_on(spotted, day) }
-  prove has_cycle(plain, cycle) == has_cycle(spotted, cycle)
   if at < plain.size {
     same_logging_entry(plain[..plain.size - 1], spotted[..plain.size], at, cycle)
   }
@@ -163,13 +131,12 @@ proof fn same_standings(plain: [Entry], spotted: [Entry], at: Int, cycle: Cycle)
   claim standing_from(plain, cycle) == standing_from(spotted, cycle)
   claim standing_when_logged(plain, cycle) == standing_when_logged(spotted, cycle)
 
+  // The cycle stands the same now, and stood the same after the entry that logged it.
   same_standing(plain[..plain.size], spotted[..spotted.size], at, cycle)
   same_logging_entry(plain, spotted, at, cycle)
   if when_logged(plain, cycle) is some(count) {
     if count > at {
       same_standing(plain[..count], spotted[..count + 1], at, cycle)
-    } else {
-      prove identical(plain[..count], spotted[..count])
     }
   }
 }
