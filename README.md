@@ -12,6 +12,7 @@ It's written in Stet, whose pages are experimental, and has been tried only in C
 
     stet run --watch    # serves it at http://127.0.0.1:8080, with Node 22.15 or later
     stet test           # some tests need Chromium
+    stet test --scripts # also opens the built site offline
     stet prove
     stet release        # writes a static site to site/dist, which works in any folder
 
@@ -27,6 +28,7 @@ No clinician has reviewed these.
 | A very short cycle | One of under 15 days is left out, unless you count it. |
 | The window | From the shortest to the longest of those six, with a day more on each side. It's three days for one cycle, and two for two. With none, it's 21 to 35 days. It leaves out the week after the last bleeding. |
 | "Logged by then" | Entered by the end of the day before the period started, by the device's clock. So periods that are filled in from memory improve the next window, but never an earlier one. |
+| The window that's scored | The last one for that period that a day ended with, even if long bleeding or a mistaken mark then took it away. |
 | What isn't scored | A period with no window given in advance, a cycle that you say has a missed entry, and one that was queried when the period that ended it was logged, for as long as it's queried. Any other keeps its score whatever periods come later, even if the other screens now query it or it's a one-off. |
 | A corrected cycle | Moving either of its dates makes it a new cycle, which the scorecard judges as logged at that moment. Putting the date back restores its row. |
 | When a symptom begins | The median of its earliest day in the 14 before each of the latest 12 periods, or on their first day. It needs two periods, and days of the period before don't count. |
@@ -47,17 +49,41 @@ For 45, 48, 50, 49, 48, 50, 28, the list is 45 and 28, so the guess is 45. By th
 
 ## What's proved
 
-The proofs are about the functions in site/src/rules, for calls that return.
+Most of the proofs are about the functions in site/src/rules, for calls that return. It's proved that the search for the usual length and the scoring always end, but not that nothing panics: indexes and sums are checked as the page runs.
 
-**Spotting alone never starts a new cycle.** It's proved that periods start on exactly the days of bleeding that follow a clear week, that every day of bleeding is in just one period, and that no period starts or ends on a day of spotting.
+**Spotting alone never starts a new cycle.**
 
-**A cycle of about twice the usual length is queried before it affects predictions.** It's proved that an unanswered cycle is queried exactly when it's 1.7 times the usual length or more, and that the window is worked out from the latest period and from cycles that count, which a queried one doesn't. None of those cycles is twice their median unless you confirmed it. The first guess, the median itself, the choice of the latest six, the window's exact ends and the fact that the search for the usual length ends are only tested. So is this: among six or more cycles that all count and are within five days of one another, one or two short ones get none of those queried.
+- Periods start on exactly the days of bleeding that follow a clear week. Every day of bleeding is in just one period, and no period starts or ends on a day of spotting.
+- Adding spotting leaves the next window alone, and each scorecard row's window and result, whatever is logged afterward. Only a row's "As it stood on" may move.
+- That's for a day that had no bleeding, since turning bleeding into spotting is a correction. For the scorecard, it also supposes that the device's clock hasn't gone back since that day was last edited.
 
-**Each past prediction is scored using only what had been logged by then.** Bleeding and answers are kept in a journal, each with the day it was entered. It's proved that a change made today leaves what was known on earlier days alone, that every cycle gets a row, that each window there comes from the entries made by some day before its period started, and that "in the window", "before" and "after" are true of it. It's also proved that a row with a window goes unscored exactly when you've said that you missed an entry, or its cycle was queried when it was logged and still is, and that no later entry changes whether it was queried then. Finding the entry that logged a cycle is only tested. It's also only tested that a window is found when there was one, that it's the last one given for that period, that the journal is replayed correctly, and that the page gives each entry today's date.
+**A cycle of about twice the usual length is queried before it affects predictions.**
 
-**The diary stays on the device.** The compiler checks that the page's code makes no request and has no link or picture to load (package.stet). It's also proved, on Stet's experimental model of a page, that Erase and Restore run only after a yes.
+- An unanswered cycle is queried exactly when it's 1.7 times the usual length or more, and a queried one doesn't count.
+- The window has exactly the days that the table above gives, from the latest period and the latest six cycles that count. There's a window whenever that leaves any day.
+- The usual length is the median of those six, and the first guess is the one in step 1. Several lengths may fit, and it's only tested that the search finds the one that step 2 leads to.
+- Doubled cycles don't vouch for each other. Take any length of 28 days or more: if every longer cycle is at least 1.7 times that long and unconfirmed, the usual length is no more than that.
+- It's only tested that among six or more cycles that all count and are within five days of one another, one or two short ones get none of those queried.
 
-The symptoms' order, the scorecard's totals, saving, backups and everything that's drawn are only tested. Opening offline was tried by hand.
+**What you log is what's kept.** Bleeding and answers go in a journal, each with the day it was entered.
+
+- Marking a day or answering a query makes that change and no other. A day that hasn't come can't be marked, and a backup that has one marked in advance is refused.
+- Each day and each cycle has what its latest entry gave it. Notes and symptoms leave the journal alone.
+- A change made today leaves what was known on earlier days alone.
+
+**Each past prediction is scored using only what had been logged by then.**
+
+- Every cycle gets a row, and its window comes from the entries made by some day before its period started.
+- If any such day ended with a window for that period, the row has the last of them. This and the proof that spotting leaves a row alone suppose that no day was marked in advance, which would take editing the browser's storage by hand.
+- "In the window", "before" and "after" are true of that window.
+- A row with a window goes unscored exactly when you've said that you missed an entry, or its cycle was queried when it was logged and still is, and it gives the right reason. "When it was logged" is just after the first entry that gave the cycle its dates, and no later entry changes how it stood then.
+- The hits, the number scored, the average width and the furthest miss are those of the scored rows.
+
+**The other figures.** The symptoms seen before two periods or more come first, by how early they begin and then by how often they came. Each one's beginning and counts are true to your notes, and none that came in those days is left out. "Usual period" is the median of the periods that began the cycles it's given. That the page gives it the latest six that count is only tested.
+
+**The page.** The compiler checks that its code makes no request and has no link or picture to load (package.stet). It's proved, on Stet's experimental model of a page, that Erase and Restore run only after a yes, and that each new entry outside the sample gets a date that its own tap read from the device. It's only tested that this is the local date, and that an Undo reads it again.
+
+**Only tested:** that each control makes the change that it names, that the page passes the rules the right values and draws their answers, editing notes, saving, and backups. So is opening offline: test/offline.mjs opens the built site again in Chromium after its server has stopped.
 
 ## What to know before you rely on it
 
@@ -68,7 +94,7 @@ The symptoms' order, the scorecard's totals, saving, backups and everything that
 
 ## The code
 
-In site/src, rules/ has plain functions and their claims, state/ has the saved diary, the date and what's open, and views/ has each part of the page with its styles and tests.
+In site/src, rules/ has plain functions and their claims, rules/proofs/ has the lemmas for those, state/ has the saved diary, the date and what's open, and views/ has each part of the page with its styles and tests.
 
 The page uses Stet's look, icons, tabs, dialog, toasts, menus, tooltips, MultiSelect, the file button from uploads, and data_table for all three tables. It leaves out two parts that might have fitted:
 
