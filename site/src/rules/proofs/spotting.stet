@@ -63,7 +63,12 @@ proof fn cutoff_keeps_spotting(plain: [Entry], spotted: [Entry], at: Int, cutoff
   }
 }
 
+// Every real list does. The prover can work out that a lemma needs this, but that takes it a
+// minute.
+spec fn fits_in_a_list(entries: [Entry]) -> Bool { entries.size <= 1 << 48 }
+
 proof fn same_windows(plain: [Entry], spotted: [Entry], at: Int) {
+  require fits_in_a_list(plain) and fits_in_a_list(spotted)
   require adds_spotting(plain, spotted, at) and is_dated_in_order(spotted[at], plain[..at])
   require every day: Int { forecast_from(made_by(plain, day)) returns _ }
   require every day: Int { forecast_from(made_by(spotted, day)) returns _ }
@@ -89,6 +94,7 @@ proof fn same_last_window(
   previous: Span,
   start: Int,
 ) {
+  require fits_in_a_list(plain) and fits_in_a_list(spotted)
   require has_none_in_advance(plain) and has_none_in_advance(spotted)
   require every day: Int {
     window_on(plain, day, previous) == window_on(spotted, day, previous)
