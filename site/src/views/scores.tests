@@ -1,4 +1,4 @@
-import test_tabs { css, open_tab, wait }
+import test_tabs { css, open_blank_tab, open_tab, wait }
 import ../helpers { diary_of_cycles, diary_with, open_with }
 
 with test_tabs
@@ -81,4 +81,16 @@ test "her answer that she missed an entry removes that one score" {
   rows[9] = "Apr 1, 2026 Mar 25 – Apr 1 Feb 13 Not scored: missed entry"
   expect tab.texts(css("tbody tr")) == rows
   expect tab.texts(css(".stats dd")).first() == "9 of 11"
+}
+
+test "an answer given after flying west into yesterday doesn't turn a miss into a hit" {
+  home = open_with(diary_with(["2026-10-02", "2026-10-30", "2026-12-25", "2027-01-22"]))
+  home.click("Heavy")
+
+  away = open_blank_tab()
+  away.set_time_zone("Pacific/Honolulu")
+  away.visit("/")
+  away.click("It’s right: count it")
+  away.click("Scorecard")
+  expect away.texts(css("tbody tr")).first() == "Mar 1, 2027 Feb 17 – Feb 21 Jan 25 8 days after"
 }
