@@ -114,7 +114,8 @@ spec fn was_made_before(log: Journal, prediction: Prediction, start: Int) -> Boo
     and forecast_from(log.logged_by(prediction.as_of))?.window == prediction.window
 }
 
-// Whatever is logged from the day that a period starts, its window stays as it was.
+// A period's window stays as it was, whatever is logged from the day that it starts. Once that day
+// has been marked, that's so whatever the device's clock says.
 pub proof fn hindsight_changes_nothing(
   before: Journal,
   after: Journal,
@@ -123,7 +124,7 @@ pub proof fn hindsight_changes_nothing(
   start: days.Day,
 ) {
   require after.entries == before.entries + added
-  require every entry in added { entry.logged_on >= start }
+  require bled_on(before.entries, start) or every entry in added { entry.logged_on >= start }
 
   claim prediction_for(after, previous, start) == prediction_for(before, previous, start)
 }

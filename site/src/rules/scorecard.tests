@@ -119,6 +119,22 @@ test "every scored window is one that was really showing before the start" (
   }
 }
 
+test "a row keeps its window while its periods stand, however the clock jumps" (
+  steps: List<(u8, u8, Flow)>,
+) {
+  var log = kept_promptly([60, 88, 120, 150])
+  var first_given = Map<(Span, Cycle), Prediction?>()
+  for (clock, days_back, flow) in steps.first_items(20) {
+    found = find_periods(replay(log.entries).flows)
+    for i, score in score_all(log) {
+      expect first_given.get_or_insert((found[i], score.cycle), score.prediction)
+        == score.prediction
+    }
+
+    log.record(:flow(Int(clock) - days_back % 70, flow), clock)
+  }
+}
+
 // Some cycles of one length. Their periods are logged as they come, or all on the day of the last.
 data Stretch { length: Int, count: Int, is_logged_late: Bool }
   where 8 <= length <= 100 and 1 <= count <= 6
