@@ -27,7 +27,7 @@ No clinician has reviewed these.
 | "About twice" | 1.7 times the usual length, or more. It's judged afresh as the usual length changes, until you answer. An answer lapses if either of its cycle's dates moves. |
 | A very short cycle | One of under 15 days is left out, unless you count it. |
 | The window | From the shortest to the longest of those six, with a day more on each side. It's three days for one cycle, and two for two. With none, it's 21 to 35 days. It leaves out the week after the last bleeding. |
-| "Logged by then" | Entered by the end of the day before the period started, by the device's clock. So periods that are filled in from memory improve the next window, but never an earlier one. |
+| "Logged by then" | Entered by the end of the day before the period started, by the device's clock, and before its first day was first marked, in case the clock has gone back. So periods that are filled in from memory improve the next window, but never an earlier one. |
 | The window that's scored | The last one for that period that a day ended with, even if long bleeding or a mistaken mark then took it away. |
 | What isn't scored | A period with no window given in advance, a cycle that you say has a missed entry, and one that was queried when the period that ended it was logged, for as long as it's queried. Any other keeps its score whatever periods come later, even if the other screens now query it or it's a one-off. |
 | A corrected cycle | Moving either of its dates makes it a new cycle, which the scorecard judges as logged at that moment. Putting the date back restores its row. |
@@ -74,7 +74,8 @@ Most of the proofs are about the functions in site/src/rules, for calls that ret
 **Each past prediction is scored using only what had been logged by then.**
 
 - Every cycle gets a row, and its window comes from the entries made by some day before its period started.
-- If any such day ended with a window for that period, the row has the last of them. This and the proof that spotting leaves a row alone suppose that no day was marked in advance, which would take editing the browser's storage by hand.
+- Nothing that's logged after a period's first day was marked goes into its window, whatever the device's clock says. Unless the clock has gone back, that leaves out nothing from an earlier day.
+- If the entries that remain ended any day with a window for that period, the row has the last of them. This and the proof that spotting leaves a row alone suppose that no day was marked in advance, which would take editing the browser's storage by hand.
 - "In the window", "before" and "after" are true of that window.
 - A row with a window goes unscored exactly when you've said that you missed an entry, or its cycle was queried when it was logged and still is, and it gives the right reason. "When it was logged" is just after the first entry that gave the cycle its dates, and no later entry changes how it stood then.
 - The hits, the number scored, the average width and the furthest miss are those of the scored rows.

@@ -44,6 +44,39 @@ pub fn Journal.logged_by(self, day: Int) -> List<Entry> {
   @entries.filter(entry => entry.logged_on <= day)
 }
 
+pub spec fn marks_bleeding(entry: Entry, day: Int) -> Bool {
+  entry.change is :flow(marked, :light | :medium | :heavy) and marked == day
+}
+
+// Returns the journal as it was just before `day` was first marked as bleeding, or all of it if
+// that never happened. This goes by the entries' order, which holds even if the clock goes back.
+pub fn Journal.before_marking(self, day: Int) -> Journal {
+  claim result.entries.size <= @entries.size
+    and identical(result.entries[..], @entries[..result.entries.size])
+
+  claim every entry in result.entries { not marks_bleeding(entry, day) }
+  claim if @entries.get(result.entries.size) is some(next) { marks_bleeding(next, day) }
+
+  marked_at = @entries.find_where(
+    entry => entry.change is :flow(marked, flow) and marked == day and flow.is_bleeding
+  )
+  Journal { entries: @entries[..(marked_at else @entries.size)] }
+}
+
+// So unless the clock has gone back, that leaves out nothing that was logged on an earlier day.
+pub proof fn steady_clock_loses_nothing(log: Journal, day: Day, earlier: Day) {
+  require earlier < day and has_none_in_advance(log.entries)
+  require every later, entry in log.entries {
+    every i in 0..later { log.entries[i].logged_on <= entry.logged_on }
+  }
+
+  claim log.before_marking(day).logged_by(earlier) == log.logged_by(earlier)
+
+  count = log.before_marking(day).entries.size
+  prove every entry in log.entries[count..] { entry.logged_on > earlier }
+  prove identical(log.entries[..], log.entries[..count] + log.entries[count..])
+}
+
 // What some entries add up to.
 pub data Facts { flows: Flows = Map(), answers: Answers = Map() }
 

@@ -4,7 +4,7 @@ import ./days { Span }
 import ./forecast { Forecast, predict }
 import ./journal {
   Entry, Journal, adds_a_flow, flows_leave_the_answers, has_none_in_advance, last_answer, last_flow,
-  made_by, replay,
+  made_by, marks_bleeding, replay,
 }
 import ./periods { Flows, are_apart, clear_days, find_periods }
 
@@ -73,19 +73,23 @@ fn last_prediction(known: [Entry], previous: Span) -> Prediction? {
 
 fn prediction_for(log: Journal, previous: Span, start: Int) -> Prediction? {
   claim if result is some(prediction) { was_made_before(log, prediction, start) }
-  claim is_last_given(result, log.entries, previous, start)
+  claim is_last_given(result, log.before_marking(start).entries, previous, start)
 
-  prediction = last_prediction(log.logged_by(start - 1), previous)
-  proof if prediction is some(given) { earlier_cutoff_decides(log.entries, given.as_of, start - 1) }
+  earlier = log.before_marking(start)
+  prediction = last_prediction(earlier.logged_by(start - 1), previous)
+  proof if prediction is some(given) {
+    earlier_cutoff_decides(earlier.entries, given.as_of, start - 1)
+  }
+
   prove every day: Int {
     if day < start
-        and has_none_in_advance(log.entries)
-        and window_on(log.entries, day, previous) is not none {
+        and has_none_in_advance(earlier.entries)
+        and window_on(earlier.entries, day, previous) is not none {
       prediction is some(given)
-        and (day <= given.as_of or window_on(log.entries, day, previous) == given.window)
+        and (day <= given.as_of or window_on(earlier.entries, day, previous) == given.window)
     }
   } by {
-    window_dates_from_an_entry(log.entries, day, start - 1, previous)
+    window_dates_from_an_entry(earlier.entries, day, start - 1, previous)
   }
 
   prediction
@@ -111,7 +115,8 @@ spec fn is_last_given(
 
 spec fn was_made_before(log: Journal, prediction: Prediction, start: Int) -> Bool {
   prediction.as_of < start
-    and forecast_from(log.logged_by(prediction.as_of))?.window == prediction.window
+    and forecast_from(log.before_marking(start).logged_by(prediction.as_of))?.window
+      == prediction.window
 }
 
 // A period's window stays as it was, whatever is logged from the day that it starts. Once that day
@@ -127,6 +132,18 @@ pub proof fn hindsight_changes_nothing(
   require bled_on(before.entries, start) or every entry in added { entry.logged_on >= start }
 
   claim prediction_for(after, previous, start) == prediction_for(before, previous, start)
+
+  if bled_on(before.entries, start) { bleeding_has_an_entry(before.entries, start) }
+  spec (shorter, longer) = (before.before_marking(start), after.before_marking(start))
+  if shorter.entries.size < before.entries.size {
+    prove longer.entries.size == shorter.entries.size
+    prove identical(longer, shorter)
+  } else {
+    prove longer.entries.size >= before.entries.size
+    prove longer.entries == before.entries + added[..longer.entries.size - before.entries.size]
+  }
+
+  prove identical(longer.logged_by(start - 1), shorter.logged_by(start - 1))
 }
 
 spec fn bled_on(entries: [Entry], day: Int) -> Bool {
@@ -242,8 +259,9 @@ pub fn score_all(log: Journal) -> List<Score> {
   // Each row has the last window that was given for its period, if one ever was.
   claim every i, score in result {
     previous = find_periods(replay(log.entries).flows).get(i)
+    start = score.cycle.next_start
     previous is some(period)
-      and is_last_given(score.prediction, log.entries, period, score.cycle.next_start)
+      and is_last_given(score.prediction, log.before_marking(start).entries, period, start)
   }
 
   // A window goes unscored only if she says that she missed an entry, or if its cycle was queried

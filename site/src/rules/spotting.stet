@@ -30,10 +30,15 @@ spec fn is_dated_in_order(entry: Entry, earlier: [Entry]) -> Bool {
 
 // This is false only if the code panics, or runs out of memory.
 spec fn can_be_scored(log: Journal) -> Bool {
-  score_all(log) returns _
-    and can_be_grouped(log.entries)
-    and (every day: Int { forecast_from(made_by(log.entries, day)) returns _ })
-    and every score in score_all(log) { can_be_judged(log.entries, score.cycle) }
+  score_all(log) returns _ and can_be_grouped(log.entries) and every score in score_all(log) {
+    can_be_predicted(log, score.cycle.next_start) and can_be_judged(log.entries, score.cycle)
+  }
+}
+
+spec fn can_be_predicted(log: Journal, start: Int) -> Bool {
+  log.before_marking(start) returns _ and every day: Int {
+    forecast_from(made_by(log.before_marking(start).entries, day)) returns _
+  }
 }
 
 spec fn can_be_grouped(entries: [Entry]) -> Bool {
@@ -58,19 +63,20 @@ pub proof fn spotting_leaves_the_scores(plain: Journal, spotted: Journal, at: In
   }
 
   same_periods_and_answers(plain.entries, spotted.entries, at)
-  same_windows(plain.entries, spotted.entries, at)
   found = find_periods(replay(plain.entries).flows)
   scores = score_all(spotted)
   prove scores.size == score_all(plain).size
   prove every i, expected in score_all(plain) { have_same_result(scores[i], expected) } by {
     prove scores[i].cycle == expected.cycle
+    start = expected.cycle.next_start
+    same_earlier_windows(plain, spotted, at, start)
     same_last_window(
-      plain.entries,
-      spotted.entries,
+      plain.before_marking(start).entries,
+      spotted.before_marking(start).entries,
       expected.prediction,
       scores[i].prediction,
       found[i],
-      expected.cycle.next_start,
+      start,
     )
     same_standings(plain.entries, spotted.entries, at, expected.cycle)
   }

@@ -12,7 +12,7 @@ proof fn earlier_cutoff_decides(entries: [Entry], earlier: Int, later: Int) {
 
 proof fn bleeding_has_an_entry(entries: [Entry], day: Int) {
   require last_flow(entries, day).is_bleeding
-  claim any entry in entries { entry.change is :flow(marked, _) and marked == day }
+  claim any entry in entries { marks_bleeding(entry, day) }
 }
 
 spec fn last_logging_day(entries: [Entry]) -> Int {
