@@ -11,6 +11,12 @@ fn choose_backup(tab: BrowserTab, text: Str) {
   tab.type(css("input[type=file]"), "backup.json")
 }
 
+fn erase_in(tab: BrowserTab) {
+  tab.click("Your data")
+  tab.click("Erase everything")
+  tab.click("Erase it")
+}
+
 test "a backup carries the notes and the scorecard to another device" {
   laptop = open_with(diary_with(starts))
   laptop.type("Note", "Café at noon")
@@ -45,9 +51,7 @@ test "erasing leaves nothing stored, nothing to undo and nothing in another tab"
   other = open_tab("/")
   other.click("Feb 14, 2027")
   tab.click("Feb 15, 2027")
-  tab.click("Your data")
-  tab.click("Erase everything")
-  tab.click("Erase it")
+  erase_in(tab)
   expect tab.stored_keys(:unsent).is_empty() and tab.stored_keys(:local).is_empty()
   expect not tab.is_visible("Undo") and not other.is_visible("Undo")
   expect other.is_visible("Begin with your last period")
@@ -61,10 +65,19 @@ test "a diary that can't be read is reported and kept, until it's erased" {
 
   tab.click("Cramps")
   expect tab.stored(:unsent, "diary.unread") == "half a diar"
-  tab.click("Your data")
-  tab.click("Erase everything")
-  tab.click("Erase it")
+  erase_in(tab)
   expect tab.stored_keys(:unsent).is_empty()
+}
+
+test "erasing leaves no copy of a diary that was unreadable twice" {
+  tab = open_tab("/")
+  for text in ["half a diar", "half of anoth"] {
+    tab.store(:unsent, "diary", text)
+    tab.click("Cramps")
+  }
+
+  erase_in(tab)
+  expect tab.stored_keys(:unsent) == []
 }
 
 test "she's told if a change couldn't be saved" {
