@@ -1,4 +1,4 @@
-import test_tabs { BrowserTab, css, open_tab }
+import test_tabs { BrowserTab, TabStorageArea, css, open_tab }
 import ../helpers { diary_with, open_with }
 import ../rules/backup
 
@@ -78,6 +78,34 @@ test "erasing leaves no copy of a diary that was unreadable twice" {
 
   erase_in(tab)
   expect tab.stored_keys(:unsent) == []
+}
+
+// What a crash, a hand or another version of the page may have left in place of the diary.
+type Mishap = cut_short | unknown_case | unknown_field
+
+fn text_after(mishap: Mishap, note: Str) -> Text {
+  var kept = diary_with(starts)
+  kept.set_text(0, note)
+  text = backup.write_backup(kept)
+  match mishap {
+    :cut_short => text[..text.size - 1]
+    :unknown_case => text.replace("medium", "moderate")
+    :unknown_field => text.replace(`"notes":`, `"moods":[],"notes":`)
+  }
+}
+
+test "erasing leaves nothing in the browser, whatever has happened to the diary" {
+  tab = open_tab("/")
+  for round in 0..each(1, 4) {
+    for mishap in Mishap.all {
+      tab.store(:unsent, "diary", text_after(mishap, "round {round}"))
+      tab.click("Cramps")
+    }
+  }
+
+  tab.set_storage_full(each(false, true))
+  erase_in(tab)
+  expect tab.stored_keys(each(TabStorageArea.all)) == []
 }
 
 test "she's told if a change couldn't be saved" {
