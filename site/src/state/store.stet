@@ -89,6 +89,9 @@ pub fn set_symptom(day: Day, name: Str, is_present: Bool) {
 
 pub fn set_text(day: Day, text: Str) { change(it => it.set_text(day, text)) }
 
+// A slot sets aside copies of any text that it couldn't fully read, under keys that extend its own.
+fn stored_keys() -> List<Text> { Storage.keys(:unsent).filter(key => key.cut('.').0 == slot_key) }
+
 pub fn saved_text() -> Text { Storage.get(:unsent, slot_key) else "" }
 
 pub fn restore(backup: Diary) {
@@ -99,9 +102,5 @@ pub fn restore(backup: Diary) {
 pub fn erase() {
   withdraw_undo()
   @saved.set(Diary())
-
-  // A slot sets aside copies of any text that it couldn't fully read, and those have to go too.
-  for suffix in ["", ".unread", ".replaced"] {
-    _ = Storage.set(:unsent, "{slot_key}{suffix}", none)
-  }
+  for key in stored_keys() { _ = Storage.set(:unsent, key, none) }
 }
