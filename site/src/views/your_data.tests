@@ -69,6 +69,24 @@ test "a diary that can't be read is reported and kept, until it's erased" {
   expect tab.stored_keys(:unsent).is_empty()
 }
 
+test "a diary that can't be read can still be downloaded after her next tap" {
+  tab = open_tab("/")
+  tab.store(:unsent, "diary", "half a diar")
+  tab.click("Cramps")
+  tab.reload()
+  tab.click("Your data")
+  tab.click("Download damaged diary 1")
+  expect tab.downloads()[0].text() == "half a diar"
+}
+
+test "she's warned before she erases a diary that can't be read" {
+  tab = open_tab("/")
+  tab.store(:unsent, "diary", "half a diar")
+  tab.click("Your data")
+  tab.click("Erase everything")
+  expect tab.has_text(css("dialog"), "It also removes 1 diary that couldn’t be read.")
+}
+
 test "erasing leaves no copy of a diary that was unreadable twice" {
   tab = open_tab("/")
   for text in ["half a diar", "half of anoth"] {
