@@ -126,6 +126,31 @@ test "erasing leaves nothing in the browser, whatever has happened to the diary"
   expect tab.stored_keys(each(TabStorageArea.all)) == []
 }
 
+test "every diary that couldn't be read is on offer until it's erased, whatever she does next" {
+  (tab, other) = (open_tab("/"), open_tab("/"))
+  damaged = [text_after(:cut_short, "first"), text_after(:unknown_case, "second")]
+  for text in [text_after(:unknown_field, "readable"), damaged[0]] {
+    tab.store(:unsent, "diary", text)
+    tab.click("Cramps")
+  }
+
+  tab.store(:unsent, "diary", damaged[1])
+  tab.set_storage_full(each(false, true))
+  if each(false, true) { tab.click("Heavy") }
+  if each(false, true) { tab.reload() }
+  tab.click("Your data")
+  if each(false, true) {
+    choose_backup(tab, backup.write_backup(Diary()))
+    tab.click("Replace my diary")
+  }
+
+  for label in tab.texts(css(".damaged button")) { tab.click(label) }
+  expect tab.downloads().map(file => file.text()).sorted() == damaged.sorted()
+
+  erase_in(each(tab, other))
+  expect tab.count(css(".damaged button")) == 0
+}
+
 test "she's told if a change couldn't be saved" {
   tab = open_tab("/")
   tab.set_storage_full(true)
