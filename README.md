@@ -90,6 +90,7 @@ Most of the proofs are about the functions in site/src/rules, for calls that ret
 
 - Neither the diary nor a backup is encrypted. Other pages on the same site could read the diary, so give it a site of its own.
 - Clearing the browser's data erases it, so download a backup now and then. Restoring one replaces the diary.
+- A saved diary that can't be read is kept until you erase everything, and *Your data* offers it for download.
 - Past windows aren't stored. They're worked out again from the journal by the rules above, so one may differ from what an older version of the page showed.
 - A deleted note is gone, but a day of bleeding that you clear stays in the journal, for the scorecard, until you erase everything.
 

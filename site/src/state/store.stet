@@ -1,4 +1,5 @@
 // The diary that's on show, and what follows from it. Every change to it goes through this file.
+import json
 import locale
 import storage
 import widgets/toasts
@@ -20,6 +21,10 @@ live saved = storage.slot(
   shows_notice: false,
   on.outside_change: withdraw_undo(),
 )
+
+// The text of each saved diary that couldn't be read, even if she has begun another since.
+pub var damaged = find_damaged()
+live other_tabs = storage.watch(slot_key, on.outside_change: @damaged = find_damaged())
 
 // While the sample is on show, changes go to it, and nothing is saved.
 var trial: Diary? = none
@@ -92,6 +97,19 @@ pub fn set_text(day: Day, text: Str) { change(it => it.set_text(day, text)) }
 // A slot sets aside copies of any text that it couldn't fully read, under keys that extend its own.
 fn stored_keys() -> List<Text> { Storage.keys(:unsent).filter(key => key.cut('.').0 == slot_key) }
 
+fn find_damaged() -> List<Text> {
+  var texts = stored_keys()
+    .filter(key => key.starts_with("{slot_key}.unread"))
+    .filter_map(key => Storage.get(:unsent, key))
+
+  // The slot only sets a text aside as it saves over it.
+  if Storage.get(:unsent, slot_key) is some(text) and json.try_decode<Diary>(text) is none {
+    texts.push(text)
+  }
+
+  texts
+}
+
 pub fn saved_text() -> Text { Storage.get(:unsent, slot_key) else "" }
 
 pub fn restore(backup: Diary) {
@@ -103,4 +121,5 @@ pub fn erase() {
   withdraw_undo()
   @saved.set(Diary())
   for key in stored_keys() { _ = Storage.set(:unsent, key, none) }
+  @damaged = find_damaged()
 }

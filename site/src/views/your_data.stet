@@ -44,7 +44,12 @@ action restore(file: File) {
 action erase() {
   skip if running
 
-  detail = "This removes {contents(store.shown)} from this browser, and can’t be undone."
+  var detail = "This removes {contents(store.shown)} from this browser, and can’t be undone."
+  if not store.damaged.is_empty() {
+    count = store.damaged.size.with_noun("diary", "diaries")
+    detail += " It also removes {count} that couldn’t be read."
+  }
+
   if await dialog.confirm(
     "Erase your diary?",
     detail: detail,
@@ -99,6 +104,7 @@ view Choices() {
         <Icon name={icons.folder_open}/>"Restore a backup"
       </uploads.FileButton>
     </Choice>
+    if not store.damaged.is_empty() { <DamagedDiaries/> }
     <Choice
       title="Show someone how it works"
       detail="The sample is a made-up year, with none of your entries."
@@ -114,6 +120,21 @@ view Choices() {
       </button>
     </Choice>
   </div>
+}
+
+view DamagedDiaries() {
+  <Choice
+    title="Rescue what couldn’t be read"
+    detail="A saved diary that couldn’t be read is kept here until you erase everything. It may be possible to repair the file and restore it."
+  >
+    <div class="damaged">
+      for i, text in store.damaged key i {
+        <button on.click={Files.download(File([text], "calendar-damaged-{i + 1}.json"))}>
+          <Icon name={icons.download}/>"Download damaged diary {i + 1}"
+        </button>
+      }
+    </div>
+  </Choice>
 }
 
 view Choice(title: Str, detail: Str, children: view()) {

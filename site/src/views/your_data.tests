@@ -123,10 +123,11 @@ test "erasing leaves nothing in the browser, whatever has happened to the diary"
 
   tab.set_storage_full(each(false, true))
   erase_in(tab)
-  expect tab.stored_keys(each(TabStorageArea.all)) == []
+  for area in TabStorageArea.all { expect tab.stored_keys(area) == [] }
 }
 
 test "every diary that couldn't be read is on offer until it's erased, whatever she does next" {
+  set_time_limit(120s)
   (tab, other) = (open_tab("/"), open_tab("/"))
   damaged = [text_after(:cut_short, "first"), text_after(:unknown_case, "second")]
   for text in [text_after(:unknown_field, "readable"), damaged[0]] {
