@@ -28,6 +28,14 @@ test "a marked day is opened by one tap, and cleared only by a second" {
   expect tab.texts(css(".in-period .date")) == ["11", "12", "13"]
 }
 
+test "her first tap on today doesn't clear what she logged earlier" {
+  tab = open_tab("/")
+  tab.click("Heavy")
+  tab.reload()
+  tab.click("Mar 1, 2027, heavy")
+  expect tab.name_of(css(".day.open")) == "Mar 1, 2027, heavy"
+}
+
 test "tomorrow can't be marked until it comes" {
   tab = open_tab("/")
   expect tab.is_disabled("Mar 2, 2027")
