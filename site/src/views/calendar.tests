@@ -36,6 +36,45 @@ test "her first tap on today doesn't clear what she logged earlier" {
   expect tab.name_of(css(".day.open")) == "Mar 1, 2027, heavy"
 }
 
+type Arrival = reload | today_button | next_morning | from_cycles | from_sample
+
+test "however a marked day came to be open, one tap keeps it and the next clears it" {
+  tab = open_with(diary_with(["2027-02-05", "2027-02-27"]))
+  tab.click("Feb 5, 2027, medium")
+  match each(Arrival.all) {
+    :reload => tab.reload()
+    :today_button => tab.click("Today")
+    :next_morning => {
+      tab.hide()
+      wait(24h)
+      tab.show()
+    }
+    :from_cycles => {
+      tab.click("Cycles")
+      tab.click("Options for the cycle from Feb 5, 2027")
+      tab.click("Show in the calendar")
+    }
+    :from_sample => {
+      tab.click("Your data")
+      tab.click("Explore a sample diary")
+      tab.click("Feb 8, 2027, light")
+      tab.click("Back to my diary")
+    }
+  }
+
+  for marked in [1, 0] {
+    tab.click(css(".day.open"))
+    expect tab.count(css(".day.open.flow-medium")) == marked
+  }
+}
+
+test "Enter clears a marked day that she has moved to with the arrows" {
+  tab = open_with(diary_with(["2027-02-22"]))
+  tab.press_in("Mar 1, 2027", "up")
+  tab.press("enter")
+  expect tab.is_focused("Feb 22, 2027")
+}
+
 test "tomorrow can't be marked until it comes" {
   tab = open_tab("/")
   expect tab.is_disabled("Mar 2, 2027")
