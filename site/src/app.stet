@@ -74,7 +74,7 @@ view Masthead() {
 view CalendarScreen() {
   <div class="diary">
     <Outlook/>
-    <Calendar/>
+    <Calendar key={store.is_sample}/>
     <Queries/>
     <DayPanel key={cursor.open_day} day={cursor.open_day}/>
   </div>

@@ -15,19 +15,6 @@ table TapMode | label: Str      | hint: Str {
 
 var mode = TapMode.bleeding
 
-// A marked day has to be opened before it's cleared, so that looking at one can't erase it.
-fn tap(day: Day) {
-  was_open = day == cursor.open_day
-  cursor.open(day)
-  if @mode == :notes {
-    Window.scroll_into_view("day-panel")
-  } else if store.facts.flow_on(day) == :dry {
-    store.mark_with_undo(day, :medium)
-  } else if was_open {
-    store.mark_with_undo(day, :dry)
-  }
-}
-
 table step_for(key: Str) -> Int? {
   "ArrowLeft"  => -1
   "ArrowRight" => 1
@@ -41,12 +28,6 @@ table step_for(key: Str) -> Int? {
 // The Tab key stops at just one day. That's the open one, unless it has been scrolled away.
 live tab_stop = cursor.open_day.clamp(cursor.days_shown.first, cursor.days_shown.last)
 
-fn move_by_key(event: KeyEvent) {
-  step = step_for(event.key) else return
-  event.prevent_default()
-  focus_day(@tab_stop + step)
-}
-
 pub fn focus_day(day: Int) {
   cursor.open(day)
   Window.focus("day-{cursor.open_day}")
@@ -54,6 +35,30 @@ pub fn focus_day(day: Int) {
 
 pub view Calendar() {
   live shown = cursor.days_shown
+
+  // The day that she last tapped or moved to. Only that one can be cleared, so that looking at a
+  // day can't erase it, even if the page had already opened it.
+  var picked: Day? = none
+
+  fn tap(day: Day) {
+    was_picked = @picked == day and day == cursor.open_day
+    cursor.open(day)
+    @picked = day
+    if @mode == :notes {
+      Window.scroll_into_view("day-panel")
+    } else if store.facts.flow_on(day) == :dry {
+      store.mark_with_undo(day, :medium)
+    } else if was_picked {
+      store.mark_with_undo(day, :dry)
+    }
+  }
+
+  fn move_by_key(event: KeyEvent) {
+    step = step_for(event.key) else return
+    event.prevent_default()
+    focus_day(@tab_stop + step)
+    @picked = cursor.open_day
+  }
 
   <section class="card calendar" aria-label="Calendar">
     <header>
@@ -74,7 +79,11 @@ pub view Calendar() {
         </span>
       }
       for number in @shown.first..=@shown.last {
-        if Day.of(number) is some(day) { <DayButton day={day}/> } else { <span></span> }
+        if Day.of(number) is some(day) {
+          <DayButton day={day} on.tap={tap(day)}/>
+        } else {
+          <span></span>
+        }
       }
     </div>
     <Legend/>
@@ -92,7 +101,7 @@ view ModeSwitch() {
   </div>
 }
 
-view DayButton(day: Day) {
+view DayButton(day: Day, on.tap) {
   live date = date_of(day)
   live flow = store.facts.flow_on(day)
   live period = store.all_periods.last_where(it => it.has(day))
@@ -112,7 +121,7 @@ view DayButton(day: Day) {
     aria-current={if day == clock.today { "date" }}
     disabled={day > clock.today}
     tabindex={if day == @tab_stop { 0 } else { -1 }}
-    on.click={tap(day)}
+    on.click={on.tap()}
   >
     <span class="disc">
       if day == clock.today {
