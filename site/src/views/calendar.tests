@@ -91,6 +91,16 @@ test "a tab that's come back to on a later day opens that day" {
   expect tab.name_of(css(".day.open")) == "Mar 3, 2027"
 }
 
+test "a tab that loaded in the background opens the day that she first looks at it" {
+  tab = open_tab("/")
+  tab.hide()
+  tab.reload()
+  wait(48h)
+  tab.show()
+  tab.click("Heavy")
+  expect tab.name_of(css(".day.open")) == "Mar 3, 2027, heavy"
+}
+
 test "today and the week's first day are the reader's own" {
   tab = open_blank_tab()
   tab.set_time_zone("Pacific/Honolulu")
