@@ -101,6 +101,22 @@ test "a tab that loaded in the background opens the day that she first looks at 
   expect tab.name_of(css(".day.open")) == "Mar 3, 2027, heavy"
 }
 
+test "coming back opens today exactly when the date has changed since she opened a day" {
+  tab = open_tab("/")
+  wait(each(0h, 24h))
+  tab.click("Feb 10, 2027")
+  date_then = tab.name_of(css("[aria-current=date]"))
+
+  wait(each(1m, 16h))
+  tab.hide()
+  wait(each(1m, 16h))
+  tab.show()
+
+  date_now = tab.name_of(css("[aria-current=date]"))
+  expect tab.name_of(css(".day.open"))
+    == if date_now == date_then { "Feb 10, 2027, medium" } else { date_now }
+}
+
 test "today and the week's first day are the reader's own" {
   tab = open_blank_tab()
   tab.set_time_zone("Pacific/Honolulu")
