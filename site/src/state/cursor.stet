@@ -17,6 +17,7 @@ pub table Screen | label: Str {
 
 pub var screen = Screen.calendar
 pub var open_day = clock.today
+var opened_on = clock.today
 var middle = clock.today
 
 pub live days_shown = weeks_around(@middle)
@@ -31,7 +32,8 @@ pub fn show(wanted: Screen) { @screen = wanted }
 
 // Opens a day, or today if that one hasn't come yet, and brings it into view.
 pub fn open(wanted: Int) {
-  @open_day = Day.of(min(wanted, clock.today)) else return
+  @opened_on = clock.refresh()
+  @open_day = Day.of(min(wanted, @opened_on)) else return
   if not @days_shown.has(@open_day) { @middle = @open_day }
   @screen = :calendar
 }
@@ -39,7 +41,8 @@ pub fn open(wanted: Int) {
 pub fn scroll(weeks: Int) { @middle = Day.of(@middle + 7 * weeks) else return }
 
 pub fn go_to_today() {
-  @open_day = clock.refresh()
+  @opened_on = clock.refresh()
+  @open_day = @opened_on
   @middle = @open_day
 }
 
@@ -47,9 +50,6 @@ pub fn go_to_today() {
 task catch_up {
   loop {
     await Window.wait_for(["visibilitychange"])
-    if Window.is_visible() { continue }
-    left_on = clock.refresh()
-    await Window.wait_for(["visibilitychange"])
-    if clock.refresh() != left_on { go_to_today() }
+    if Window.is_visible() and clock.refresh() != @opened_on { go_to_today() }
   }
 }
