@@ -95,7 +95,9 @@ pub fn set_symptom(day: Day, name: Str, is_present: Bool) {
 pub fn set_text(day: Day, text: Str) { change(it => it.set_text(day, text)) }
 
 // A slot sets aside copies of any text that it couldn't fully read, under keys that extend its own.
-fn stored_keys() -> List<Text> { Storage.keys(:unsent).filter(key => key.cut('.').0 == slot_key) }
+fn stored_keys() -> List<Text> {
+  Storage.keys(:unsent).filter(key => key.cut('.').0 == slot_key)
+}
 
 fn find_damaged() -> List<Text> {
   var texts = stored_keys()

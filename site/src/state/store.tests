@@ -1,5 +1,5 @@
 import json
-import test_tabs { wait }
+import test_tabs { css, wait }
 import ../helpers { day, diary_with, open_with }
 
 test "a change to the past is dated today, even just after midnight" with test_tabs {
@@ -26,4 +26,14 @@ test "an Undo just after midnight gets the new date, and not the tap's" with tes
   kept = json.decode<Diary>(tab.stored(:unsent, "diary") else "")
   expect kept.journal.entries.last_items(2).map(entry => entry.logged_on)
     == [day("2027-03-01"), day("2027-03-02")]
+}
+
+test "Undo doesn't take back an answer that she gave afterward" with test_tabs {
+  tab = open_with(diary_with(["2026-11-16", "2026-12-15", "2027-02-10"]))
+  tab.click("It’s right: count it")
+  tab.click("Cycles")
+  tab.click("Options for the cycle from Dec 15, 2026")
+  tab.click("It was a one-off: leave it out")
+  if tab.is_visible("Undo") { tab.click("Undo") }
+  expect tab.texts(css(".badge")).first() == "Left out: one-off"
 }
