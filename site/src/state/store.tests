@@ -37,3 +37,18 @@ test "Undo doesn't take back an answer that she gave afterward" with test_tabs {
   if tab.is_visible("Undo") { tab.click("Undo") }
   expect tab.texts(css(".badge")).first() == "Left out: one-off"
 }
+
+test "Undo is on offer until she changes the same thing another way" with test_tabs {
+  tab = open_with(diary_with(["2026-11-16", "2026-12-15", "2027-02-10"]))
+  (first, then) =
+    (each("Feb 14, 2027", "It’s right: count it"), each("Spotting", "Cramps", "Cycles"))
+  tab.click(first)
+  tab.click(then)
+  if then == "Cycles" {
+    tab.click("Options for the cycle from Dec 15, 2026")
+    tab.click("I missed logging a period")
+  }
+
+  is_replaced = (first, then) is ("Feb 14, 2027", "Spotting") | ("It’s right: count it", "Cycles")
+  expect tab.is_visible("Undo") == not is_replaced
+}
