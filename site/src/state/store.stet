@@ -57,7 +57,13 @@ pub fn show_sample(is_shown: Bool) {
   @trial = if is_shown { sample_diary(clock.refresh()) } else { none }
 }
 
+// This and `set_answer` withdraw an earlier Undo, which could take back the new choice too.
 pub fn set_flow(day: Day, flow: Flow) {
+  mark_with_undo.stop()
+  record_flow(day, flow)
+}
+
+fn record_flow(day: Day, flow: Flow) {
   today = clock.refresh()
   change(it => it.set_flow(day, flow, today))
 }
@@ -67,14 +73,19 @@ pub action mark_with_undo(day: Day, flow: Flow) {
   restart if running
 
   before = @facts.flow_on(day)
-  set_flow(day, flow)
+  record_flow(day, flow)
   date = locale.date(date_of(day), :month_and_day)
   news = if flow == :dry { "Cleared {date}" } else { "Marked bleeding on {date}" }
   wants_undo = await toasts.show_with_button(news, "Undo", duration: 6s)
-  if wants_undo { set_flow(day, before) }
+  if wants_undo { record_flow(day, before) }
 }
 
 pub fn set_answer(cycle: Cycle, answer: Answer?) {
+  answer_with_undo.stop()
+  record_answer(cycle, answer)
+}
+
+fn record_answer(cycle: Cycle, answer: Answer?) {
   today = clock.refresh()
   change(it => it.set_answer(cycle, answer, today))
 }
@@ -82,10 +93,10 @@ pub fn set_answer(cycle: Cycle, answer: Answer?) {
 pub action answer_with_undo(cycle: Cycle, answer: Answer) {
   restart if running
 
-  set_answer(cycle, answer)
+  record_answer(cycle, answer)
   effect = if answer == :real { "now counts toward" } else { "is left out of" }
   news = "The {cycle.length()}-day cycle {effect} predictions"
-  if await toasts.show_with_button(news, "Undo") { set_answer(cycle, none) }
+  if await toasts.show_with_button(news, "Undo") { record_answer(cycle, none) }
 }
 
 pub fn set_symptom(day: Day, name: Str, is_present: Bool) {
