@@ -1,4 +1,4 @@
-import test_tabs { css, open_tab }
+import test_tabs { css, open_tab, wait }
 import ../helpers { day, diary_with, open_with }
 
 with test_tabs
@@ -39,4 +39,15 @@ test "symptoms are ordered by when they begin, with one-offs last" {
   square = "tbody tr:first-child .strip > :nth-child(10)"
   expect tab.name_of(css(square)) == "5 days before: 2 of 3"
   expect tab.attribute(css("{square} .shade"), "style") == "opacity: 0.66;"
+}
+
+test "a square's count can be read with the keyboard" {
+  var kept = diary_with(["2027-01-12", "2027-02-10"])
+  kept.set_symptom(day("2027-02-09"), "Cramps", true)
+  tab = open_with(kept)
+  tab.click(css("[role=tab]", text: "Symptoms"))
+  tab.press_in(css("th button", showing: "Periods"), "tab")
+  tab.press("left")
+  wait(1s)
+  expect tab.texts(css("[role=tooltip]")) == ["1 day before: 1 of 2"]
 }
