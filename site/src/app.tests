@@ -40,6 +40,15 @@ test "every screen fits a small phone, and none hints at fertile or safe days" {
   }
 }
 
+test "whatever has a tooltip can take the focus, on every screen" {
+  tab = open_tab("/")
+  tab.click("Explore a sample diary")
+  for screen in Screen.all {
+    tab.click(css("[role=tab]", text: screen.label))
+    expect (screen, tab.count(css("[data-tip]:not(button):not([tabindex])"))) == (screen, 0)
+  }
+}
+
 test "clicking about at random breaks nothing" {
   set_time_limit(120s)
   tab = open_with(sample.sample_diary(day("2027-03-01")))
