@@ -98,7 +98,7 @@ Most of the proofs are about the functions in site/src/rules, for calls that ret
 
 In site/src, rules/ has plain functions and their claims, rules/proofs/ has the lemmas for those, state/ has the saved diary, the date and what's open, and views/ has each part of the page with its styles and tests.
 
-The page uses Stet's look, icons, tabs, dialog, toasts, menus, tooltips, MultiSelect, the file button from uploads, and data_table for all three tables. It leaves out two parts that might have fitted:
+The page uses Stet's look, icons, tabs, dialog, toasts, menus, tooltips, list_keys, MultiSelect, the file button from uploads, and data_table for all three tables. It leaves out two parts that might have fitted:
 
-- widgets/shortcuts is for commands across a page. The only keys here move within the calendar.
+- widgets/shortcuts is for commands across a page. The only keys here move within the calendar, or along a symptom's squares.
 - extra/undo puts back an earlier copy of a value, and the journal must only be added to. Undo here makes a new entry.

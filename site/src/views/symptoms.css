@@ -10,6 +10,7 @@
 .strip { display: grid; grid-auto-flow: column; grid-auto-columns: minmax(0.9rem, 1fr); gap: 2px }
 .strip > span { position: relative; display: grid; place-items: center; height: 1.9rem; overflow: hidden; border-radius: 0.3rem; background: var(--wash) }
 .strip > :last-child { border-bottom: 3px solid var(--flow-medium) }
+.strip > :focus-visible { z-index: 1 }
 .shade { position: absolute; inset: 0; background: var(--symptom) }
 .strip small { position: relative; font-size: 0.68rem; color: var(--foreground) }
 .strong small { color: var(--card) }

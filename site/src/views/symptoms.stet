@@ -1,5 +1,7 @@
 // The Symptoms screen, which shows the order that they tend to come in before a period.
+import page
 import extra/data_table
+import widgets/list_keys
 import widgets/tooltips
 import ../rules/patterns { Pattern, line_up, longest_lead, run_ups }
 import ../state/store
@@ -64,11 +66,32 @@ view Order(repeated: List<Pattern>) {
 }
 
 view Strip(counts: List<Int>, compared: Int) {
-  <div class="strip">
-    for lead in reverse 0..=longest_lead {
+  var id = page.uuid()
+
+  // The Tab key stops at just one square of a strip, and the arrows move along it.
+  var tab_stop: Size = longest_lead
+
+  fn move_by_key(event: KeyEvent) {
+    move = list_keys.move_for(event.key, :row) else return
+    event.prevent_default()
+    position = list_keys.item_after(move, @tab_stop, counts.size, :stop, _ => true) else return
+    Window.focus("square-{@id}-{position}")
+  }
+
+  <div class="strip" on.keydown={move_by_key(event)}>
+    for position in 0..=longest_lead {
+      lead = longest_lead - position
       share = 100 * counts[lead] / max(compared, 1)
       reading = "{lead_label(lead)}: {counts[lead]} of {compared}"
-      <span role="img" aria-label={reading} data-tip={reading} class.strong={share > 60}>
+      <span
+        id="square-{@id}-{position}"
+        role="img"
+        aria-label={reading}
+        data-tip={reading}
+        class.strong={share > 60}
+        tabindex={if position == @tab_stop { 0 } else { -1 }}
+        on.focus={@tab_stop = position}
+      >
         <span class="shade" style.opacity={F64(share) / 100.0}></span>
         <small>"{lead}"</small>
       </span>

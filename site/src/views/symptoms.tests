@@ -50,4 +50,7 @@ test "a square's count can be read with the keyboard" {
   tab.press("left")
   wait(1s)
   expect tab.texts(css("[role=tooltip]")) == ["1 day before: 1 of 2"]
+  for _ in 0..20 { tab.press("left") }
+  expect tab.is_focused(css(".strip > :first-child"))
+  expect tab.count(css(".strip > [tabindex='0']")) == 1
 }
