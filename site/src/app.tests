@@ -49,6 +49,16 @@ test "whatever has a tooltip can take the focus, on every screen" {
   }
 }
 
+test "no field on any screen lets the browser send its text off to check the spelling" {
+  tab = open_with(sample.sample_diary(day("2027-03-01")))
+  for screen in Screen.all {
+    tab.click(css("[role=tab]", text: screen.label))
+    for field in ["textarea", "input:not([type=file])"] {
+      expect (screen, tab.count(css("{field}:not([spellcheck=false])"))) == (screen, 0)
+    }
+  }
+}
+
 test "clicking about at random breaks nothing" {
   set_time_limit(120s)
   tab = open_with(sample.sample_diary(day("2027-03-01")))
