@@ -83,6 +83,7 @@ view OwnSymptoms(day: Day, names: List<Text>) {
   <combobox.MultiSelect
     aria-label="Other symptoms"
     placeholder="Add your own…"
+    spellcheck="false"
     allows_custom={true}
     chosen={names.map(as_option)}
     options={@offered.map(as_option)}
