@@ -101,3 +101,10 @@ test "twice a short usual length is queried" {
 test "a lone doubled cycle is queried, and leaves the typical window" {
   expect read_verdict(open_with(diary_of_cycles([56]))) == ("Mar 3 – Mar 17", none, 1)
 }
+
+test "a query says that it can lapse, as it does once her cycles lengthen" {
+  tab = open_with(diary_of_cycles([28, 28, 28, 48]))
+  expect tab.has_text(css(".query"), "until you say, unless your usual length grows.")
+  expect read_verdict(open_with(diary_of_cycles([28, 28, 28, 48, 29, 29, 29, 29])))
+    == ("Mar 9 – Mar 31", "29 days", 0)
+}
