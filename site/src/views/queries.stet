@@ -21,7 +21,7 @@ view Query(cycle: Cycle, others: Int) {
     <h2>"Did you miss an entry?"</h2>
     <p>
       "{short_date(cycle.start)} to {full_date(cycle.next_start)} is {cycle.length()} days, where {store.usual} is usual. "
-      "It won’t affect predictions until you say."
+      "It won’t affect predictions until you say, unless your usual length grows."
     </p>
     for answer in Answer.all {
       <button on.click={store.answer_with_undo(cycle, answer)}>{answer_label(answer)}</button>
