@@ -82,7 +82,7 @@ Most of the proofs are about the functions in site/src/rules, for calls that ret
 
 **The other figures.** The symptoms seen before two periods or more come first, by how early they begin and then by how often they came. Each one's beginning and counts are true to your notes, and none that came in those days is left out. "Usual period" is the median of the periods that began the cycles it's given. That the page gives it the latest six that count is only tested.
 
-**The page.** The compiler checks that its code makes no request and has no link or picture to load (package.stet). It's proved, on Stet's experimental model of a page, that Erase and Restore run only after a yes, and that each new entry outside the sample gets a date that its own tap read from the device. It's only tested that this is the local date, and that an Undo reads it again.
+**The page.** The compiler checks that its code makes no request and has no link or picture to load (package.stet), and that only Erase, Restore and the six functions for your edits write to storage. That those six make just their own edits is only tested. It's proved, on Stet's experimental model of a page, that Erase and Restore run only after a yes, and that each new entry outside the sample gets a date that its own tap read from the device. It's only tested that this is the local date, and that an Undo reads it again.
 
 **Only tested:** that each control makes the change that it names, that the page passes the rules the right values and draws their answers, editing notes, saving, and backups. So is opening offline: test/offline.mjs opens the built site again in Chromium after its server has stopped.
 

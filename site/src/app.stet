@@ -24,9 +24,20 @@ const config = site.Config {
   install: site.Install { name: "Cycle Calendar", icon: "icon.png", theme_color: "#faf5f0" },
 }
 
-// The diary is never erased or replaced without a yes.
+// The diary is never erased or replaced without a yes, and nothing else writes to it but her edits.
 claim before store.erase() { dialog.confirm returned true }
 claim before store.restore(_) { dialog.confirm returned true }
+
+claim never uses Storage.set except [
+  store.erase,
+  store.restore,
+  store.set_flow,
+  store.mark_with_undo,
+  store.set_answer,
+  store.answer_with_undo,
+  store.set_symptom,
+  store.set_text,
+]
 
 // Apart from the sample's, each entry gets a date that its own event read from the device.
 claim before Diary.set_flow(_, _, _, today) { clock.read_date returned today }
