@@ -69,6 +69,7 @@ Most of the proofs are about the functions in site/src/rules, for calls that ret
 
 - Marking a day or answering a query makes that change and no other. A day that hasn't come can't be marked, and a backup that has one marked in advance is refused.
 - Each day and each cycle has what its latest entry gave it. Notes and symptoms leave the journal alone.
+- Writing a note, or adding or removing a symptom, makes that change and leaves every other note and symptom alone. Matching what you typed to a symptom's name is only tested.
 - A change made today leaves what was known on earlier days alone.
 
 **Each past prediction is scored using only what had been logged by then.**
@@ -84,7 +85,7 @@ Most of the proofs are about the functions in site/src/rules, for calls that ret
 
 **The page.** The compiler checks that its code makes no request and has no link or picture to load (package.stet), and that only Erase, Restore and the six functions for your edits write to storage. That those six make just their own edits is only tested. It's proved, on Stet's experimental model of a page, that Erase and Restore run only after a yes, and that each new entry outside the sample gets a date that its own tap read from the device. It's only tested that this is the local date, and that an Undo reads it again.
 
-**Only tested:** that each control makes the change that it names, that the page passes the rules the right values and draws their answers, editing notes, saving, and backups. So is opening offline: test/offline.mjs opens the built site again in Chromium after its server has stopped.
+**Only tested:** that each control makes the change that it names, that the page passes the rules the right values and draws their answers, saving, and backups. So is opening offline: test/offline.mjs opens the built site again in Chromium after its server has stopped.
 
 ## What to know before you rely on it
 

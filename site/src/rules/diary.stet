@@ -82,11 +82,25 @@ fn Diary.put_note(edit self, day: Day, note: Note) {
   if note == Note {} { _ = @notes.swap_remove(day) } else { @notes[day] = note }
 }
 
+spec fn have_same_other_notes(a: Diary, b: Diary, day: Day) -> Bool {
+  every other: Day { other == day or a.notes.get(other) == b.notes.get(other) }
+}
+
 pub fn Diary.set_text(edit self, day: Day, text: Str) {
+  claim have_same_other_notes(self, old self, day)
+  claim @note_on(day).text == text and @note_on(day).symptoms == (old self).note_on(day).symptoms
+
   @put_note(day, Note { ..@note_on(day), text })
 }
 
 pub fn Diary.set_symptom(edit self, day: Day, typed: Str, is_present: Bool) {
+  spec before = (old self).note_on(day)
+  spec meant = (old self).usual_spelling(typed)
+  claim have_same_other_notes(self, old self, day) and @note_on(day).text == before.text
+  claim @note_on(day).symptoms.has(meant) == (is_present and not meant.is_empty())
+  claim every other in before.symptoms { other == meant or @note_on(day).symptoms.has(other) }
+  claim every other in @note_on(day).symptoms { other == meant or before.symptoms.has(other) }
+
   name = @usual_spelling(typed)
   var note = @note_on(day)
   note.symptoms.retain(other => other != name)
