@@ -148,8 +148,8 @@ test "every diary that couldn't be read is on offer until it's erased, whatever 
   for label in tab.texts(css(".damaged button")) { tab.click(label) }
   expect tab.downloads().map(file => file.text()).sorted() == damaged.sorted()
 
-  erase_in(each(tab, other))
-  expect tab.count(css(".damaged button")) == 0
+  erase_in(other)
+  for either in [tab, other] { expect either.count(css(".damaged button")) == 0 }
 }
 
 test "she's told if a change couldn't be saved" {
