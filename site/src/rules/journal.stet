@@ -71,10 +71,6 @@ pub proof fn steady_clock_loses_nothing(log: Journal, day: Day, earlier: Day) {
   }
 
   claim log.before_marking(day).logged_by(earlier) == log.logged_by(earlier)
-
-  count = log.before_marking(day).entries.size
-  prove every entry in log.entries[count..] { entry.logged_on > earlier }
-  prove identical(log.entries[..], log.entries[..count] + log.entries[count..])
 }
 
 // What some entries add up to.

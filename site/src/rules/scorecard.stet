@@ -135,11 +135,9 @@ pub proof fn hindsight_changes_nothing(
 
   if bled_on(before.entries, start) { bleeding_has_an_entry(before.entries, start) }
   spec (shorter, longer) = (before.before_marking(start), after.before_marking(start))
-  if shorter.entries.size < before.entries.size {
-    prove longer.entries.size == shorter.entries.size
-    prove identical(longer, shorter)
-  } else {
-    prove longer.entries.size >= before.entries.size
+
+  // If the day had been marked, both journals stop there. Otherwise the dates keep `added` out.
+  if shorter.entries.size == before.entries.size {
     prove longer.entries == before.entries + added[..longer.entries.size - before.entries.size]
   }
 

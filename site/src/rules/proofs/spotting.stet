@@ -88,20 +88,6 @@ proof fn same_windows(plain: [Entry], spotted: [Entry], at: Int) {
 
 // When a period was first marked, the spotting either hadn't been logged, or was the only
 // difference.
-proof fn marking_keeps_spotting(plain: Journal, spotted: Journal, at: Int, start: Int) {
-  require adds_spotting(plain.entries, spotted.entries, at)
-  require plain.before_marking(start) returns _ and spotted.before_marking(start) returns _
-
-  spec a = plain.before_marking(start).entries
-  spec b = spotted.before_marking(start).entries
-  claim identical(a, b)
-    or (adds_spotting(a, b, at)
-      and identical(a[..at], plain.entries[..at])
-      and identical(b[at], spotted.entries[at]))
-
-  prove b.size == a.size + Int(a.size >= at)
-}
-
 proof fn same_earlier_windows(plain: Journal, spotted: Journal, at: Int, start: Int) {
   require adds_spotting(plain.entries, spotted.entries, at)
   require is_dated_in_order(spotted.entries[at], plain.entries[..at])
@@ -113,7 +99,6 @@ proof fn same_earlier_windows(plain: Journal, spotted: Journal, at: Int, start: 
     forecast_from(made_by(a, day)) == forecast_from(made_by(b, day))
   }
 
-  marking_keeps_spotting(plain, spotted, at, start)
   if not identical(a, b) { same_windows(a, b, at) }
 }
 
