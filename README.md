@@ -16,6 +16,16 @@ It's written in Stet, whose pages are experimental, and has been tried only in C
     stet prove
     stet release        # writes a static site to site/dist, which works in any folder
 
+## Open questions for the owner
+
+The first two bear on the spec's rule about doubled cycles, so settle them before a release.
+
+1. **Should a query last until it's answered?** It lapses when the usual length grows. After 28, 28, 28, a cycle of 48 is queried, but four of 29 later it counts unanswered, and the window is 23 days wide. The alternative is to keep it out until she answers, which would mean more questions for someone whose cycles are all long.
+2. **May a run of doubled cycles become usual unasked?** After 28, 28, 35, three 56s are queried. A fourth never is, and then all four count. The alternative is to query any cycle that's twice the length that was usual just before it, but then the usual length couldn't be worked out by the two steps below.
+3. **Should she be able to clear a day that hasn't come?** One that she marked while the clock was ahead can't be cleared until its date, and the window follows it, so a clock that was a year out costs a year of predictions, unless she restores or erases the diary. Allowing it would relax a proved rule, and older versions would refuse those backups.
+4. **Should a score follow a period that's moved off all its days?** Moving a one-day period by a day, after the next has begun, turns the next one's row into "Not scored: no window then", even if it was a miss. The alternative is to treat periods within a week of each other as the same.
+5. **Should a window that was taken away be scored?** After long bleeding the page says "No window for now", yet the row scores the last one, which may be a single day. The alternative is to leave that row unscored.
+
 ## The page's rules
 
 No clinician has reviewed these.
@@ -31,6 +41,8 @@ No clinician has reviewed these.
 | The window that's scored | The last one for that period that a day ended with, even if long bleeding or a mistaken mark then took it away. |
 | What isn't scored | A period with no window given in advance, a cycle that you say has a missed entry, and one that was queried when the period that ended it was logged, for as long as it's queried. Any other keeps its score whatever periods come later, even if the other screens now query it or it's a one-off. |
 | A corrected cycle | Moving either of its dates makes it a new cycle, which the scorecard judges as logged at that moment. Putting the date back restores its row. |
+| The open day | Coming back to the tab opens today, if the date has changed since you opened a day. A tab that stays in view keeps its day. |
+| Undo | It's for the latest tap or answer, and goes once you set a flow or an answer another way. |
 | When a symptom begins | The median of its earliest day in the 14 before each of the latest 12 periods, or on their first day. It needs two periods, and days of the period before don't count. |
 
 ### Working out the usual length
@@ -45,7 +57,7 @@ For 45, 48, 50, 49, 48, 50, 28, the list is 45 and 28, so the guess is 45. By th
 **The limit.** Lengths alone can't tell short cycles from missed entries, so the rule can be wrong either way.
 
 - It mostly errs by asking. In a diary of six cycles or fewer, one short cycle can get the long ones queried: in 22, 44, 44, both 44s are. So can three short cycles among those twelve. Confirming the long ones puts that right.
-- In a longer diary with at most two short cycles among those twelve, it can take the long ones as real without asking. So 22 and then six of 44 gives 44, and 28, 28, 35 and then four of 56 gives 56, even if those were all missed entries. But cycles of 48 days or more never vouch for each other: among 28s, any number of 56s stay queried until you answer.
+- In a longer diary with at most two short cycles among those twelve, it can take the long ones as real without asking. So 22 and then six of 44 gives 44, and 28, 28, 35 and then four of 56 gives 56, even if those were all missed entries. But cycles of 48 days or more need a confirmed cycle, or one of 29 to 47 days, to let the first of them in: among 28s alone, any number of 56s stay queried until you answer.
 
 ## What's proved
 
@@ -62,7 +74,7 @@ Most of the proofs are about the functions in site/src/rules, for calls that ret
 - An unanswered cycle is queried exactly when it's 1.7 times the usual length or more, and a queried one doesn't count.
 - The window has exactly the days that the table above gives, from the latest period and the latest six cycles that count. There's a window whenever that leaves any day.
 - The usual length is the median of those six, and the first guess is the one in step 1. Several lengths may fit, and it's only tested that the search finds the one that step 2 leads to.
-- Doubled cycles don't vouch for each other. Take any length of 28 days or more: if every longer cycle is at least 1.7 times that long and unconfirmed, the usual length is no more than that.
+- Doubled cycles of 48 days or more can't become usual by themselves. Take any length of 28 days or more: if every longer cycle is at least 1.7 times that long and unconfirmed, the usual length is no more than that.
 - It's only tested that among six or more cycles that all count and are within five days of one another, one or two short ones get none of those queried.
 
 **What you log is what's kept.** Bleeding and answers go in a journal, each with the day it was entered.
@@ -91,8 +103,10 @@ Most of the proofs are about the functions in site/src/rules, for calls that ret
 
 - Neither the diary nor a backup is encrypted. Other pages on the same site could read the diary, so give it a site of its own.
 - Clearing the browser's data erases it, so download a backup now and then. Restoring one replaces the diary.
+- If a change can't be saved, the page says so, and has it only in that tab. It's lost if that tab closes or another one saves, and the warning then goes too.
+- A symptom that you type is saved when you press Enter or leave its field.
 - A saved diary that can't be read is kept until you erase everything, and *Your data* offers it for download.
-- Past windows aren't stored. They're worked out again from the journal by the rules above, so one may differ from what an older version of the page showed.
+- Past windows aren't stored. They're worked out again from the journal by the rules above, so one may differ from what an older version of the page showed, or from what it showed while the device's clock was wrong.
 - A deleted note is gone, but a day of bleeding that you clear stays in the journal, for the scorecard, until you erase everything.
 
 ## The code

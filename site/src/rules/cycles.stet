@@ -165,7 +165,7 @@ pub fn usual_length(cycles: [Cycle], answers: Answers) -> Int {
   claim is_median_length(result, latest(6, counted_by(cycles, answers, result)))
   claim terminates
 
-  // Doubled cycles never vouch for each other, however many there are.
+  // Doubled cycles of 48 days or more can't become usual by themselves, however many there are.
   claim stays_below_gaps(result, cycles, answers)
 
   var guess = first_guess(cycles, answers)
