@@ -18,13 +18,8 @@ It's written in Stet, whose pages are experimental, and has been tried only in C
 
 ## Open questions for the owner
 
-The first two bear on the spec's rule about doubled cycles, so settle them before a release.
-
-1. **Should a query last until it's answered?** It lapses when the usual length grows. After 28, 28, 28, a cycle of 48 is queried, but four of 29 later it counts unanswered, and the window is 23 days wide. The alternative is to keep it out until she answers, which would mean more questions for someone whose cycles are all long.
-2. **May a run of doubled cycles become usual unasked?** After 28, 28, 35, three 56s are queried. A fourth never is, and then all four count. The alternative is to query any cycle that's twice the length that was usual just before it, but then the usual length couldn't be worked out by the two steps below.
-3. **Should she be able to clear a day that hasn't come?** One that she marked while the clock was ahead can't be cleared until its date, and the window follows it, so a clock that was a year out costs a year of predictions, unless she restores or erases the diary. Allowing it would relax a proved rule, and older versions would refuse those backups.
-4. **Should a score follow a period that's moved off all its days?** Moving a one-day period by a day, after the next has begun, turns the next one's row into "Not scored: no window then", even if it was a miss. The alternative is to treat periods within a week of each other as the same.
-5. **Should a window that was taken away be scored?** After long bleeding the page says "No window for now", yet the row scores the last one, which may be a single day. The alternative is to leave that row unscored.
+1. **Should she be able to clear a day that hasn't come?** One that she marked while the clock was ahead can't be cleared until its date, and the window follows it, so a clock that was a year out costs a year of predictions, unless she restores or erases the diary. Allowing it would relax a proved rule, and older versions would refuse those backups.
+2. **Should a score follow a period that's moved off all its days?** Moving a one-day period by a day, after the next has begun, turns the next one's row into "Not scored: no window then", even if it was a miss. The alternative is to treat periods within a week of each other as the same.
 
 ## The page's rules
 
@@ -34,11 +29,11 @@ No clinician has reviewed these.
 |-|-|
 | A new period | Light, medium or heavy bleeding after seven days without any. Spotting is ignored. |
 | The usual length | The median of the latest six cycles that count. See below for how to work it out. |
-| "About twice" | 1.7 times the usual length, or more. It's judged afresh as the usual length changes, until you answer. An answer lapses if either of its cycle's dates moves. |
+| "About twice" | 1.7 times the usual length, or more. It's judged afresh as the usual length changes, until you answer, so a query can lapse: after 28, 28, 28, a cycle of 48 is queried, but four of 29 later it counts. An answer lapses if either of its cycle's dates moves. |
 | A very short cycle | One of under 15 days is left out, unless you count it. |
 | The window | From the shortest to the longest of those six, with a day more on each side. It's three days for one cycle, and two for two. With none, it's 21 to 35 days. It leaves out the week after the last bleeding. |
 | "Logged by then" | Entered by the end of the day before the period started, by the device's clock, and before its first day was first marked, in case the clock has gone back. So periods that are filled in from memory improve the next window, but never an earlier one. |
-| The window that's scored | The last one for that period that a day ended with, even if long bleeding or a mistaken mark then took it away. |
+| The window that's scored | The last one for that period that a day ended with, even if long bleeding or a mistaken mark then took it away. Spotting may move its "As it stood on", but not its days. |
 | What isn't scored | A period with no window given in advance, a cycle that you say has a missed entry, and one that was queried when the period that ended it was logged, for as long as it's queried. Any other keeps its score whatever periods come later, even if the other screens now query it or it's a one-off. |
 | A corrected cycle | Moving either of its dates makes it a new cycle, which the scorecard judges as logged at that moment. Putting the date back restores its row. |
 | The open day | Coming back to the tab opens today, if the date has changed since you opened a day. A tab that stays in view keeps its day. |
