@@ -11,11 +11,11 @@ pub fn read_backup(text: Str) -> Diary? {
   claim if result is some(kept) { has_none_in_advance(kept.journal.entries) }
 
   kept = try json.try_decode<Diary>(text)
-  if kept.journal.entries.any(is_logged_in_advance) { return none }
+  if kept.journal.entries.any(is_marked_in_advance) { return none }
   if kept.notes.any((_, note) => Set.of(note.symptoms).size < note.symptoms.size) { return none }
   kept
 }
 
-fn is_logged_in_advance(entry: Entry) -> Bool {
-  entry.change is :flow(day, _) and day > entry.logged_on
+fn is_marked_in_advance(entry: Entry) -> Bool {
+  entry.change is :flow(day, flow) and flow != :dry and day > entry.logged_on
 }

@@ -19,6 +19,12 @@ test "a file that's damaged, impossible or of another kind is refused" {
   expect read_backup(good[..50]) is none and read_backup(`{}`) is none
 }
 
+test "a backup may clear a day in advance, but not mark one" {
+  flow = each(Flow.all)
+  text = `{"journal":{"entries":[{"logged_on":9,"change":{"flow":[10,"FLOW"]}}]},"notes":[]}`
+  expect (read_backup(text.replace("FLOW", flow.name)) is not none) == (flow == :dry)
+}
+
 // With so few names and days, edits often meet.
 table Typed | text: Str {
   common    | "Cramps"
@@ -27,7 +33,7 @@ table Typed | text: Str {
   blank     | " "
 }
 
-type Edit = mark(Flow) | answer(Answer?) | write(Text) | symptom(Typed, Bool)
+type Edit = mark(Flow) | clear_future | answer(Answer?) | write(Text) | symptom(Typed, Bool)
 
 test "whatever she does, and however the clock jumps, her backup is accepted" (
   edits: List<(u8, u8, Edit)>,
@@ -37,6 +43,7 @@ test "whatever she does, and however the clock jumps, her backup is accepted" (
     (day, today) = (Day(chosen % 4), Day(clock % 6))
     match change {
       :mark(flow) => kept.set_flow(day, flow, today)
+      :clear_future => kept.clear_future_day(day, today)
       :answer(answer) => kept.set_answer(Cycle { start: -56, next_start: day }, answer, today)
       :write(text) => kept.set_text(day, text)
       :symptom(typed, is_present) => kept.set_symptom(day, typed.text, is_present)

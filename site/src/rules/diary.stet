@@ -14,8 +14,10 @@ pub data Note { symptoms: List<Text> = [], text: Text = "" }
 
 // No prediction depends on the notes, so they stay out of the journal, and a deleted one is gone.
 pub type Diary { pub readonly journal: Journal, pub readonly notes: Map<Day, Note> }
-  // Only these two add to the journal, so no other change can move a window or a score.
-  claim every method except [set_flow, set_answer] { identical(@journal, old @journal) }
+  // Only these three add to the journal, so no other change can move a window or a score.
+  claim every method except [set_flow, clear_future_day, set_answer] {
+    identical(@journal, old @journal)
+  }
   claim every method {
     if has_none_in_advance(old @journal.entries) { has_none_in_advance(@journal.entries) }
   }
@@ -60,6 +62,23 @@ pub fn Diary.set_flow(edit self, day: Day, flow: Flow, today: Day) {
 
   if day > today or @facts().flow_on(day) == flow { return }
   @journal.record(:flow(day, flow), today)
+}
+
+// This is kept apart from `set_flow`, so that no tap or Undo can clear such a day without asking.
+// A day that has come is left alone.
+pub fn Diary.clear_future_day(edit self, day: Day, today: Day) {
+  claim have_same_past(self, old self, today)
+  claim if day > today { @last_flow(day) == :dry } else { identical(self, old self) }
+  claim every other: Day {
+    other == day or @last_flow(other) == (old self).last_flow(other)
+  }
+
+  claim every cycle: Cycle { @last_answer(cycle) == (old self).last_answer(cycle) }
+  claim identical(self, old self)
+    or adds_just(Entry { logged_on: today, change: :flow(day, :dry) }, old self, self)
+
+  if day <= today or @facts().flow_on(day) == :dry { return }
+  @journal.record(:flow(day, :dry), today)
 }
 
 pub fn Diary.set_answer(edit self, cycle: Cycle, answer: Answer?, today: Day) {

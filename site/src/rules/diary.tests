@@ -5,6 +5,18 @@ test "a day that hasn't come, or that's already so, adds no entry" {
   expect kept == Diary()
 }
 
+test "only clear_future_day clears a day that hasn't come, and it clears no other" {
+  var kept = Diary()
+  for day in [10, 11] { kept.set_flow(day, :heavy, day) }
+  before = kept
+  kept.set_flow(11, :dry, 10)
+  for day in [10, 12] { kept.clear_future_day(day, 10) }
+  expect kept == before
+
+  kept.clear_future_day(11, 10)
+  expect kept.facts().flow_on(10) == :heavy and kept.facts().flow_on(11) == :dry
+}
+
 test "a symptom keeps the spelling that it first had" {
   var kept = Diary()
   kept.set_symptom(1, "Nausea", true)

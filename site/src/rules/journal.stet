@@ -26,10 +26,10 @@ pub fn Journal.record(edit self, change: Change, today: Day) {
   @entries.push(Entry { logged_on: today, change })
 }
 
-// The page never logs bleeding in advance, and refuses a backup that has any.
+// The page never logs bleeding or spotting in advance, and refuses a backup that has any.
 pub spec fn has_none_in_advance(entries: [Entry]) -> Bool {
   every entry in entries {
-    not (entry.change is :flow(day, _) and day > entry.logged_on)
+    not (entry.change is :flow(day, flow) and flow != :dry and day > entry.logged_on)
   }
 }
 
@@ -77,6 +77,25 @@ pub proof fn steady_clock_loses_nothing(log: Journal, day: Day, earlier: Day) {
 pub data Facts { flows: Flows = Map(), answers: Answers = Map() }
 
 pub fn Facts.flow_on(self, day: Day) -> Flow { @flows.get(day) else :dry }
+
+// The days that have bleeding or spotting but haven't come, since the device's date has gone back.
+pub data FutureDays { latest: Day, others: Int }
+
+pub fn Facts.future_days(self, today: Day) -> FutureDays? {
+  claim (result is none) == every day: Day { day <= today or @flow_on(day) == :dry }
+  claim if result is some(found) {
+    found.latest > today
+      and @flow_on(found.latest) != :dry
+      and every day: Day { day <= found.latest or @flow_on(day) == :dry }
+  }
+
+  claim if result is some(found) {
+    found.others + 1 == @flows.keys().count(day => day > today and @flow_on(day) != :dry)
+  }
+
+  marked = @flows.keys().filter(day => day > today and @flows[day] != :dry)
+  FutureDays { latest: try marked.max(), others: marked.size - 1 }
+}
 
 // A day has the flow that its latest entry gave it.
 pub spec fn last_flow(entries: [Entry], day: Int) -> Flow {
