@@ -18,8 +18,7 @@ It's written in Stet, whose pages are experimental, and has been tried only in C
 
 ## Open questions for the owner
 
-1. **Should she be able to clear a day that hasn't come?** One that she marked while the clock was ahead can't be cleared until its date, and the window follows it, so a clock that was a year out costs a year of predictions, unless she restores or erases the diary. Allowing it would relax a proved rule, and older versions would refuse those backups.
-2. **Should a score follow a period that's moved off all its days?** Moving a one-day period by a day, after the next has begun, turns the next one's row into "Not scored: no window then", even if it was a miss. The alternative is to treat periods within a week of each other as the same.
+1. **Should a score follow a period that's moved off all its days?** Moving a one-day period by a day, after the next has begun, turns the next one's row into "Not scored: no window then", even if it was a miss. The alternative is to treat periods within a week of each other as the same.
 
 ## The page's rules
 
@@ -36,6 +35,7 @@ No clinician has reviewed these.
 | The window that's scored | The last one for that period that a day ended with, even if long bleeding or a mistaken mark then took it away. Spotting may move its "As it stood on", but not its days. |
 | What isn't scored | A period with no window given in advance, a cycle that you say has a missed entry, and one that was queried when the period that ended it was logged, for as long as it's queried. Any other keeps its score whatever periods come later, even if the other screens now query it or it's a one-off. |
 | A corrected cycle | Moving either of its dates makes it a new cycle, which the scorecard judges as logged at that moment. Putting the date back restores its row. |
+| A day that hasn't come | It can't be marked. If one has bleeding or spotting, because the device's date has gone back, it still counts, and Calendar shows a notice of the latest. You can clear that one after a yes, with no Undo, and its symptoms and note stay. If it comes while you're being asked, it's kept. |
 | The open day | Coming back to the tab opens today, if the date has changed since you opened a day. A tab that stays in view keeps its day. |
 | Undo | It's for the latest tap or answer, and goes once you set a flow or an answer another way. |
 | When a symptom begins | The median of its earliest day in the 14 before each of the latest 12 periods, or on their first day. It needs two periods, and days of the period before don't count. |
@@ -74,7 +74,8 @@ Most of the proofs are about the functions in site/src/rules, for calls that ret
 
 **What you log is what's kept.** Bleeding and answers go in a journal, each with the day it was entered.
 
-- Marking a day or answering a query makes that change and no other. A day that hasn't come can't be marked, and a backup that has one marked in advance is refused.
+- Marking a day or answering a query makes that change and no other. A day that hasn't come can't be marked with bleeding or spotting, and a backup that has one marked in advance is refused.
+- Clearing a day that hasn't come changes no other day, note or answer. One is found for the notice whenever any is marked: it's the latest, and the count of the others is right.
 - Each day and each cycle has what its latest entry gave it. Notes and symptoms leave the journal alone.
 - Writing a note, or adding or removing a symptom, makes that change and leaves every other note and symptom alone. Matching what you typed to a symptom's name is only tested.
 - A change made today leaves what was known on earlier days alone.
@@ -90,14 +91,14 @@ Most of the proofs are about the functions in site/src/rules, for calls that ret
 
 **The other figures.** The symptoms seen before two periods or more come first, by how early they begin and then by how often they came. Each one's beginning and counts are true to your notes, and none that came in those days is left out. "Usual period" is the median of the periods that began the cycles it's given. That the page gives it the latest six that count is only tested.
 
-**The page.** The compiler checks that its code makes no request and has no link or picture to load (package.stet), and that only Erase, Restore and the six functions for your edits write to storage. That those six make just their own edits is only tested. It's proved, on Stet's experimental model of a page, that Erase and Restore run only after a yes, and that each new entry outside the sample gets a date that its own tap read from the device. It's only tested that this is the local date, and that an Undo reads it again.
+**The page.** The compiler checks that its code makes no request and has no link or picture to load (package.stet), and that only Erase, Restore and the seven functions for your edits write to storage. That those seven make just their own edits is only tested. It's proved, on Stet's experimental model of a page, that Erase and Restore run only after a yes, as does clearing a day that hasn't come, and that each new entry outside the sample gets a date that its own tap read from the device. It's only tested that this is the local date, and that an Undo reads it again.
 
 **Only tested:** that each control makes the change that it names, that the page passes the rules the right values and draws their answers, saving, and backups. So is opening offline: test/offline.mjs opens the built site again in Chromium after its server has stopped.
 
 ## What to know before you rely on it
 
 - Neither the diary nor a backup is encrypted. Other pages on the same site could read the diary, so give it a site of its own.
-- Clearing the browser's data erases it, so download a backup now and then. Restoring one replaces the diary.
+- Clearing the browser's data erases it, so download a backup now and then. Restoring one replaces the diary. Older versions of the page refuse a backup in which a day was cleared before it came.
 - If a change can't be saved, the page says so, and has it only in that tab. It's lost if that tab closes or another one saves, and the warning then goes too.
 - A symptom that you type is saved when you press Enter or leave its field.
 - A saved diary that can't be read is kept until you erase everything, and *Your data* offers it for download.

@@ -11,6 +11,7 @@ import ./state/store
 import ./views/banners { Banners }
 import ./views/calendar { Calendar }
 import ./views/day_panel { DayPanel }
+import ./views/future_days { FutureDaysNotice }
 import ./views/history { History }
 import ./views/outlook { Outlook }
 import ./views/queries { Queries }
@@ -33,16 +34,27 @@ claim never uses Storage.set except [
   store.restore,
   store.set_flow,
   store.mark_with_undo,
+  store.clear_future_day,
   store.set_answer,
   store.answer_with_undo,
   store.set_symptom,
   store.set_text,
 ]
 
+// A day that hasn't come may be real, so it's only cleared after a yes.
+claim before Diary.clear_future_day(_, _, _) { dialog.confirm returned true }
+
 // Apart from the sample's, each entry gets a date that its own event read from the device.
 claim before Diary.set_flow(_, _, _, today) { clock.read_date returned today }
+claim before Diary.clear_future_day(_, _, today) { clock.read_date returned today }
 claim before Diary.set_answer(_, _, _, today) { clock.read_date returned today }
-claim never uses Journal.record except [Diary.set_flow, Diary.set_answer, sample.sample_diary]
+
+claim never uses Journal.record except [
+  Diary.set_flow,
+  Diary.clear_future_day,
+  Diary.set_answer,
+  sample.sample_diary,
+]
 
 view Page() {
   <div class="page">
@@ -83,6 +95,7 @@ view Masthead() {
 }
 
 view CalendarScreen() {
+  <FutureDaysNotice/>
   <div class="diary">
     <Outlook/>
     <Calendar key={store.is_sample}/>

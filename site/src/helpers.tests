@@ -1,6 +1,6 @@
 // Shared by the page tests, whose clock starts on Monday, March 1, 2027.
 import json
-import test_tabs { BrowserTab, open_tab }
+import test_tabs { BrowserTab, css, open_tab }
 import time { Date }
 import ./rules/days { Day, day_of }
 import ./rules/diary { Diary }
@@ -32,4 +32,9 @@ pub fn open_with(kept: Diary) -> BrowserTab {
   tab.store(:unsent, "diary", json.encode(kept))
   tab.reload()
   tab
+}
+
+pub fn choose_backup(tab: BrowserTab, text: Str) {
+  tab.add_file("backup.json", "application/json", text.bytes)
+  tab.type(css("input[type=file]"), "backup.json")
 }

@@ -34,6 +34,7 @@ pub live is_unreadable = @saved.is_unreadable
 pub live is_sample = @trial is not none
 pub live shown = @trial else @saved.value
 pub live facts = @shown.facts()
+pub live future_days = @facts.future_days(clock.today)
 pub live all_periods = find_periods(@facts.flows)
 pub live all_cycles = cycles_between(@all_periods)
 pub live usual = usual_length(@all_cycles, @facts.answers)
@@ -78,6 +79,13 @@ pub action mark_with_undo(day: Day, flow: Flow) {
   news = if flow == :dry { "Cleared {date}" } else { "Marked bleeding on {date}" }
   wants_undo = await toasts.show_with_button(news, "Undo", duration: 6s)
   if wants_undo { record_flow(day, before) }
+}
+
+// This has no Undo, and withdraws a tap's, which she might take for one.
+pub fn clear_future_day(day: Day) {
+  mark_with_undo.stop()
+  today = clock.refresh()
+  change(it => it.clear_future_day(day, today))
 }
 
 pub fn set_answer(cycle: Cycle, answer: Answer?) {

@@ -1,11 +1,9 @@
-import test_tabs { BrowserTab, css }
-import ../helpers { day, diary_of_cycles, open_with }
+import test_tabs { BrowserTab, css, open_tab, wait }
+import ../helpers { choose_backup, day, diary_of_cycles, open_with }
 import ../rules/backup { read_backup }
-import ../rules/days { Day }
 import ../rules/diary { Diary }
 import ../rules/journal { Entry }
 import ../rules/periods { Flow }
-import ./words { full_date }
 
 with test_tabs
 
@@ -34,24 +32,141 @@ test "a day that a wrong clock marked can be cleared, and her window comes back"
   expect tab.texts(css(".window")) == ["Mar 9 – Mar 11"] and tab.count(css(".query")) == 0
 }
 
-// With so few dates, one is often marked twice, or cleared while the clock is still wrong.
-const clock_dates = ["2027-02-28", "2027-03-01", "2027-03-02", "2028-02-20", "2999-12-31"]
+test "the notice shows whatever weeks are in view, and a no changes nothing" {
+  kept = marked_ahead([("2028-02-20", :medium)])
+  tab = open_with(kept)
+  tab.click("Earlier weeks")
+  expect tab.texts(css(".future-days span"))
+    == ["Feb 20, 2028 is marked, but hasn’t come yet. Please check this device’s date."]
 
-type Marks = List<(u8, Flow)> where it.size <= 6
+  tab.click("Clear Feb 20, 2028")
+  expect tab.has_text(css("dialog"), "Clear Feb 20, 2028?")
+  expect tab.has_text(css("dialog"), "This device says that today is Mar 1, 2027.")
+  if each(true, false) { tab.click("Cancel") } else { tab.press("escape") }
+  expect saved_in(tab) == kept and tab.is_visible(css(".future-days"))
+}
+
+test "a cleared day has no Undo, and stays clear after a reload and in a backup" {
+  tab = open_with(marked_ahead([("2028-02-20", :medium)]))
+  clear_in(tab, "Feb 20, 2028")
+  expect not tab.is_visible("Undo")
+  tab.click("Your data")
+  tab.click("Download a backup")
+
+  phone = open_tab("/", browser: "phone")
+  phone.click("Your data")
+  choose_backup(phone, tab.downloads()[0].text())
+  phone.click("Replace my diary")
+
+  if each(false, true) { tab.reload() }
+  for either in [tab, phone] {
+    either.click("Calendar")
+    expect either.texts(css(".window")) == ["Mar 9 – Mar 11"]
+    expect either.count(css(".future-days, .query")) == 0
+    either.click("Scorecard")
+    expect either.count(css("tbody tr")) == 6 and either.texts(css(".stats dd")).first() == "6 of 6"
+  }
+}
+
+test "clearing a day withdraws the Undo of an earlier tap" {
+  tab = open_with(marked_ahead([("2028-02-20", :medium)]))
+  tab.click("Feb 14, 2027")
+  expect tab.is_visible("Undo")
+  clear_in(tab, "Feb 20, 2028")
+  expect not tab.is_visible("Undo")
+}
+
+test "her next period is scored as usual, and the cleared day is still clear when it comes" {
+  tab = open_with(marked_ahead([("2028-02-20", :medium)]))
+  clear_in(tab, "Feb 20, 2028")
+  tab.close()
+
+  wait(24h * 9)
+  in_march = open_tab("/")
+  in_march.click("Mar 10, 2027, likely start")
+  expect in_march.texts(css(".window")) == ["Apr 6 – Apr 8"]
+  in_march.click("Scorecard")
+  expect in_march.texts(css("tbody tr")).first()
+    == "Mar 10, 2027 Mar 9 – Mar 11 Mar 1 In the window"
+  in_march.close()
+
+  wait(24h * 347)
+  expect open_tab("/").name_of(css("[aria-current=date]")) == "Feb 20, 2028"
+}
+
+test "each yes clears only the latest day, and leaves its symptoms and note" {
+  var kept = marked_ahead([("2028-02-20", :heavy), ("2028-02-21", :spotting)])
+  kept.set_symptom(day("2028-02-20"), "Cramps", true)
+  kept.set_text(day("2028-02-21"), "Nearly over")
+  tab = open_with(kept)
+  expect tab.has_text(
+    css(".future-days"),
+    "Feb 21, 2028 is marked, but hasn’t come yet. The same goes for 1 other day.",
+  )
+
+  clear_in(tab, "Feb 21, 2028")
+  expect tab.has_text(css(".future-days"), "Feb 20, 2028 is marked, but hasn’t come yet. Please")
+  clear_in(tab, "Feb 20, 2028")
+  expect not tab.is_visible(css(".future-days")) and saved_in(tab).notes == kept.notes
+}
+
+test "after she flies west, the day counts, and the notice goes when the date catches up" {
+  tab = open_with(marked_ahead([("2027-03-02", :medium)]))
+  expect tab.has_text(css(".future-days"), "Mar 2, 2027 is marked")
+  expect tab.texts(css(".window")) == ["Mar 21 – Mar 31"]
+  wait(16h)
+  expect not tab.is_visible(css(".future-days"))
+  expect tab.name_of(css("[aria-current=date]")) == "Mar 2, 2027, medium"
+}
+
+test "a day that comes while she's being asked is kept, and she's told" {
+  kept = marked_ahead([("2027-03-02", :medium)])
+  tab = open_with(kept)
+
+  // The page looks at the clock each minute, so starting late leaves its date stale at midnight.
+  wait(40s)
+  tab.reload()
+  tab.click("Clear Mar 2, 2027")
+  wait(15h - 30s)
+  tab.click("Clear it")
+  expect saved_in(tab) == kept
+  expect tab.is_visible("Mar 2, 2027 has now come, so it wasn’t cleared.")
+}
+
+test "two tabs that ask about the same day clear only that one" {
+  first = open_with(marked_ahead([("2028-02-20", :heavy), ("2028-02-21", :spotting)]))
+  second = open_tab("/")
+  for tab in [first, second] { tab.click("Clear Feb 21, 2028") }
+  for tab in [first, second] { tab.click("Clear it") }
+  for tab in [first, second] {
+    expect tab.has_text(css(".future-days"), "Feb 20, 2028 is marked")
+  }
+}
+
+// With so few dates, one is often marked twice, or cleared while the clock is still wrong.
+table ClockDate | date: Str    | label: Str {
+  yesterday     | "2027-02-28" | "Feb 28, 2027"
+  today         | "2027-03-01" | "Mar 1, 2027"
+  tomorrow      | "2027-03-02" | "Mar 2, 2027"
+  next_year     | "2028-02-20" | "Feb 20, 2028"
+  last          | "2999-12-31" | "Dec 31, 2999"
+}
+
+type Marks = List<(ClockDate, Flow)> where it.size <= 6
 
 test "whatever wrong clocks marked, she can clear each day that hasn't come, latest first" (
   drawn: Marks,
 ) {
   set_time_limit(120s)
   today = day("2027-03-01")
-  kept = marked_ahead(drawn.map(((which, flow)) => (clock_dates[which % 5], flow)))
-  ahead = clock_dates.map(day).filter(it => it > today and kept.facts().flow_on(it) != :dry)
-
+  kept = marked_ahead(drawn.map(((when, flow)) => (when.date, flow)))
   tab = open_with(kept)
-  var expected = kept.journal.entries
-  for marked in reverse ahead {
+  var expected = copy kept.journal.entries
+  for when in reverse ClockDate.all {
+    marked = day(when.date)
+    if marked <= today or kept.facts().flow_on(marked) == :dry { continue }
     expect tab.is_visible(css(".future-days"))
-    clear_in(tab, full_date(marked))
+    clear_in(tab, when.label)
     expected.push(Entry { logged_on: today, change: :flow(marked, :dry) })
     expect saved_in(tab).journal.entries == expected
   }

@@ -1,15 +1,10 @@
 import test_tabs { BrowserTab, TabStorageArea, css, open_tab }
-import ../helpers { diary_with, open_with }
+import ../helpers { choose_backup, diary_with, open_with }
 import ../rules/backup
 
 with test_tabs
 
 const starts = ["2026-12-15", "2027-01-12", "2027-02-10"]
-
-fn choose_backup(tab: BrowserTab, text: Str) {
-  tab.add_file("backup.json", "application/json", text.bytes)
-  tab.type(css("input[type=file]"), "backup.json")
-}
 
 fn erase_in(tab: BrowserTab) {
   tab.click("Your data")
