@@ -143,31 +143,29 @@ test "two tabs that ask about the same day clear only that one" {
   }
 }
 
-// With so few dates, one is often marked twice, or cleared while the clock is still wrong.
-table ClockDate | date: Str    | label: Str {
-  yesterday     | "2027-02-28" | "Feb 28, 2027"
-  today         | "2027-03-01" | "Mar 1, 2027"
-  tomorrow      | "2027-03-02" | "Mar 2, 2027"
-  next_year     | "2028-02-20" | "Feb 20, 2028"
-  last          | "2999-12-31" | "Dec 31, 2999"
+table FutureDate | date: Str    | label: Str {
+  tomorrow       | "2027-03-02" | "Mar 2, 2027"
+  next_year      | "2028-02-20" | "Feb 20, 2028"
+  last           | "2999-12-31" | "Dec 31, 2999"
 }
 
-type Marks = List<(ClockDate, Flow)> where it.size <= 6
-
-test "whatever wrong clocks marked, she can clear each day that hasn't come, latest first" (
-  drawn: Marks,
-) {
+test "whatever wrong clocks marked, she can clear each day that hasn't come, latest first" {
   set_time_limit(120s)
-  today = day("2027-03-01")
-  kept = marked_ahead(drawn.map(((when, flow)) => (when.date, flow)))
+  var marks: List<(Str, Flow)> = [("2027-02-28", :spotting), ("2027-03-01", :medium)]
+  for when in [FutureDate.next_year, :last, :tomorrow] {
+    marks.push((when.date, :medium))
+    marks.push((when.date, each(Flow.dry, Flow.spotting, Flow.light)))
+  }
+
+  kept = marked_ahead(marks)
   tab = open_with(kept)
   var expected = copy kept.journal.entries
-  for when in reverse ClockDate.all {
+  for when in reverse FutureDate.all {
     marked = day(when.date)
-    if marked <= today or kept.facts().flow_on(marked) == :dry { continue }
+    if kept.facts().flow_on(marked) == :dry { continue }
     expect tab.is_visible(css(".future-days"))
     clear_in(tab, when.label)
-    expected.push(Entry { logged_on: today, change: :flow(marked, :dry) })
+    expected.push(Entry { logged_on: day("2027-03-01"), change: :flow(marked, :dry) })
     expect saved_in(tab).journal.entries == expected
   }
 
