@@ -1,5 +1,6 @@
-import test_tabs { css, open_blank_tab, open_tab, wait }
-import ../helpers { diary_of_cycles, diary_with, open_with }
+import test_tabs { BrowserTab, css, open_blank_tab, open_tab, wait }
+import ../helpers { day, diary_of_cycles, diary_with, open_with }
+import ../rules/diary { Diary }
 
 with test_tabs
 
@@ -93,4 +94,36 @@ test "an answer given after flying west into yesterday doesn't turn a miss into 
   away.click("It’s right: count it")
   away.click("Scorecard")
   expect away.texts(css("tbody tr")).first() == "Mar 1, 2027 Feb 17 – Feb 21 Jan 25 8 days after"
+}
+
+const first_days = [
+  "2026-09-16", "2026-10-14", "2026-11-11", "2026-12-09", "2027-01-06", "2027-02-10",
+]
+
+// She marked only these days, each as it came. The calendar is left on Dec 6 to Feb 13.
+fn open_with_days(dates: [Str]) -> BrowserTab {
+  var kept = Diary()
+  for date in dates { kept.set_flow(day(date), :medium, day(date)) }
+  tab = open_with(kept)
+  for _ in 0..2 { tab.click("Earlier weeks") }
+  tab
+}
+
+fn move_and_score(tab: BrowserTab, from: Str, to: Str, marks_first: Bool = false) {
+  tab.click("Calendar")
+  if marks_first { tab.click(to) }
+  tab.click("{from}, medium")
+  tab.click("None")
+  if not marks_first { tab.click(to) }
+  tab.click("Scorecard")
+}
+
+const february_miss = "Feb 10, 2027 Feb 2 – Feb 4 Jan 6 6 days after"
+
+test "moving a one-day period by a day doesn't hide the next one's miss" {
+  tab = open_with_days(first_days)
+  to = each("Jan 5, 2027", "Jan 7, 2027")
+  move_and_score(tab, "Jan 6, 2027", to, marks_first: each(false, true))
+  expect tab.texts(css("tbody tr")).first() == february_miss
+  expect tab.texts(css(".stats dd")) == ["4 of 5", "6.6 days", "6 days"]
 }
