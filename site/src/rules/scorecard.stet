@@ -35,10 +35,16 @@ fn forecast_from(entries: [Entry]) -> Forecast? {
   predict(find_periods(facts.flows), facts.answers)
 }
 
+// She may have corrected a period since a window was given. It's still the same one if the two
+// overlap, or have fewer than seven clear days between them.
+spec fn is_same_period(then: Span, now: Span) -> Bool {
+  max(then.first - now.last, now.first - then.last) - 1 < 7
+}
+
 // The window that the page showed at the end of `day`, if it was for the period after `previous`.
 spec fn window_on(entries: [Entry], day: Int, previous: Span) -> Span? {
   shown = try forecast_from(made_by(entries, day))
-  if shown.after.last < previous.first or shown.after.first > previous.last { return none }
+  if not is_same_period(shown.after, previous) { return none }
   shown.window
 }
 

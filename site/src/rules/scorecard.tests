@@ -135,6 +135,25 @@ test "a row keeps its window while its periods stand, however the clock jumps" (
   }
 }
 
+test "a row keeps its window until the period before it is moved by a clear week" {
+  shift = each(-12..13)
+  was = List.filled_by(each(1, 4), i => 56 + i)
+  now = List.filled_by(each(1, 4), i => 56 + shift + i)
+  var log = kept_promptly([0, 28])
+  for day in was + [91] { log.record(:flow(day, :medium), day) }
+  given = score_all(log)[2]
+  expect given.outcome == :late(5)
+
+  for day in was { log.record(:flow(day, :dry), 100) }
+  for day in now { log.record(:flow(day, :light), 100) }
+  row = score_all(log)[2]
+  if was.any(before => now.any(after => (after - before).abs() <= 7)) {
+    expect row.prediction == given.prediction and row.outcome == given.outcome
+  } else {
+    expect row.outcome == :no_window
+  }
+}
+
 // Some cycles of one length. Their periods are logged as they come, or all on the day of the last.
 data Stretch { length: Int, count: Int, is_logged_late: Bool }
   where 8 <= length <= 100 and 1 <= count <= 6
