@@ -16,10 +16,6 @@ It's written in Stet, whose pages are experimental, and has been tried only in C
     stet prove
     stet release        # writes a static site to site/dist, which works in any folder
 
-## Open questions for the owner
-
-1. **Should a score follow a period that's moved off all its days?** Moving a one-day period by a day, after the next has begun, turns the next one's row into "Not scored: no window then", even if it was a miss. The alternative is to treat periods within a week of each other as the same.
-
 ## The page's rules
 
 No clinician has reviewed these.
@@ -34,6 +30,7 @@ No clinician has reviewed these.
 | "Logged by then" | Entered by the end of the day before the period started, by the device's clock, and before its first day was first marked, in case the clock has gone back. So periods that are filled in from memory improve the next window, but never an earlier one. |
 | The window that's scored | The last one for that period that a day ended with, even if long bleeding or a mistaken mark then took it away. Spotting may move its "As it stood on", but not its days. |
 | What isn't scored | A period with no window given in advance, a cycle that you say has a missed entry, and one that was queried when the period that ended it was logged, for as long as it's queried. Any other keeps its score whatever periods come later, even if the other screens now query it or it's a one-off. |
+| A corrected period | For the scorecard, a period as it stood then and one as it stands now are the same if they overlap or have fewer than seven clear days between them. The next period's row keeps its window as it was given, unshifted. Move a period further, and that row is "Not scored: no window then", even if it was a miss, until you put it back. |
 | A corrected cycle | Moving either of its dates makes it a new cycle, which the scorecard judges as logged at that moment. Putting the date back restores its row. |
 | A day that hasn't come | It can't be marked. If one has bleeding or spotting, because the device's date has gone back, it still counts, and Calendar shows a notice of the latest. You can clear that one after a yes, with no Undo, and its symptoms and note stay. If it comes while you're being asked, it's kept. |
 | The open day | Coming back to the tab opens today, if the date has changed since you opened a day. A tab that stays in view keeps its day. |
@@ -84,7 +81,7 @@ Most of the proofs are about the functions in site/src/rules, for calls that ret
 
 - Every cycle gets a row, and its window comes from the entries made by some day before its period started.
 - Nothing that's logged after a period's first day was marked goes into its window, whatever the device's clock says. Unless the clock has gone back, that leaves out nothing from an earlier day.
-- If the entries that remain ended any day with a window for that period, the row has the last of them. This and the proof that spotting leaves a row alone suppose that no day was marked in advance, which would take editing the browser's storage by hand.
+- If the entries that remain ended any day with a window for that period, the row has the last of them, even if the period before it has since been corrected within the limit above. This and the proof that spotting leaves a row alone suppose that no day was marked in advance, which would take editing the browser's storage by hand.
 - "In the window", "before" and "after" are true of that window.
 - A row with a window goes unscored exactly when you've said that you missed an entry, or its cycle was queried when it was logged and still is, and it gives the right reason. "When it was logged" is just after the first entry that gave the cycle its dates, and no later entry changes how it stood then.
 - The hits, the number scored, the average width and the furthest miss are those of the scored rows.

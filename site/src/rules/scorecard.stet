@@ -62,16 +62,18 @@ fn last_prediction(known: [Entry], previous: Span) -> Prediction? {
   }
 
   claim every entry in known {
-    if entry.logged_on >= previous.first
+    if entry.logged_on >= previous.first - 7
         and window_on(known, entry.logged_on, previous) is not none {
       result is some(prediction) and entry.logged_on <= prediction.as_of
     }
   }
 
-  logging_days = known.map(entry => entry.logged_on).filter(day => day >= previous.first).sorted()
+  // The period may have been moved since, so it could have been logged before it now starts.
+  nearby = Span { first: previous.first - clear_days, last: previous.last + clear_days }
+  logging_days = known.map(entry => entry.logged_on).filter(day => day >= nearby.first).sorted()
   for as_of in reverse logging_days {
     shown = forecast_from(known.filter(entry => entry.logged_on <= as_of)) else continue
-    if shown.after.overlaps(previous) { return Prediction { as_of, window: shown.window } }
+    if shown.after.overlaps(nearby) { return Prediction { as_of, window: shown.window } }
   }
 
   none

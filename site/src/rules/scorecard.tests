@@ -148,7 +148,10 @@ test "a row keeps its window until the period before it is moved by a clear week
   for day in now { log.record(:flow(day, :light), 100) }
   row = score_all(log)[2]
   if was.any(before => now.any(after => (after - before).abs() <= 7)) {
-    expect row.prediction == given.prediction and row.outcome == given.outcome
+    // The corrected cycle is judged afresh, and may now look doubled.
+    is_queried = standing_from(log.entries, row.cycle) == :queried
+    expect row.prediction == given.prediction
+    expect row.outcome == if is_queried { Outcome.queried } else { given.outcome }
   } else {
     expect row.outcome == :no_window
   }

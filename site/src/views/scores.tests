@@ -127,3 +127,31 @@ test "moving a one-day period by a day doesn't hide the next one's miss" {
   expect tab.texts(css("tbody tr")).first() == february_miss
   expect tab.texts(css(".stats dd")) == ["4 of 5", "6.6 days", "6 days"]
 }
+
+test "a period that's moved by a week is a miss itself, and the next one's stays" {
+  tab = open_with_days(first_days)
+  (to, outcome) = each(("Jan 13, 2027", "6 days after"), ("Dec 30, 2026", "6 days before"))
+  move_and_score(tab, "Jan 6, 2027", to)
+  expect tab.texts(css("tbody tr"))[..2] == [february_miss, "{to} Jan 5 – Jan 7 Dec 9 {outcome}"]
+  expect tab.texts(css(".stats dd")).first() == "3 of 5"
+}
+
+test "a period that's moved further leaves the next one unscored, until it's put back" {
+  tab = open_with_days(first_days)
+  to = each("Jan 14, 2027", "Dec 29, 2026")
+  move_and_score(tab, "Jan 6, 2027", to)
+  expect tab.texts(css("tbody tr")).first() == "Feb 10, 2027 – – Not scored: no window then"
+  move_and_score(tab, to, "Jan 6, 2027")
+  expect tab.texts(css("tbody tr")).first() == february_miss
+}
+
+test "of two periods filled in from memory, only the first had a window" {
+  tab = open_with_days(first_days[..4])
+  tab.click("Feb 10, 2027")
+  tab.click("Jan 6, 2027")
+  tab.click("Scorecard")
+  expect tab.texts(css("tbody tr"))[..2] == [
+    "Feb 10, 2027 – – Not scored: no window then",
+    "Jan 6, 2027 Jan 5 – Jan 7 Dec 9 In the window",
+  ]
+}

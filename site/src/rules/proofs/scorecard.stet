@@ -25,12 +25,13 @@ spec fn last_logging_day(entries: [Entry]) -> Int {
   max(last_logging_day(entries[..entries.size - 1]), newest)
 }
 
-// A window only appears on a day when something is logged, and never before the period it follows.
+// A window only appears on a day when something is logged, and at most a week before the period
+// that it follows now starts.
 proof fn window_dates_from_an_entry(entries: [Entry], day: Int, cutoff: Int, previous: Span) {
   require day <= cutoff and has_none_in_advance(entries)
   require window_on(entries, day, previous) is not none
   claim any entry in made_by(entries, cutoff) {
-    previous.first <= entry.logged_on <= day
+    previous.first - 7 <= entry.logged_on <= day
       and window_on(made_by(entries, cutoff), entry.logged_on, previous) is not none
       and every between in entry.logged_on..=day {
         identical(made_by(entries, between), made_by(entries, day))
@@ -41,7 +42,7 @@ proof fn window_dates_from_an_entry(entries: [Entry], day: Int, cutoff: Int, pre
   if forecast_from(known) is some(shown) {
     bleeding_has_an_entry(known, shown.after.last)
     logged_on = last_logging_day(known)
-    prove previous.first <= logged_on <= day
+    prove previous.first - 7 <= logged_on <= day
     prove every between in logged_on..=day { identical(made_by(entries, between), known) } by {
       filter_all(known, entry => entry.logged_on <= between)
       earlier_cutoff_decides(entries, between, day)
