@@ -100,6 +100,7 @@ Most of the proofs are about the functions in site/src/rules, for calls that ret
 - A symptom that you type is saved when you press Enter or leave its field.
 - A saved diary that can't be read is kept until you erase everything, and *Your data* offers it for download.
 - Past windows aren't stored. They're worked out again from the journal by the rules above, so one may differ from what an older version of the page showed, or from what it showed while the device's clock was wrong.
+- A day that you clear before it comes has still been marked once. If a period later starts on that very day, its window comes only from what was logged before that mark, so it goes unscored if the period before it was logged since.
 - A deleted note is gone, but a day of bleeding that you clear stays in the journal, for the scorecard, until you erase everything.
 
 ## The code

@@ -74,6 +74,23 @@ test "a first day that's later changed to spotting keeps its window" {
   expect windows(log) == [(21, 35), (53, 59)]
 }
 
+test "a day that was cleared before it came changes no row, before its date or after" {
+  var log = kept_promptly([0, 28, 130])
+  log.record(:flow(130, :dry), 40)
+  for start in [56, 84, 112, 140] { log.record(:flow(start, :medium), start) }
+  plain = kept_promptly([0, 28, 56, 84, 112, 140])
+  expect windows(log) == windows(plain) and outcomes(log) == outcomes(plain)
+}
+
+// The first mark may have been real, and the clock behind for all that followed it.
+test "a period that starts on a day that was cleared in advance still gets no hindsight" {
+  var log = kept_promptly([0, 28, 84])
+  log.record(:flow(84, :dry), 60)
+  log.record(:flow(56, :medium), 60)
+  log.record(:flow(84, :medium), 84)
+  expect outcomes(log) == [:inside, :inside, :no_window]
+}
+
 // The cycles are of 47 and 50 days, and then three of 28, by which the second looks doubled.
 fn shortened() -> Journal { kept_promptly([0, 47, 97, 125, 153, 181]) }
 
