@@ -2,8 +2,8 @@
 
 A menstrual diary that stays in your browser. It groups the days you bled into periods, shades a likely window for the next start, and keeps score of its earlier windows. It gives no contraceptive or medical advice.
 
-- **Calendar:** tap the days you bled. A marked day opens at one tap, and clears at the next. Choose *Add notes*, or use the arrow keys, to open a day without marking it, and add spotting, symptoms or a note.
-- **Cycles** lists each cycle, and lets you count it or leave it out.
+- **Calendar:** tap the days you bled. A marked day opens at one tap, and clears at the next. Choose *Add notes*, or use the arrow keys, to open a day without marking it, and add spotting, symptoms or a note. Under *Pauses* you can begin, end, add, change or remove a pause.
+- **Cycles** lists each cycle and the latest period, and lets you count a cycle or leave it out.
 - **Symptoms** lines them up by days before a period, to show which tend to come first.
 - **Scorecard** sets each past window beside the day that the period started.
 - **Your data** backs up, restores and erases the diary. *Explore a sample diary* shows a made-up year.
@@ -22,24 +22,42 @@ No clinician has reviewed these.
 
 | | |
 |-|-|
-| A new period | Light, medium or heavy bleeding after seven days without any. Spotting is ignored. |
+| A new period | Light, medium or heavy bleeding after seven days without any. Spotting is ignored, and so is bleeding on a paused day. |
 | The usual length | The median of the latest six cycles that count. See below for how to work it out. |
 | "About twice" | 1.7 times the usual length, or more. It's judged afresh as the usual length changes, until you answer, so a query can lapse: after 28, 28, 28, a cycle of 48 is queried, but four of 29 later it counts. An answer lapses if either of its cycle's dates moves. |
 | A very short cycle | One of under 15 days is left out, unless you count it. |
 | The window | From the shortest to the longest of those six, with a day more on each side. It's three days for one cycle, and two for two. With none, it's 21 to 35 days. It leaves out the week after the last bleeding. |
 | "Logged by then" | Entered by the end of the day before the period started, by the device's clock, and before its first day was first marked, in case the clock has gone back. So periods that are filled in from memory improve the next window, but never an earlier one. |
-| The window that's scored | The last one for that period that a day ended with, even if long bleeding or a mistaken mark then took it away. Spotting may move its "As it stood on", but not its days. |
-| What isn't scored | A period with no window given in advance, a cycle that you say has a missed entry, and one that was queried when the period that ended it was logged, for as long as it's queried. Any other keeps its score whatever periods come later, even if the other screens now query it or it's a one-off. |
+| The window that's scored | The last one for that period that a day ended with, even if long bleeding, a pause or a mistaken mark then took it away. Spotting may move its "As it stood on", but not its days. |
+| What isn't scored | A cycle that now has a paused day, a period with no window given in advance, a cycle that you say has a missed entry, and one that was queried when the period that ended it was logged, for as long as it's queried. Any other keeps its score whatever periods come later, even if the other screens now query it or it's a one-off. |
 | A corrected period | For the scorecard, a period as it stood then and one as it stands now are the same if they overlap or have fewer than seven clear days between them. The next period's row keeps its window as it was given, unshifted. Move a period further, and that row is "Not scored: no window then", even if it was a miss, until you put it back. |
 | A corrected cycle | Moving either of its dates makes it a new cycle, which the scorecard judges as logged at that moment. Putting the date back restores its row. |
 | A day that hasn't come | It can't be marked. If one has bleeding or spotting, because the device's date has gone back, it still counts, and Calendar shows a notice of the latest. You can clear that one after a yes, with no Undo, and its symptoms and note stay. If it comes while you're being asked, it's kept. |
 | The open day | Coming back to the tab opens today, if the date has changed since you opened a day. A tab that stays in view keeps its day. |
-| Undo | It's for the latest tap or answer, and goes once you set a flow or an answer another way. |
+| Undo | It's for the latest tap or answer, and goes once you set a flow or an answer another way. An answer's also goes when you change your pauses. |
 | When a symptom begins | The median of its earliest day in the 14 before each of the latest 12 periods, or on their first day. It needs two periods, and days of the period before don't count. |
+
+### Pauses
+
+| | |
+|-|-|
+| A pause | It has a first day and, once it's over, a last day. Both are paused, and until it's over so is every later day. The page asks for no reason. |
+| What's refused | A date that hasn't come, a last day before the first, and two pauses that share a day. So is a backup in which one of those was ever entered. |
+| If the device's date goes back | A pause still counts, and can be changed or removed. A date that you leave as it was isn't refused. |
+| A paused day | You log it as usual, and the calendar shows it. Periods are grouped as if it had no bleeding, so one can run across a short pause. Symptoms ignores the day, but still counts the period that follows. |
+| A cycle with a paused day | It's "Left out: paused", is never queried, and plays no part in the usual length. Its answer is kept, but can't be changed meanwhile. |
+| The window and the cycle day | Once a pause begins, there's neither until a period starts after it. |
+| Bleeding while a pause is on | You're told that it starts no period, and offered to end the pause. The last day that's suggested is the one before that bleeding began. |
+| *Carry on* | Earlier cycles count as before. |
+| *Start afresh* | A new stretch begins after the pause's last day. The usual length, the window, the figures in Cycles, Symptoms and Calendar's queries use only the latest stretch. A period belongs to the stretch that it starts in. Earlier cycles with no paused day are "Before a fresh start", and can still be answered. |
+| Past windows | Each uses the pauses as they had been entered by then. One that's entered from memory improves the next window, but never an earlier one. |
+| "Not scored: paused" | It comes ahead of any other reason, and the row still shows the window that was given, if any. **Like a missed entry, this takes your word:** a pause that you add afterward takes a miss, or a hit, out of the score. |
+| Queries on the scorecard | It covers every stretch, and judges a cycle by its own stretch's usual length. If you take a pause off a cycle that was logged under it, it counts as queried then if it would have been but for its paused days. |
+| Removing a pause | It needs a yes. You get the periods, answers, symptoms and next window that you'd have had without it. |
 
 ### Working out the usual length
 
-Cross out the cycles that are left out: those you answered were a missed entry or a one-off, and unanswered ones of under 15 days. One of the rest *counts*, by a given length, if it's under 1.7 times that length or you've confirmed it.
+Take the cycles of one stretch, and cross out those that are left out: those with a paused day, those you answered were a missed entry or a one-off, and unanswered ones of under 15 days. One of the rest *counts*, by a given length, if it's under 1.7 times that length or you've confirmed it.
 
 1. **Guess short, but pass over two odd months.** With six cycles or fewer left, guess 21 days. With more, list the latest twelve that are under 48 days or confirmed, and guess the third shortest, or the longest if there are fewer than three. If that's under 21, or there are none, guess 21.
 2. **Take the median** of the latest six cycles that count by the guess. Of two middle values take the lower, and if none counts take 28. That's the new guess. Repeat this step until the guess stays the same: that's the usual length.
