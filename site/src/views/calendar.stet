@@ -9,7 +9,7 @@ import ../state/store
 import ./words { full_date, short_date }
 
 table TapMode | label: Str      | hint: Str {
-  bleeding    | "Mark bleeding" | "Tap the days you bled. Tap again to clear one."
+  bleeding    | "Mark bleeding" | "Tap the days you bled. To clear one, tap to open it, then tap again."
   notes       | "Add notes"     | "Tap a day to add spotting, symptoms or a note."
 }
 

@@ -22,6 +22,7 @@ test "the shaded days come from her own cycles" {
 
 test "a marked day is opened by one tap, and cleared only by a second" {
   tab = open_with(diary_with(["2027-02-10"]))
+  expect tab.has_text(css(".mode p"), "To clear one, tap to open it, then tap again.")
   tab.click("Feb 10, 2027, medium")
   expect tab.name_of(css(".day.open")) == "Feb 10, 2027, medium"
   tab.click("Feb 10, 2027, medium")

@@ -26,7 +26,7 @@ fn saved_in(tab: BrowserTab) -> Diary {
 test "a day that a wrong clock marked can be cleared, and her window comes back" {
   tab = open_with(marked_ahead([("2028-02-20", :medium)]))
   expect tab.texts(css(".timing")) == ["In 383 to 385 days"]
-  expect tab.has_text(css(".query"), "is 375 days")
+  expect tab.has_text(css(".query"), "Feb 10, 2027 to Feb 20, 2028 is 375 days")
 
   clear_in(tab, "Feb 20, 2028")
   expect tab.texts(css(".window")) == ["Mar 9 – Mar 11"] and tab.count(css(".query")) == 0

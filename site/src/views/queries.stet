@@ -2,7 +2,7 @@
 import ../rules/cycles { Answer, Cycle }
 import ../state/store
 import ./calendar { focus_day }
-import ./words { full_date, short_date }
+import ./words { from_and_to }
 
 pub table answer_label(answer: Answer) -> Str {
   :missed_entry => "I missed logging a period"
@@ -20,7 +20,7 @@ view Query(cycle: Cycle, others: Int) {
   <section class="card query" aria-label="A possible missed entry">
     <h2>"Did you miss an entry?"</h2>
     <p>
-      "{short_date(cycle.start)} to {full_date(cycle.next_start)} is {cycle.length()} days, where {store.usual} is usual. "
+      "{from_and_to(cycle.start, cycle.next_start)} is {cycle.length()} days, where {store.usual} is usual. "
       "It won’t affect predictions until you say, unless your usual length grows."
     </p>
     for answer in Answer.all {

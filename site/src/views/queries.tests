@@ -10,7 +10,7 @@ fn open_with_a_gap() -> BrowserTab {
 
 test "a doubled cycle moves the window only once it's confirmed" {
   tab = open_with_a_gap()
-  expect tab.has_text(css(".query"), "Dec 15 to Feb 10, 2027 is 57 days, where 28 is usual.")
+  expect tab.has_text(css(".query"), "Dec 15, 2026 to Feb 10, 2027 is 57 days, where 28 is usual.")
   expect tab.texts(css(".window")) == ["Mar 8 – Mar 13"]
   tab.click("It’s right: count it")
   expect tab.texts(css(".window")) == ["Mar 9 – Apr 9"] and tab.count(css(".query")) == 0

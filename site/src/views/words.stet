@@ -13,6 +13,12 @@ pub fn date_range(span: Span) -> Text {
   "{short_date(span.first)} – {short_date(span.last)}"
 }
 
+// The first day has its own year only if that differs.
+pub fn from_and_to(first: Int, last: Int) -> Text {
+  is_one_year = date_of(first).year == date_of(last).year
+  "{if is_one_year { short_date(first) } else { full_date(first) }} to {full_date(last)}"
+}
+
 pub fn range_of_days(fewest: Int, most: Int) -> Text {
   if fewest == most { in_days(most) } else { "{fewest} to {most} days" }
 }
