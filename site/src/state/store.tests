@@ -35,7 +35,7 @@ test "Undo doesn't take back an answer that she gave afterward" with test_tabs {
   tab.click("Options for the cycle from Dec 15, 2026")
   tab.click("It was a one-off: leave it out")
   if tab.is_visible("Undo") { tab.click("Undo") }
-  expect tab.texts(css(".badge")).first() == "Left out: one-off"
+  expect tab.texts(css(".badge"))[..2] == ["Latest period", "Left out: one-off"]
 }
 
 test "Undo is on offer until she changes the same thing another way" with test_tabs {

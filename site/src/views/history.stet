@@ -12,7 +12,8 @@ import ./calendar { focus_day }
 import ./queries { answer_label }
 import ./words { full_date, in_days, range_of_days }
 
-data Row { cycle: Cycle, start: Date, length: Int, bleeding: Int, standing: Standing }
+// Each period has a row. The latest has no cycle yet, and so no length or standing.
+data Row { cycle: Cycle?, start: Date, length: Int?, bleeding: Int, standing: Standing? }
 pub Row is fields.Fields
 
 const columns = [
@@ -36,20 +37,22 @@ table standing_label(standing: Standing) -> Str {
 }
 
 fn row_at(position: Int) -> Row {
-  cycle = store.all_cycles[position]
-  bleeding = store.all_periods[position].length()
+  cycle = store.all_cycles.get(position)
+  period = store.all_periods[position]
   Row {
     cycle,
-    start: date_of(cycle.start),
-    length: cycle.length(),
-    bleeding,
-    standing: store.standing(cycle),
+    start: date_of(period.first),
+    length: cycle?.length(),
+    bleeding: period.length(),
+    standing: cycle.map(it => store.standing(it)),
   }
 }
 
+fn days_known(row: Row) -> Int { row.length else row.bleeding }
+
 pub view History() {
-  live rows = List.filled_by(store.all_cycles.size, position => row_at(position))
-  live scale = min(@rows.map(row => row.length).max() else 1, longest_bar)
+  live rows = List.filled_by(store.all_periods.size, position => row_at(position))
+  live scale = min(@rows.map(days_known).max() else 1, longest_bar)
   live table = data_table.table(@rows, row => "{row.start}", columns, default_sort: "-start")
 
   <section class="card report">
@@ -59,21 +62,26 @@ pub view History() {
         "A cycle runs from the first day of one period to the first day of the next. Predictions and the figures here use the latest six that count."
       </p>
     </hgroup>
-    if @rows.is_empty() {
+    if store.all_cycles.is_empty() {
       <p class="empty">"Once you’ve logged two periods, the cycle between them appears here."</p>
-    } else {
+    }
+    if not @rows.is_empty() {
       <Figures/>
       <data_table.Table table={@table} label="Cycles">
         view cell(row, field) {
           match field {
             "start" => "{locale.date(row.start)}"
-            "length" => "{in_days(row.length)}"
+            "length" => "{row.length.map(in_days) else "–"}"
             "bleeding" => "{in_days(row.bleeding)}"
             "bar" => <Bar row={row} scale={@scale}/>
             "standing" => <span class="badge" class.warning={row.standing == :queried}>
-              {standing_label(row.standing)}
+              if row.standing is some(standing) {
+                {standing_label(standing)}
+              } else {
+                "Latest period"
+              }
             </span>
-            else => <RowMenu cycle={row.cycle}/>
+            else => <RowMenu start={row.start.day_number()} cycle={row.cycle}/>
           }
         }
       </data_table.Table>
@@ -97,11 +105,11 @@ view Figures() {
 }
 
 view Bar(row: Row, scale: Int) {
-  live drawn = min(row.length, scale)
+  live drawn = min(days_known(row), scale)
 
   <div
     class="bar"
-    class.left-out={row.standing != :counted}
+    class.left-out={row.standing is some(standing) and standing != :counted}
     style.width="{100 * @drawn / scale}%"
     aria-hidden="true"
   >
@@ -109,20 +117,24 @@ view Bar(row: Row, scale: Int) {
   </div>
 }
 
-view RowMenu(cycle: Cycle) {
+view RowMenu(start: Int, cycle: Cycle?) {
+  <menus.Menu class="ghost icon" aria-label="Options for the cycle from {full_date(start)}">
+    view label() { <Icon name={icons.ellipsis}/> }
+    <menus.MenuItem on.click={focus_day(start)}>"Show in the calendar"</menus.MenuItem>
+    if cycle is some(measured) { <AnswerItems cycle={measured}/> }
+  </menus.Menu>
+}
+
+view AnswerItems(cycle: Cycle) {
   live given = store.facts.answers.get(cycle)
 
-  <menus.Menu class="ghost icon" aria-label="Options for the cycle from {full_date(cycle.start)}">
-    view label() { <Icon name={icons.ellipsis}/> }
-    <menus.MenuItem on.click={focus_day(cycle.start)}>"Show in the calendar"</menus.MenuItem>
-    <hr/>
-    <menus.RadioItem checked={@given is none} on.click={store.set_answer(cycle, none)}>
-      "Let the diary judge it"
+  <hr/>
+  <menus.RadioItem checked={@given is none} on.click={store.set_answer(cycle, none)}>
+    "Let the diary judge it"
+  </menus.RadioItem>
+  for answer in Answer.all {
+    <menus.RadioItem checked={@given == answer} on.click={store.set_answer(cycle, answer)}>
+      {answer_label(answer)}
     </menus.RadioItem>
-    for answer in Answer.all {
-      <menus.RadioItem checked={@given == answer} on.click={store.set_answer(cycle, answer)}>
-        {answer_label(answer)}
-      </menus.RadioItem>
-    }
-  </menus.Menu>
+  }
 }

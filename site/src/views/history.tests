@@ -17,16 +17,28 @@ test "there's nothing to measure in an empty diary" {
   expect tab.has_text(css(".empty"), "two periods")
 }
 
+test "a lone period has a row, which opens in the calendar but has nothing to answer" {
+  tab = open_with(diary_with(["2027-02-10"]))
+  tab.click("Cycles")
+  expect tab.texts(css("tbody tr")) == ["Feb 10, 2027 – 4 days Latest period"]
+  expect tab.has_text(css(".empty"), "two periods") and tab.count(css(".stats")) == 0
+  tab.click("Options for the cycle from Feb 10, 2027")
+  expect tab.texts(css("[role=menu] button")) == ["Show in the calendar"]
+  tab.click("Show in the calendar")
+  expect tab.name_of(css(".day.open")) == "Feb 10, 2027, medium"
+}
+
 test "every cycle is listed, but a queried one is left out of the figures" {
   tab = open_history()
   expect tab.texts(css("tbody tr")) == [
+    "Feb 10, 2027 – 4 days Latest period",
     "Dec 15, 2026 57 days 4 days Missed entry?",
     "Nov 16, 2026 29 days 6 days Counts",
     "Oct 19, 2026 28 days 4 days Counts",
     "Sep 18, 2026 31 days 4 days Counts",
   ]
   expect tab.texts(css(".stats dd")) == ["29 days", "28 to 31 days", "4 days"]
-  expect tab.count(css(".bar span")) == 145 and tab.count(css(".bar .bled")) == 18
+  expect tab.count(css(".bar span")) == 149 and tab.count(css(".bar .bled")) == 22
   expect tab.count(css(".bar.left-out span")) == 57
   expect tab.attribute(css("tbody tr:last-child .bar"), "style") == "width: 54%;"
 }
