@@ -4,6 +4,7 @@ import test_tabs { BrowserTab, css, open_tab }
 import time { Date }
 import ./rules/days { Day, day_of }
 import ./rules/diary { Diary }
+import ./rules/pauses { Ending, Pause, Sequel }
 
 pub fn day(text: Str) -> Day {
   date = Date.parse(text) else panic("not a date")
@@ -25,6 +26,10 @@ fn diary_from(starts: [Int]) -> Diary {
   }
 
   kept
+}
+
+pub fn pause(first: Day, last: Day, sequel: Sequel = :carry_on) -> Pause {
+  Pause { first, ending: Ending { last, sequel } }
 }
 
 pub fn open_with(kept: Diary) -> BrowserTab {

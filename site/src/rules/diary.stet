@@ -4,6 +4,7 @@ import unicode
 import ./cycles { Answer, Cycle }
 import ./days { Day }
 import ./journal { Entry, Facts, Journal, has_none_in_advance, replay }
+import ./pauses { Pause, are_in_order, number_of, refusal_of, unused_number }
 import ./periods { Flow }
 
 pub const common_symptoms: List<Text> = [
@@ -14,8 +15,8 @@ pub data Note { symptoms: List<Text> = [], text: Text = "" }
 
 // No prediction depends on the notes, so they stay out of the journal, and a deleted one is gone.
 pub type Diary { pub readonly journal: Journal, pub readonly notes: Map<Day, Note> }
-  // Only these three add to the journal, so no other change can move a window or a score.
-  claim every method except [set_flow, clear_future_day, set_answer] {
+  // Only these five add to the journal, so no other change can move a window or a score.
+  claim every method except [set_flow, clear_future_day, set_answer, set_pause, remove_pause] {
     identical(@journal, old @journal)
   }
   claim every method {
@@ -32,9 +33,14 @@ spec fn Diary.last_answer(self, cycle: Cycle) -> Answer? {
   journal.last_answer(@journal.entries, cycle)
 }
 
+spec fn Diary.last_pause(self, number: Int) -> Pause? {
+  journal.last_pause(@journal.entries, number)
+}
+
 pub fn Diary.facts(self) -> Facts {
   claim every day: Day { result.flow_on(day) == @last_flow(day) }
   claim every cycle: Cycle { result.answers.get(cycle) == @last_answer(cycle) }
+  claim every number: Int { result.pauses.get(number) == @last_pause(number) }
 
   replay(@journal.entries)
 }
@@ -93,6 +99,50 @@ pub fn Diary.set_answer(edit self, cycle: Cycle, answer: Answer?, today: Day) {
 
   if @facts().answers.get(cycle) == answer { return }
   @journal.record(:answer(cycle, answer), today)
+}
+
+// Whether the only change is an entry that turns the pause `was` into `now`.
+spec fn swaps_pause(was: Pause?, now: Pause?, before: Diary, after: Diary, today: Day) -> Bool {
+  after.journal.entries.last() is some(entry)
+    and entry.logged_on == today
+    and adds_just(entry, before, after)
+    and entry.change is :pause(number, pause)
+    and pause == now
+    and before.last_pause(number) == was
+}
+
+// Puts `wanted` in the place of `was`, or adds it if that's none. One that's refused changes
+// nothing.
+pub fn Diary.set_pause(edit self, was: Pause?, wanted: Pause, today: Day) {
+  claim have_same_past(self, old self, today)
+  claim if was == wanted or refusal_of((old self).facts().pauses, was, wanted, today) is not none {
+    identical(self, old self)
+  } else {
+    swaps_pause(was, wanted, old self, self, today)
+  }
+
+  claim if are_in_order((old self).facts().pauses) { are_in_order(@facts().pauses) }
+
+  known = @facts().pauses
+  if was == wanted or refusal_of(known, was, wanted, today) is not none { return }
+  number = match was {
+    some(pause) => number_of(pause, known) else panic("a pause that's gone is refused")
+    none => unused_number(known, @journal.entries.size)
+  }
+
+  @journal.record(:pause(number, wanted), today)
+}
+
+pub fn Diary.remove_pause(edit self, pause: Pause, today: Day) {
+  claim have_same_past(self, old self, today)
+  claim if any number: Int { (old self).last_pause(number) == pause } {
+    swaps_pause(pause, none, old self, self, today)
+  } else {
+    identical(self, old self)
+  }
+
+  number = number_of(pause, @facts().pauses) else return
+  @journal.record(:pause(number, none), today)
 }
 
 pub fn Diary.note_on(self, day: Day) -> Note { @notes.get(day) else Note {} }

@@ -1,3 +1,5 @@
+import ../helpers { pause }
+
 test "a day that hasn't come, or that's already so, adds no entry" {
   var kept = Diary()
   kept.set_flow(11, :heavy, 10)
@@ -32,4 +34,26 @@ test "a note that's deleted leaves no trace" {
   kept.set_text(1, "")
   kept.set_symptom(1, "Nausea", false)
   expect kept == Diary()
+}
+
+test "a pause is added, changed and removed, and the day before still has it as it was" {
+  var kept = Diary()
+  kept.set_pause(none, pause(1, 3), 10)
+  kept.set_pause(none, Pause { first: 5 }, 10)
+  kept.set_pause(Pause { first: 5 }, pause(6, 11), 11)
+  kept.remove_pause(pause(1, 3), 12)
+  known = [9, 10, 11, 12].map(day => replay(kept.journal.logged_by(day)).pauses.values())
+  expect known
+    == [[], [pause(1, 3), Pause { first: 5 }], [pause(1, 3), pause(6, 11)], [pause(6, 11)]]
+}
+
+test "a pause that's refused, unchanged or already gone adds no entry" {
+  var kept = Diary()
+  kept.set_pause(none, pause(1, 3), 10)
+  before = kept
+  kept.set_pause(none, pause(3, 4), 10)
+  kept.set_pause(pause(1, 3), pause(1, 3), 10)
+  kept.set_pause(pause(1, 2), pause(7, 8), 10)
+  kept.remove_pause(pause(1, 2), 10)
+  expect kept == before
 }

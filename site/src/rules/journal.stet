@@ -3,10 +3,11 @@
 import json { Json }
 import ./cycles { Answer, Answers, Cycle }
 import ./days { Day }
+import ./pauses { Pause, Pauses }
 import ./periods { Flow, Flows }
 
-// An answer of none takes back an earlier one.
-pub type Change = flow(Day, Flow) | answer(Cycle, Answer?)
+// An answer of none takes back an earlier one, and a pause of none removes the one of that number.
+pub type Change = flow(Day, Flow) | answer(Cycle, Answer?) | pause(Int, Pause?)
 
 pub data Entry { logged_on: Day, change: Change }
 
@@ -74,7 +75,7 @@ pub proof fn steady_clock_loses_nothing(log: Journal, day: Day, earlier: Day) {
 }
 
 // What some entries add up to.
-pub data Facts { flows: Flows = Map(), answers: Answers = Map() }
+pub data Facts { flows: Flows = Map(), answers: Answers = Map(), pauses: Pauses = Map() }
 
 pub fn Facts.flow_on(self, day: Day) -> Flow { @flows.get(day) else :dry }
 
@@ -110,9 +111,16 @@ pub spec fn last_answer(entries: [Entry], cycle: Cycle) -> Answer? {
   last_answer(entries[..entries.size - 1], cycle)
 }
 
+pub spec fn last_pause(entries: [Entry], number: Int) -> Pause? {
+  newest = try entries.last()
+  if newest.change is :pause(changed, pause) and changed == number { return pause }
+  last_pause(entries[..entries.size - 1], number)
+}
+
 pub fn replay(entries: [Entry]) -> Facts {
   claim every day: Day { result.flow_on(day) == last_flow(entries, day) }
   claim every cycle: Cycle { result.answers.get(cycle) == last_answer(entries, cycle) }
+  claim every number: Int { result.pauses.get(number) == last_pause(entries, number) }
 
   var facts = Facts {}
   for entry in entries {
@@ -120,6 +128,8 @@ pub fn replay(entries: [Entry]) -> Facts {
       :flow(day, flow) => facts.flows[day] = flow
       :answer(cycle, some(answer)) => facts.answers[cycle] = answer
       :answer(cycle, none) => _ = facts.answers.swap_remove(cycle)
+      :pause(number, some(pause)) => facts.pauses[number] = pause
+      :pause(number, none) => _ = facts.pauses.swap_remove(number)
     }
   }
 
