@@ -4,7 +4,7 @@ import test_tabs { BrowserTab, css, open_tab }
 import time { Date }
 import ./rules/days { Day, day_of }
 import ./rules/diary { Diary }
-import ./rules/pauses { Ending, Pause, Sequel }
+import ./rules/pauses { Ending, Pause, Pauses, Sequel }
 
 pub fn day(text: Str) -> Day {
   date = Date.parse(text) else panic("not a date")
@@ -31,6 +31,8 @@ fn diary_from(starts: [Int]) -> Diary {
 pub fn pause(first: Day, last: Day, sequel: Sequel = :carry_on) -> Pause {
   Pause { first, ending: Ending { last, sequel } }
 }
+
+pub fn numbered(listed: [Pause]) -> Pauses { Map.of(listed, it => (Int(it.first), it)) }
 
 pub fn open_with(kept: Diary) -> BrowserTab {
   tab = open_tab("/")

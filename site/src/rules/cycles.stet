@@ -1,6 +1,7 @@
 // Measures the cycles, and decides which of them a prediction may learn from.
 import ./days { Span }
 import ./median { is_median, median }
+import ./pauses { Pauses, has_paused_day, is_before_fresh_start, is_paused_on, starts_afresh_after }
 
 part proofs/cycles
 
@@ -24,6 +25,12 @@ pub data Cycle { start: Int, next_start: Int }
 
 pub fn Cycle.length(self) -> Int { @next_start - @start }
 
+pub fn Cycle.is_paused(self, pauses: Pauses) -> Bool {
+  claim result == was_paused(self, pauses)
+
+  has_paused_day(Span { first: @start, last: @next_start - 1 }, pauses)
+}
+
 // What the diary's owner has said about a cycle.
 pub type Answer = missed_entry | one_off | real
 
@@ -31,7 +38,7 @@ pub type Answer = missed_entry | one_off | real
 pub type Answers = Map<Cycle, Answer>
 
 // Only a cycle that's `counted` goes into a prediction.
-pub type Standing = counted | queried | too_short | missed_entry | one_off
+pub type Standing = counted | queried | too_short | missed_entry | one_off | paused | before_fresh_start
 
 pub fn cycles_between(periods: [Span]) -> List<Cycle> {
   claim result.size == max(periods.size - 1, 0)
@@ -43,6 +50,14 @@ pub fn cycles_between(periods: [Span]) -> List<Cycle> {
     start: periods[i].first,
     next_start: periods[i + 1].first,
   })
+}
+
+// Returns the cycles of the latest stretch that have no paused day. Only these may go into the usual
+// length and the next window.
+pub fn current_cycles(cycles: [Cycle], pauses: Pauses) -> List<Cycle> {
+  claim result == still_current(cycles, pauses)
+
+  cycles.filter(cycle => not cycle.is_paused(pauses) and not is_before_fresh_start(cycle.start, pauses))
 }
 
 // "About twice" begins at 1.7 times, which is what two rather short cycles add up to. It has no
@@ -69,9 +84,30 @@ pub fn standing_of(cycle: Cycle, answers: Answers, usual: Int) -> Standing {
   }
 }
 
+// How a cycle stands on Calendar and in Cycles, where `usual` is that of the latest stretch.
+pub fn current_standing(cycle: Cycle, answers: Answers, pauses: Pauses, usual: Int) -> Standing {
+  claim (result == :paused) == was_paused(cycle, pauses)
+  claim (result == :before_fresh_start)
+    == (not was_paused(cycle, pauses) and starts_afresh_after(cycle.start, pauses))
+
+  claim result is :paused | :before_fresh_start or result == standing_of(cycle, answers, usual)
+
+  if cycle.is_paused(pauses) { return :paused }
+  if is_before_fresh_start(cycle.start, pauses) { return :before_fresh_start }
+  standing_of(cycle, answers, usual)
+}
+
 // These are the README's words, for claims to use. They have their own numbers and call none of the
 // code, so that one slip can't change both.
 pub spec fn length_of(cycle: Cycle) -> Int { cycle.next_start - cycle.start }
+
+pub spec fn was_paused(cycle: Cycle, pauses: Pauses) -> Bool {
+  any day in cycle.start..cycle.next_start { is_paused_on(day, pauses) }
+}
+
+pub spec fn still_current(cycles: [Cycle], pauses: Pauses) -> [Cycle] {
+  cycles.filter(cycle => not was_paused(cycle, pauses) and not starts_afresh_after(cycle.start, pauses))
+}
 
 spec fn is_left_in(cycle: Cycle, answers: Answers) -> Bool {
   if answers.has(cycle) { answers[cycle] == :real } else { length_of(cycle) >= 15 }

@@ -1,9 +1,10 @@
 // Predicts the days on which the next period is likely to start.
 import ./cycles {
-  Answers, Cycle, counted_by, cycles_between, latest, length_of, median_length, recent_counted,
-  usual_length,
+  Answers, Cycle, counted_by, current_cycles, cycles_between, latest, length_of, median_length,
+  recent_counted, still_current, usual_length, was_paused,
 }
 import ./days { Span }
+import ./pauses { Pauses, is_paused_on, pause_since, starts_afresh_after }
 import ./periods { clear_days }
 
 // `after` is the latest period, and `basis` has the cycles that the window was worked out from.
@@ -54,10 +55,17 @@ fn window_after(period: Span, basis: [Cycle]) -> Span? {
   Span { first, last }
 }
 
-pub fn predict(periods: [Span], answers: Answers) -> Forecast? {
-  // Every likely day is in the window, and no other is. So there's a window if any day is likely.
-  claim if periods.last() is some(period) {
-    measured = cycles_between(periods)
+pub fn predict(periods: [Span], answers: Answers, pauses: Pauses) -> Forecast? {
+  // Once a pause begins, there's no window until a period starts after it.
+  spec is_waiting = periods.last() is some(period)
+    and any day: Int { day >= period.first and is_paused_on(day, pauses) }
+
+  claim if is_waiting { result is none }
+
+  // Otherwise every likely day is in the window, and no other is. So there's a window if any day is
+  // likely.
+  claim if periods.last() is some(period) and not is_waiting {
+    measured = still_current(cycles_between(periods), pauses)
     recent = latest(6, counted_by(measured, answers, usual_length(measured, answers)))
     (every day: Int {
       (result?.window.has(day) == true) == is_likely_start(day, period, recent)
@@ -72,7 +80,7 @@ pub fn predict(periods: [Span], answers: Answers) -> Forecast? {
 
   // No cycle is in the basis while it's being queried, or once she has left it out.
   claim if result is some(forecast) {
-    usual = usual_length(cycles_between(periods), answers)
+    usual = usual_length(current_cycles(cycles_between(periods), pauses), answers)
     every cycle in forecast.basis { cycles.standing_of(cycle, answers, usual) == :counted }
   }
 
@@ -83,8 +91,16 @@ pub fn predict(periods: [Span], answers: Answers) -> Forecast? {
     }
   }
 
+  // Another is that a pregnancy, or the cycles that she has put behind her, shape the window.
+  claim if result is some(forecast) {
+    every cycle in forecast.basis {
+      not was_paused(cycle, pauses) and not starts_afresh_after(cycle.start, pauses)
+    }
+  }
+
   after = try periods.last()
-  measured = cycles_between(periods)
+  if pause_since(after.first, pauses) is not none { return none }
+  measured = current_cycles(cycles_between(periods), pauses)
   basis = recent_counted(measured, answers, usual_length(measured, answers))
   Forecast { after, window: try window_after(after, basis), basis }
 }

@@ -1,8 +1,11 @@
+import ../helpers { numbered, pause }
 import ./cycles { Answer }
+import ./pauses { Pause }
 
 // The window after periods of four days that began on these days.
-fn window_for(starts: [Int], answers: Answers = Map()) -> (Int, Int)? {
-  forecast = try predict(starts.map(first => Span { first, last: first + 3 }), answers)
+fn window_for(starts: [Int], answers: Answers = Map(), paused: [Pause] = []) -> (Int, Int)? {
+  forecast =
+    try predict(starts.map(first => Span { first, last: first + 3 }), answers, numbered(paused))
   (forecast.window.first, forecast.window.last)
 }
 
@@ -33,6 +36,24 @@ test "a doubled cycle widens the window only once she says that it was real" {
 }
 
 test "long bleeding trims the window, and then leaves none" {
-  expect predict([Span { first: 0, last: 20 }], Map())?.window == Span { first: 28, last: 35 }
-  expect predict([Span { first: 0, last: 28 }], Map()) is none
+  expect predict([Span { first: 0, last: 20 }], Map(), Map())?.window
+    == Span { first: 28, last: 35 }
+  expect predict([Span { first: 0, last: 28 }], Map(), Map()) is none
+}
+
+test "once a pause begins, there's no window until a period starts after it" {
+  for since in [Pause { first: 110 }, pause(102, 102), pause(500, 600)] {
+    expect window_for([70, 100], paused: [since]) is none
+  }
+
+  expect window_for([70, 100], paused: [pause(60, 69)]) == (127, 133)
+}
+
+test "a paused cycle is left out even if it's confirmed, and a fresh start leaves out the earlier" {
+  starts = [0, 30, 70, 100]
+  confirmed = Map.of_pairs([(Cycle { start: 30, next_start: 70 }, Answer.real)])
+  day = each(31, 69)
+  expect window_for(starts, answers: confirmed) == (129, 141)
+  expect window_for(starts, answers: confirmed, paused: [pause(day, day)]) == (128, 132)
+  expect window_for(starts, paused: [pause(day, day, :start_afresh)]) == (127, 133)
 }

@@ -2,9 +2,9 @@
 // it was made. A correction is a new entry, so it can't alter what was known before it.
 import json { Json }
 import ./cycles { Answer, Answers, Cycle }
-import ./days { Day }
+import ./days { Day, Span }
 import ./pauses { Pause, Pauses }
-import ./periods { Flow, Flows }
+import ./periods { Flow, Flows, find_periods }
 
 // An answer of none takes back an earlier one, and a pause of none removes the one of that number.
 pub type Change = flow(Day, Flow) | answer(Cycle, Answer?) | pause(Int, Pause?)
@@ -78,6 +78,8 @@ pub proof fn steady_clock_loses_nothing(log: Journal, day: Day, earlier: Day) {
 pub data Facts { flows: Flows = Map(), answers: Answers = Map(), pauses: Pauses = Map() }
 
 pub fn Facts.flow_on(self, day: Day) -> Flow { @flows.get(day) else :dry }
+
+pub fn Facts.periods(self) -> List<Span> { find_periods(@flows, @pauses) }
 
 // The days that have bleeding or spotting but haven't come, since the device's date has gone back.
 pub data FutureDays { latest: Day, others: Int }

@@ -1,5 +1,5 @@
 // Runs of days without ordinary cycles, as in a pregnancy or on the pill.
-import ./days { Day }
+import ./days { Day, Span }
 
 pub table Sequel | label: Str {
   carry_on       | "Carry on"
@@ -16,9 +16,54 @@ pub type Pauses = Map<Int, Pause>
 
 fn Pause.lasts_until(self, day: Int) -> Bool { day <= (@ending?.last else day) }
 
-// Like the other spec functions here, this is in the README's words and calls none of the code.
+// The spec functions here are in the README's words, and call none of the code.
 pub spec fn covers(pause: Pause, day: Int) -> Bool {
   pause.first <= day and if pause.ending is some(ending) { day <= ending.last }
+}
+
+pub spec fn is_paused_on(day: Int, pauses: Pauses) -> Bool {
+  any _, pause in pauses { covers(pause, day) }
+}
+
+pub spec fn starts_afresh_after(day: Int, pauses: Pauses) -> Bool {
+  any _, pause in pauses {
+    pause.ending is some(ending) and ending.sequel == :start_afresh and day <= ending.last
+  }
+}
+
+pub fn is_paused(day: Int, pauses: Pauses) -> Bool {
+  claim result == is_paused_on(day, pauses)
+
+  pauses.any((_, pause) => pause.first <= day and pause.lasts_until(day))
+}
+
+pub fn has_paused_day(span: Span, pauses: Pauses) -> Bool {
+  claim result == any day in span.first..=span.last { is_paused_on(day, pauses) }
+
+  pauses.any((_, pause) => {
+    both_begun = max(pause.first, span.first)
+    both_begun <= span.last and pause.lasts_until(both_begun)
+  })
+}
+
+pub fn is_before_fresh_start(day: Int, pauses: Pauses) -> Bool {
+  claim result == starts_afresh_after(day, pauses)
+
+  pauses.any((_, pause) => pause.ending?.sequel == :start_afresh and pause.lasts_until(day))
+}
+
+// Returns the latest pause, unless it was over before `day`.
+pub fn pause_since(day: Int, pauses: Pauses) -> Pause? {
+  claim (result is none) == every later: Int { later < day or not is_paused_on(later, pauses) }
+  claim if result is some(latest) {
+    (any _, pause in pauses { pause == latest }) and every later: Int {
+      if later >= max(day, latest.first) and are_in_order(pauses) {
+        is_paused_on(later, pauses) == covers(latest, later)
+      }
+    }
+  }
+
+  pauses.values().filter(pause => pause.lasts_until(max(day, pause.first))).max_by(it => it.first)
 }
 
 spec fn share_a_day(a: Pause, b: Pause) -> Bool {

@@ -1,8 +1,8 @@
-import ../helpers { pause }
+import ../helpers { numbered, pause }
 
 // Today is day 30, and there's a pause over days 10 to 20.
 fn refusal_to_add(wanted: Pause) -> Refusal? {
-  refusal_of(Map.of_pairs([(0, pause(10, 20))]), none, wanted, 30)
+  refusal_of(numbered([pause(10, 20)]), none, wanted, 30)
 }
 
 test "a pause may last one day, end today or touch another" {
@@ -22,7 +22,7 @@ test "a refusal gives its reason" {
 
 test "after the date goes back, a pause can be changed, but not given a new date that hasn't come" {
   was = pause(40, 50)
-  known: Pauses = Map.of_pairs([(0, was)])
+  known = numbered([was])
   for wanted in [pause(20, 50), pause(20, 25), pause(40, 50, :start_afresh), Pause { first: 40 }] {
     expect refusal_of(known, was, wanted, 30) is none
   }

@@ -1,5 +1,6 @@
 // Groups the days of bleeding into periods.
 import ./days { Day, Span }
+import ./pauses { Pauses, is_paused, is_paused_on }
 
 // Bleeding starts a new period only after this many days without any.
 pub const clear_days = 7
@@ -18,24 +19,26 @@ spec fn bled_on(flows: Flows, day: Int) -> Bool {
   any logged, flow in flows { logged == day and flow is :light | :medium | :heavy }
 }
 
-spec fn starts_period(flows: Flows, day: Int) -> Bool {
-  bled_on(flows, day)
-    and every other, flow in flows { not (flow.is_bleeding and day - clear_days <= other < day) }
+spec fn starts_period(flows: Flows, pauses: Pauses, day: Int) -> Bool {
+  bled_on(flows, day) and not is_paused_on(day, pauses) and every other, flow in flows {
+    not (flow.is_bleeding and day - clear_days <= other < day) or is_paused_on(other, pauses)
+  }
 }
 
-// Returns the periods, oldest first, each from its first day of bleeding to its last.
-pub fn find_periods(flows: Flows) -> List<Span> {
+// Returns the periods, oldest first, each from its first day of bleeding to its last. A paused day
+// counts as one with no bleeding.
+pub fn find_periods(flows: Flows, pauses: Pauses) -> List<Span> {
   // A period starts on just those days of bleeding that follow a clear week.
-  claim every period in result { starts_period(flows, period.first) }
+  claim every period in result { starts_period(flows, pauses, period.first) }
   claim every day, _ in flows {
-    if starts_period(flows, day) {
+    if starts_period(flows, pauses, day) {
       any period in result { period.first == day }
     }
   }
 
   // Every day of bleeding is in a period, and no day is in two.
   claim every day, flow in flows {
-    if flow.is_bleeding {
+    if flow.is_bleeding and not is_paused_on(day, pauses) {
       any period in result { period.has(day) }
     }
   }
@@ -50,10 +53,15 @@ pub fn find_periods(flows: Flows) -> List<Span> {
     }
   }
 
-  periods = group(bleeding_days(flows))
+  // Nor does bleeding on a paused day.
+  claim every period in result {
+    not is_paused_on(period.first, pauses) and not is_paused_on(period.last, pauses)
+  }
+
+  periods = group(bleeding_days(flows, pauses))
   prove every day, _ in flows {
     every period in periods {
-      if starts_period(flows, day) and period.has(day) { period.first == day }
+      if starts_period(flows, pauses, day) and period.has(day) { period.first == day }
     }
   }
 
@@ -67,15 +75,18 @@ pub spec fn are_apart(periods: [Span]) -> Bool {
   }
 }
 
-fn bleeding_days(flows: Flows) -> List<Day> {
-  claim every day in result { flows.get(day) is some(flow) and flow.is_bleeding }
+fn bleeding_days(flows: Flows, pauses: Pauses) -> List<Day> {
+  claim every day in result {
+    flows.get(day) is some(flow) and flow.is_bleeding and not is_paused_on(day, pauses)
+  }
+
   claim every day, flow in flows {
-    if flow.is_bleeding { result.has(day) }
+    if flow.is_bleeding and not is_paused_on(day, pauses) { result.has(day) }
   }
 
   claim result.is_sorted()
 
-  flows.keys().filter(day => flows[day].is_bleeding).sorted()
+  flows.keys().filter(day => flows[day].is_bleeding and not is_paused(day, pauses)).sorted()
 }
 
 fn group(days: [Day]) -> List<Span> {

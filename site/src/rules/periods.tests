@@ -1,5 +1,9 @@
-fn grouped(marks: [(Day, Flow)]) -> List<(Int, Int)> {
-  find_periods(Map.of(marks, mark => mark)).map(period => (period.first, period.last))
+import ../helpers { numbered, pause }
+import ./pauses { Pause }
+
+fn grouped(marks: [(Day, Flow)], paused: [Pause] = []) -> List<(Int, Int)> {
+  find_periods(Map.of(marks, mark => mark), numbered(paused))
+    .map(period => (period.first, period.last))
 }
 
 test "days are grouped in whatever order they were logged" {
@@ -7,7 +11,7 @@ test "days are grouped in whatever order they were logged" {
   expect grouped([(30, :light), (2, :heavy), (29, :medium), (1, :light)]) == [(1, 2), (29, 30)]
 }
 
-test "a pause of six days stays in the period, and one of seven ends it" {
+test "a gap of six days stays in the period, and one of seven ends it" {
   expect grouped([(1, :medium), (8, :light)]) == [(1, 8)]
   expect grouped([(1, :medium), (9, :light)]) == [(1, 1), (9, 9)]
 }
@@ -22,4 +26,13 @@ test "the periods are the same with all the spotting taken out" (marks: List<(u8
   logged: List<(Day, Flow)> = marks.map(((day, flow)) => (Day(day % 64), flow))
   without = logged.map(((day, flow)) => (day, if flow == :spotting { Flow.dry } else { flow }))
   expect grouped(logged) == grouped(without)
+}
+
+test "bleeding on a paused day doesn't start, lengthen or join periods" {
+  marks: List<(Day, Flow)> = [(1, :heavy), (2, :heavy), (7, :light), (12, :light)]
+  expect grouped(marks) == [(1, 12)]
+  expect grouped(marks, paused: [pause(1, 1)]) == [(2, 12)]
+  expect grouped(marks, paused: [pause(2, 2)]) == [(1, 12)]
+  expect grouped(marks, paused: [pause(7, 7)]) == [(1, 2), (12, 12)]
+  expect grouped(marks, paused: [Pause { first: 2 }]) == [(1, 1)]
 }

@@ -3,10 +3,10 @@ import ./cycles { Cycle, Standing, cycles_between, standing_of, usual_length }
 import ./days { Span }
 import ./forecast { Forecast, predict }
 import ./journal {
-  Entry, Journal, adds_a_flow, flows_leave_the_answers, has_none_in_advance, last_answer, last_flow,
-  made_by, marks_bleeding, replay,
+  Entry, Facts, Journal, adds_a_flow, flows_leave_the_answers, has_none_in_advance, last_answer,
+  last_flow, made_by, marks_bleeding, replay,
 }
-import ./periods { Flows, are_apart, clear_days, find_periods }
+import ./periods { are_apart, clear_days }
 
 part spotting
 part proofs/scorecard
@@ -28,11 +28,12 @@ pub fn Outcome.is_scored(self) -> Bool { self is :inside | :early(_) | :late(_) 
 pub data Score { cycle: Cycle, prediction: Prediction?, outcome: Outcome }
 
 fn forecast_from(entries: [Entry]) -> Forecast? {
-  claim result == predict(find_periods(replay(entries).flows), replay(entries).answers)
+  claim result
+    == predict(replay(entries).periods(), replay(entries).answers, replay(entries).pauses)
   claim if result is some(shown) { last_flow(entries, shown.after.last).is_bleeding }
 
   facts = replay(entries)
-  predict(find_periods(facts.flows), facts.answers)
+  predict(facts.periods(), facts.answers, facts.pauses)
 }
 
 // She may have corrected a period since a window was given. It's still the same one if the two
@@ -172,9 +173,9 @@ fn standing_from(entries: [Entry], cycle: Cycle) -> Standing? {
   claim (result is not none) == has_cycle(entries, cycle)
 
   facts = replay(entries)
-  found = find_periods(facts.flows)
+  found = facts.periods()
   measured = cycles_between(found)
-  proof periods_follow_the_entries(entries, facts.flows, found)
+  proof periods_follow_the_entries(entries, facts, found)
   if not measured.has(cycle) { return none }
   standing_of(cycle, facts.answers, usual_length(measured, facts.answers))
 }
@@ -252,7 +253,7 @@ pub fn score_all(log: Journal) -> List<Score> {
   claim terminates
 
   // No period is dropped, so a miss can't go unreported.
-  claim result.map(score => score.cycle) == cycles_between(find_periods(replay(log.entries).flows))
+  claim result.map(score => score.cycle) == cycles_between(replay(log.entries).periods())
   claim every score in result {
     if score.prediction is some(prediction) {
       was_made_before(log, prediction, score.cycle.next_start)
@@ -264,7 +265,7 @@ pub fn score_all(log: Journal) -> List<Score> {
 
   // Each row has the last window that was given for its period, if one ever was.
   claim every i, score in result {
-    previous = find_periods(replay(log.entries).flows).get(i)
+    previous = replay(log.entries).periods().get(i)
     start = score.cycle.next_start
     previous is some(period)
       and is_last_given(score.prediction, log.before_marking(start).entries, period, start)
@@ -287,7 +288,7 @@ pub fn score_all(log: Journal) -> List<Score> {
   }
 
   facts = replay(log.entries)
-  found = find_periods(facts.flows)
+  found = facts.periods()
   measured = cycles_between(found)
   usual = usual_length(measured, facts.answers)
 

@@ -142,7 +142,7 @@ test "a row keeps its window while its periods stand, however the clock jumps" (
   var log = kept_promptly([60, 88, 120, 150])
   var first_given = Map<(Span, Cycle), Prediction?>()
   for (clock, days_back, flow) in steps.first_items(20) {
-    found = find_periods(replay(log.entries).flows)
+    found = replay(log.entries).periods()
     for i, score in score_all(log) {
       expect first_given.get_or_insert((found[i], score.cycle), score.prediction)
         == score.prediction
@@ -214,7 +214,7 @@ test "a cycle's first standing is the one that the page showed, however the days
   for (position, flow) in steps.first_items(40) {
     // On so few days, a step often joins, splits or clears what's already there.
     log.record(:flow(7 * Int(position % 24), flow), 200)
-    measured = cycles_between(find_periods(replay(log.entries).flows))
+    measured = cycles_between(replay(log.entries).periods())
     usual = usual_length(measured, Map())
     for cycle in measured {
       if not first_shown.has(cycle) { first_shown[cycle] = standing_of(cycle, Map(), usual) }

@@ -42,7 +42,7 @@ spec fn can_be_predicted(log: Journal, start: Int) -> Bool {
 }
 
 spec fn can_be_grouped(entries: [Entry]) -> Bool {
-  replay(entries) returns _ and find_periods(replay(entries).flows) returns _
+  replay(entries) returns _ and replay(entries).periods() returns _
 }
 
 spec fn can_be_judged(entries: [Entry], cycle: Cycle) -> Bool {
@@ -63,7 +63,7 @@ pub proof fn spotting_leaves_the_scores(plain: Journal, spotted: Journal, at: In
   }
 
   same_periods_and_answers(plain.entries, spotted.entries, at)
-  found = find_periods(replay(plain.entries).flows)
+  found = replay(plain.entries).periods()
   scores = score_all(spotted)
   prove scores.size == score_all(plain).size
   prove every i, expected in score_all(plain) { have_same_result(scores[i], expected) } by {

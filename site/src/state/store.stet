@@ -3,11 +3,11 @@ import json
 import locale
 import storage
 import widgets/toasts
-import ../rules/cycles { Answer, Cycle, Standing, cycles_between, standing_of, usual_length }
+import ../rules/cycles { Answer, Cycle, Standing, current_cycles, current_standing, cycles_between, usual_length }
 import ../rules/days { Day, date_of }
 import ../rules/diary { Diary }
 import ../rules/forecast { predict }
-import ../rules/periods { Flow, find_periods }
+import ../rules/periods { Flow }
 import ../rules/sample { sample_diary }
 import ./clock
 
@@ -35,13 +35,14 @@ pub live is_sample = @trial is not none
 pub live shown = @trial else @saved.value
 pub live facts = @shown.facts()
 pub live future_days = @facts.future_days(clock.today)
-pub live all_periods = find_periods(@facts.flows)
+pub live all_periods = @facts.periods()
 pub live all_cycles = cycles_between(@all_periods)
-pub live usual = usual_length(@all_cycles, @facts.answers)
+pub live current = current_cycles(@all_cycles, @facts.pauses)
+pub live usual = usual_length(@current, @facts.answers)
 pub live queried = @all_cycles.filter(cycle => standing(cycle) == :queried)
-pub live next = predict(@all_periods, @facts.answers)
+pub live next = predict(@all_periods, @facts.answers, @facts.pauses)
 
-pub fn standing(cycle: Cycle) -> Standing { standing_of(cycle, @facts.answers, @usual) }
+pub fn standing(cycle: Cycle) -> Standing { current_standing(cycle, @facts.answers, @facts.pauses, @usual) }
 
 fn change(make_change: pure fn(edit Diary)) {
   if edit @trial is some(made_up) { make_change(edit made_up) } else { @saved.change(make_change) }

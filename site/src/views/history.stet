@@ -34,6 +34,8 @@ table standing_label(standing: Standing) -> Str {
   :too_short    => "Left out: very short"
   :missed_entry => "Left out: missed entry"
   :one_off      => "Left out: one-off"
+  :paused => "Left out: paused"
+  :before_fresh_start => "Before a fresh start"
 }
 
 fn row_at(position: Int) -> Row {
@@ -91,7 +93,7 @@ pub view History() {
 }
 
 view Figures() {
-  live recent = recent_counted(store.all_cycles, store.facts.answers, store.usual)
+  live recent = recent_counted(store.current, store.facts.answers, store.usual)
   live lengths = @recent.map(cycle => cycle.length())
 
   (some(shortest), some(longest)) = (@lengths.min(), @lengths.max()) else return

@@ -7,13 +7,12 @@ import widgets/toasts
 import ../rules/backup { read_backup, write_backup }
 import ../rules/days { date_of }
 import ../rules/diary { Diary }
-import ../rules/periods { find_periods }
 import ../state/clock
 import ../state/cursor
 import ../state/store
 
 fn contents(kept: Diary) -> Text {
-  period_count = find_periods(kept.facts().flows).size.with_noun("period", "periods")
+  period_count = kept.facts().periods().size.with_noun("period", "periods")
   "{period_count} and {kept.notes.size.with_noun("day", "days")} of notes"
 }
 

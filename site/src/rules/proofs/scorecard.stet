@@ -70,13 +70,13 @@ spec fn are_periods_of(entries: [Entry], found: [Span]) -> Bool {
     }
 }
 
-proof fn periods_follow_the_entries(entries: [Entry], flows: Flows, found: [Span]) {
-  require every day: days.Day { (flows.get(day) else :dry) == last_flow(entries, day) }
-  require find_periods(flows) returns _ and identical(find_periods(flows), found)
+proof fn periods_follow_the_entries(entries: [Entry], facts: Facts, found: [Span]) {
+  require every day: days.Day { facts.flow_on(day) == last_flow(entries, day) }
+  require facts.periods() returns _ and identical(facts.periods(), found)
   claim are_periods_of(entries, found)
 
   prove every day: Int {
-    if bled_on(entries, day) { flows.get(day) is some(flow) and flow.is_bleeding }
+    if bled_on(entries, day) { facts.flows.get(day) is some(flow) and flow.is_bleeding }
   } by {
     bleeding_has_an_entry(entries, day)
   }

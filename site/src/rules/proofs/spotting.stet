@@ -23,14 +23,14 @@ proof fn same_periods_and_answers(plain: [Entry], spotted: [Entry], at: Int) {
 
   spec a = replay(plain)
   spec b = replay(spotted)
-  claim identical(a.answers, b.answers) and identical(find_periods(a.flows), find_periods(b.flows))
+  claim identical(a.answers, b.answers) and identical(a.periods(), b.periods())
 
   flows_leave_the_answers(plain, spotted, at)
   same_bleeding(plain, spotted, at)
-  periods_follow_the_entries(plain, a.flows, find_periods(a.flows))
-  periods_follow_the_entries(spotted, b.flows, find_periods(b.flows))
+  periods_follow_the_entries(plain, a, a.periods())
+  periods_follow_the_entries(spotted, b, b.periods())
   prove every day: Int { starts_on(plain, day) == starts_on(spotted, day) }
-  periods_are_unique(plain, find_periods(a.flows), find_periods(b.flows))
+  periods_are_unique(plain, a.periods(), b.periods())
 }
 
 proof fn cutoff_keeps_flow(entries: [Entry], day: Int, cutoff: Int) {
