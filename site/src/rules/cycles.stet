@@ -1,7 +1,7 @@
 // Measures the cycles, and decides which of them a prediction may learn from.
 import ./days { Span }
 import ./median { is_median, median }
-import ./pauses { Pauses, has_paused_day, is_before_fresh_start, is_paused_on, starts_afresh_after }
+import ./pauses { Pauses, are_in_one_stretch, starts_afresh_between, has_paused_day, is_before_fresh_start, is_paused_on, starts_afresh_after }
 
 part proofs/cycles
 
@@ -58,6 +58,13 @@ pub fn current_cycles(cycles: [Cycle], pauses: Pauses) -> List<Cycle> {
   claim result == still_current(cycles, pauses)
 
   cycles.filter(cycle => not cycle.is_paused(pauses) and not is_before_fresh_start(cycle.start, pauses))
+}
+
+// Returns the cycles that have no paused day, from the stretch that `day` is in.
+pub fn cycles_around(day: Int, cycles: [Cycle], pauses: Pauses) -> List<Cycle> {
+  claim result == cycles.filter(cycle => not was_paused(cycle, pauses) and not starts_afresh_between(day, cycle.start, pauses))
+
+  cycles.filter(cycle => not cycle.is_paused(pauses) and are_in_one_stretch(day, cycle.start, pauses))
 }
 
 // "About twice" begins at 1.7 times, which is what two rather short cycles add up to. It has no

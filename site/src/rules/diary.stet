@@ -1,7 +1,7 @@
 // All that the page saves, and the changes that can be made to it.
 import json { Json }
 import unicode
-import ./cycles { Answer, Cycle }
+import ./cycles { Answer, Cycle, was_paused }
 import ./days { Day }
 import ./journal { Entry, Facts, Journal, has_none_in_advance, replay }
 import ./pauses { Pause, are_in_order, number_of, refusal_of, unused_number }
@@ -87,9 +87,15 @@ pub fn Diary.clear_future_day(edit self, day: Day, today: Day) {
   @journal.record(:flow(day, :dry), today)
 }
 
+// A cycle with a paused day keeps the answer that it has.
 pub fn Diary.set_answer(edit self, cycle: Cycle, answer: Answer?, today: Day) {
   claim have_same_past(self, old self, today)
-  claim @last_answer(cycle) == answer
+  claim if was_paused(cycle, (old self).facts().pauses) {
+    identical(self, old self)
+  } else {
+    @last_answer(cycle) == answer
+  }
+
   claim every other: Cycle {
     other == cycle or @last_answer(other) == (old self).last_answer(other)
   }
@@ -97,7 +103,8 @@ pub fn Diary.set_answer(edit self, cycle: Cycle, answer: Answer?, today: Day) {
   claim identical(self, old self)
     or adds_just(Entry { logged_on: today, change: :answer(cycle, answer) }, old self, self)
 
-  if @facts().answers.get(cycle) == answer { return }
+  known = @facts()
+  if cycle.is_paused(known.pauses) or known.answers.get(cycle) == answer { return }
   @journal.record(:answer(cycle, answer), today)
 }
 

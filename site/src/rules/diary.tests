@@ -57,3 +57,16 @@ test "a pause that's refused, unchanged or already gone adds no entry" {
   kept.remove_pause(pause(1, 2), 10)
   expect kept == before
 }
+
+test "a cycle's answer is kept while it has a paused day, and can't be changed" {
+  cycle = Cycle { start: 0, next_start: 56 }
+  var kept = Diary()
+  kept.set_answer(cycle, :real, 60)
+  kept.set_pause(none, pause(55, 55), 60)
+  kept.set_answer(cycle, each(none, some(Answer.one_off)), 60)
+  expect kept.facts().answers.get(cycle) == :real
+
+  kept.set_pause(pause(55, 55), pause(56, 56), 60)
+  kept.set_answer(cycle, :one_off, 60)
+  expect kept.facts().answers.get(cycle) == :one_off
+}

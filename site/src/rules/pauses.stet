@@ -31,6 +31,14 @@ pub spec fn starts_afresh_after(day: Int, pauses: Pauses) -> Bool {
   }
 }
 
+pub spec fn starts_afresh_between(a: Int, b: Int, pauses: Pauses) -> Bool {
+  any _, pause in pauses {
+    pause.ending is some(ending)
+      and ending.sequel == :start_afresh
+      and min(a, b) <= ending.last < max(a, b)
+  }
+}
+
 pub fn is_paused(day: Int, pauses: Pauses) -> Bool {
   claim result == is_paused_on(day, pauses)
 
@@ -50,6 +58,12 @@ pub fn is_before_fresh_start(day: Int, pauses: Pauses) -> Bool {
   claim result == starts_afresh_after(day, pauses)
 
   pauses.any((_, pause) => pause.ending?.sequel == :start_afresh and pause.lasts_until(day))
+}
+
+pub fn are_in_one_stretch(a: Int, b: Int, pauses: Pauses) -> Bool {
+  claim result == not starts_afresh_between(a, b, pauses)
+
+  pauses.all((_, pause) => pause.ending?.sequel != :start_afresh or pause.lasts_until(a) == pause.lasts_until(b))
 }
 
 // Returns the latest pause, unless it was over before `day`.

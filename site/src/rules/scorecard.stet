@@ -1,11 +1,14 @@
 // Compares the windows that the page gave with the days on which periods really started.
-import ./cycles { Cycle, Standing, cycles_between, standing_of, usual_length }
+import ./cycles {
+  Cycle, Standing, cycles_around, cycles_between, standing_of, usual_length, was_paused,
+}
 import ./days { Span }
 import ./forecast { Forecast, predict }
 import ./journal {
   Entry, Facts, Journal, adds_a_flow, flows_leave_the_answers, has_none_in_advance, last_answer,
-  last_flow, made_by, marks_bleeding, replay,
+  last_flow, last_pause, made_by, marks_bleeding, replay,
 }
+import ./pauses { covers, is_paused_on }
 import ./periods { are_apart, clear_days }
 
 part spotting
@@ -22,6 +25,7 @@ pub type Outcome =
   | no_window  // The period before this one hadn't been logged in time, or had left no window.
   | queried
   | missed_entry  // The window was for a period that was never logged.
+  | paused
 
 pub fn Outcome.is_scored(self) -> Bool { self is :inside | :early(_) | :late(_) }
 
@@ -157,8 +161,18 @@ spec fn bled_on(entries: [Entry], day: Int) -> Bool {
   last_flow(entries, day) is :light | :medium | :heavy
 }
 
+spec fn paused_on(entries: [Entry], day: Int) -> Bool {
+  any number: Int {
+    last_pause(entries, number) is some(pause) and covers(pause, day)
+  }
+}
+
+spec fn bled_unpaused(entries: [Entry], day: Int) -> Bool {
+  bled_on(entries, day) and not paused_on(entries, day)
+}
+
 spec fn starts_on(entries: [Entry], day: Int) -> Bool {
-  bled_on(entries, day) and every other in day - 7..day { not bled_on(entries, other) }
+  bled_unpaused(entries, day) and every other in day - 7..day { not bled_unpaused(entries, other) }
 }
 
 spec fn has_cycle(entries: [Entry], cycle: Cycle) -> Bool {
@@ -166,6 +180,13 @@ spec fn has_cycle(entries: [Entry], cycle: Cycle) -> Bool {
     and starts_on(entries, cycle.start)
     and starts_on(entries, cycle.next_start)
     and every day in cycle.start + 1..cycle.next_start { not starts_on(entries, day) }
+}
+
+// This overlooks the cycle's own paused days. So if she takes a pause off it, how it stood when it
+// was logged still says whether it looked doubled then.
+fn standing_in_stretch(cycle: Cycle, measured: [Cycle], facts: Facts) -> Standing {
+  stretch = cycles_around(cycle.start, measured, facts.pauses)
+  standing_of(cycle, facts.answers, usual_length(stretch, facts.answers))
 }
 
 // Returns none if these entries don't have the cycle.
@@ -177,12 +198,17 @@ fn standing_from(entries: [Entry], cycle: Cycle) -> Standing? {
   measured = cycles_between(found)
   proof periods_follow_the_entries(entries, facts, found)
   if not measured.has(cycle) { return none }
-  standing_of(cycle, facts.answers, usual_length(measured, facts.answers))
+  standing_in_stretch(cycle, measured, facts)
 }
 
-// A cycle's dates depend only on its own days, the clear week before them and the next start.
+// A cycle's dates depend only on its own days, the clear week before them, the next start and the
+// pauses.
 fn bears_on(entry: Entry, cycle: Cycle) -> Bool {
-  entry.change is :flow(day, _) and cycle.start - clear_days <= day <= cycle.next_start
+  match entry.change {
+    :flow(day, _) => cycle.start - clear_days <= day <= cycle.next_start
+    :answer(_, _) => false
+    :pause(_, _) => true
+  }
 }
 
 // How many entries had been made when the cycle first had these dates.
@@ -229,8 +255,10 @@ pub proof fn first_standing_lasts(before: [Entry], after: [Entry], cycle: Cycle)
 }
 
 fn judge(start: Int, prediction: Prediction?, standing: Standing) -> Outcome {
-  claim result.is_scored() == (prediction is not none and standing is not :queried | :missed_entry)
+  claim result.is_scored()
+    == (prediction is not none and standing is not :queried | :missed_entry | :paused)
 
+  if standing == :paused { return :paused }
   window = prediction?.window else return :no_window
   if standing == :queried { return :queried }
   if standing == :missed_entry { return :missed_entry }
@@ -271,33 +299,44 @@ pub fn score_all(log: Journal) -> List<Score> {
       and is_last_given(score.prediction, log.before_marking(start).entries, period, start)
   }
 
-  // A window goes unscored only if she says that she missed an entry, or if its cycle was queried
-  // when it was logged and still is.
+  // A window goes unscored only if its cycle has a paused day, if she says that she missed an
+  // entry, or if its cycle was queried when it was logged and still is.
   claim every score in result {
     now = standing_from(log.entries, score.cycle)
     is_in_doubt = now == :queried and standing_when_logged(log.entries, score.cycle) == :queried
     score.outcome.is_scored()
-      == (score.prediction is not none and now != :missed_entry and not is_in_doubt)
+      == (score.prediction is not none
+        and not was_paused(score.cycle, replay(log.entries).pauses)
+        and now != :missed_entry
+        and not is_in_doubt)
   }
 
-  // A row that isn't scored gives the true reason.
+  // A row that isn't scored gives the true reason, and a pause comes ahead of any other.
   claim every score in result {
-    (score.outcome == :no_window) == (score.prediction is none)
-      and (score.outcome == :missed_entry)
-        == (score.prediction is not none and last_answer(log.entries, score.cycle) == :missed_entry)
+    (score.outcome == :paused) == was_paused(score.cycle, replay(log.entries).pauses)
+  }
+
+  claim every score in result {
+    if score.outcome != :paused {
+      (score.outcome == :no_window) == (score.prediction is none)
+        and (score.outcome == :missed_entry)
+          == (score.prediction is not none
+            and last_answer(log.entries, score.cycle) == :missed_entry)
+    }
   }
 
   facts = replay(log.entries)
   found = facts.periods()
   measured = cycles_between(found)
-  usual = usual_length(measured, facts.answers)
 
   var scores = List<Score>()
   for i, cycle in measured {
     prediction = prediction_for(log, found[i], cycle.next_start)
 
+    var standing = standing_in_stretch(cycle, measured, facts)
+    if cycle.is_paused(facts.pauses) { standing = :paused }
+
     // A query that only hindsight raised doesn't take a score away.
-    var standing = standing_of(cycle, facts.answers, usual)
     if standing == :queried and standing_when_logged(log.entries, cycle) != :queried {
       standing = :counted
     }

@@ -1,5 +1,7 @@
+import ../helpers { pause }
 import ./cycles { Answer }
 import ./days { Day }
+import ./pauses { Pause }
 import ./periods { Flow }
 
 // A journal in which each of these days was marked as it came.
@@ -239,4 +241,48 @@ test "spotting that's logged along the way changes no window and no result" (
 
   expect forecast_from(spotted.entries) == forecast_from(plain.entries)
   expect windows(spotted) == windows(plain) and outcomes(spotted) == outcomes(plain)
+}
+
+test "a paused row keeps its window, and gives that reason ahead of any other" {
+  var log = kept_promptly([0, 28, 84, 140])
+  log.record(:flow(-28, :medium), 140)
+  log.record(:answer(Cycle { start: 28, next_start: 84 }, :missed_entry), 140)
+  expect outcomes(log) == [:no_window, :inside, :missed_entry, :queried]
+
+  before = windows(log)
+  for day in [-1, 27, 83, 139] { log.record(:pause(day, pause(day, day)), 141) }
+  expect outcomes(log) == [Outcome.paused; 4] and windows(log) == before
+}
+
+test "a pause that's entered on the day of a start is too late for its window" {
+  logged_on = each(95, 96)
+  var log = kept_promptly([0, 40, 68])
+  log.record(:pause(0, pause(10, 20)), logged_on)
+  log.record(:flow(96, :medium), 96)
+  expect windows(log).last() == if logged_on == 95 { (93, 99) } else { (94, 110) }
+}
+
+test "a period that came during a pause gave no window, though she ends the pause before it later" {
+  var log = kept_promptly([0, 28])
+  log.record(:pause(0, Pause { first: 40 }), 40)
+  for start in [100, 128] { log.record(:flow(start, :medium), start) }
+  log.record(:pause(0, pause(40, 99)), 130)
+  expect outcomes(log) == [:inside, :paused, :no_window]
+}
+
+test "a row is queried by its own stretch's usual length" {
+  var log = kept_promptly([0, 28, 56, 112])
+  log.record(:pause(0, pause(120, 130, :start_afresh)), 130)
+  for start in [140, 180, 220, 260, 316] { log.record(:flow(start, :medium), start) }
+  expect outcomes(log)
+    == [:inside, :inside, :queried, :paused, :late(5), :inside, :inside, :late(15)]
+}
+
+test "a long cycle that was logged under a pause is queried once that's removed, and isn't a miss" {
+  var log = kept_promptly([0, 28])
+  log.record(:pause(0, pause(40, 290)), 290)
+  if each(false, true) { log.record(:flow(280, :heavy), 290) }
+  log.record(:flow(320, :medium), 320)
+  log.record(:pause(0, none), 321)
+  expect outcomes(log)[1] == :queried
 }

@@ -30,6 +30,7 @@ fn outcome_label(outcome: Outcome) -> Text {
     :no_window => "Not scored: no window then"
     :queried => "Not scored: missed entry?"
     :missed_entry => "Not scored: missed entry"
+    :paused => "Not scored: paused"
   }
 }
 
