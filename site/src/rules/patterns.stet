@@ -3,6 +3,7 @@ import fields
 import ./days { Day, Span }
 import ./diary { Diary, common_symptoms }
 import ./median { is_median, median }
+import ./pauses { Pauses, is_before_fresh_start, is_paused, is_paused_on, starts_afresh_after }
 
 part proofs/patterns
 
@@ -20,7 +21,7 @@ pub fn Pattern.is_repeated(self) -> Bool { @seen >= 2 }
 
 // Returns the days that led up to each recent period, including its first. They never reach back
 // into the period before, whose cramps would pass for an early sign of this one.
-pub fn run_ups(periods: [Span]) -> List<Span> {
+fn run_ups(periods: [Span]) -> List<Span> {
   spec skipped = max(periods.size - 12, 0)
   claim result.size == periods.size - skipped
   claim every i in skipped..periods.size {
@@ -39,47 +40,58 @@ pub fn run_ups(periods: [Span]) -> List<Span> {
   spans
 }
 
-spec fn is_noted(symptom: Str, day: Int, kept: Diary) -> Bool {
-  kept.notes.get(day) is some(note) and note.symptoms.has(symptom)
+// Returns the run-ups of just the periods that started in the latest stretch.
+pub fn current_run_ups(periods: [Span], pauses: Pauses) -> List<Span> {
+  claim result == run_ups(periods).filter(run_up => not starts_afresh_after(run_up.last, pauses))
+
+  run_ups(periods).filter(run_up => not is_before_fresh_start(run_up.last, pauses))
 }
 
-spec fn comes_at(lead: Int, symptom: Str, run_up: Span, kept: Diary) -> Bool {
-  0 <= lead <= run_up.last - run_up.first and is_noted(symptom, run_up.last - lead, kept)
+spec fn is_ignored(day: Int, pauses: Pauses) -> Bool {
+  is_paused_on(day, pauses) or starts_afresh_after(day, pauses)
+}
+
+spec fn is_noted(symptom: Str, day: Int, kept: Diary, pauses: Pauses) -> Bool {
+  not is_ignored(day, pauses) and kept.notes.get(day) is some(note) and note.symptoms.has(symptom)
+}
+
+spec fn comes_at(lead: Int, symptom: Str, run_up: Span, kept: Diary, pauses: Pauses) -> Bool {
+  0 <= lead <= run_up.last - run_up.first and is_noted(symptom, run_up.last - lead, kept, pauses)
 }
 
 // How many days before the period the symptom first came, if it did.
-spec fn onset_in(run_up: Span, symptom: Str, kept: Diary) -> Int? {
-  claim if result is some(onset) { comes_at(onset, symptom, run_up, kept) }
+spec fn onset_in(run_up: Span, symptom: Str, kept: Diary, pauses: Pauses) -> Int? {
+  claim if result is some(onset) { comes_at(onset, symptom, run_up, kept, pauses) }
   claim every day in run_up.first..run_up.last + 1 {
-    if is_noted(symptom, day, kept) { result is some(onset) and run_up.last - day <= onset }
+    if is_noted(symptom, day, kept, pauses) { result is some(onset) and run_up.last - day <= onset }
   }
 
   for day in run_up.first..run_up.last + 1 {
-    if is_noted(symptom, day, kept) { return run_up.last - day }
+    if is_noted(symptom, day, kept, pauses) { return run_up.last - day }
   }
 
   none
 }
 
-spec fn onsets_of(symptom: Str, spans: [Span], kept: Diary) -> [Int] {
-  spans.filter_map(run_up => onset_in(run_up, symptom, kept))
+spec fn onsets_of(symptom: Str, spans: [Span], kept: Diary, pauses: Pauses) -> [Int] {
+  spans.filter_map(run_up => onset_in(run_up, symptom, kept, pauses))
 }
 
-spec fn is_true_to(kept: Diary, spans: [Span], pattern: Pattern) -> Bool {
-  onsets = onsets_of(pattern.symptom, spans, kept)
+spec fn is_true_to(kept: Diary, pauses: Pauses, spans: [Span], pattern: Pattern) -> Bool {
+  onsets = onsets_of(pattern.symptom, spans, kept, pauses)
   pattern.seen == onsets.size
     and is_median(pattern.onset, onsets)
     and pattern.counts.size == 15
     and every lead, count in pattern.counts {
-      count == spans.count(run_up => comes_at(lead, pattern.symptom, run_up, kept))
+      count == spans.count(run_up => comes_at(lead, pattern.symptom, run_up, kept, pauses))
     }
 }
 
 // Returns how many days before the period the symptom was logged, for each time that it was.
-fn leads_in(run_up: Span, symptom: Str, kept: Diary) -> List<Int> {
-  claim every lead in result { comes_at(lead, symptom, run_up, kept) }
+fn leads_in(run_up: Span, symptom: Str, kept: Diary, pauses: Pauses) -> List<Int> {
+  claim every lead in result { comes_at(lead, symptom, run_up, kept, pauses) }
   claim every day in run_up.first..=run_up.last {
-    if is_noted(symptom, day, kept) {
+    if is_noted(symptom, day, kept, pauses) {
       any lead in result { lead == run_up.last - day }
     }
   }
@@ -87,26 +99,27 @@ fn leads_in(run_up: Span, symptom: Str, kept: Diary) -> List<Int> {
   var leads = List<Int>()
   for number in run_up.first..=run_up.last {
     day = Day.of(number) else continue
+    if is_paused(day, pauses) or is_before_fresh_start(day, pauses) { continue }
     if kept.note_on(day).symptoms.has(symptom) { leads.push(run_up.last - day) }
   }
 
   leads
 }
 
-fn pattern_of(symptom: Str, spans: [Span], kept: Diary) -> Pattern? {
-  claim (result is none) == onsets_of(symptom, spans, kept).is_empty()
+fn pattern_of(symptom: Str, spans: [Span], kept: Diary, pauses: Pauses) -> Pattern? {
+  claim (result is none) == onsets_of(symptom, spans, kept, pauses).is_empty()
   claim if result is some(pattern) {
-    pattern.symptom == symptom and is_true_to(kept, spans, pattern)
+    pattern.symptom == symptom and is_true_to(kept, pauses, spans, pattern)
   }
 
-  leads = spans.map(run_up => leads_in(run_up, symptom, kept))
+  leads = spans.map(run_up => leads_in(run_up, symptom, kept, pauses))
   onsets = leads.filter_map(of_period => of_period.max())
   counts = List.filled_by(longest_lead + 1, lead => leads.count(of_period => of_period.has(lead)))
-  proof onsets_agree(leads, spans, symptom, kept)
+  proof onsets_agree(leads, spans, symptom, kept, pauses)
   prove every lead, count in counts {
-    count == spans.count(run_up => comes_at(lead, symptom, run_up, kept))
+    count == spans.count(run_up => comes_at(lead, symptom, run_up, kept, pauses))
   } by {
-    counts_agree(lead, leads, spans, symptom, kept)
+    counts_agree(lead, leads, spans, symptom, kept, pauses)
   }
 
   Pattern { symptom, counts, seen: onsets.size, onset: try median(onsets) }
@@ -118,35 +131,38 @@ spec fn may_precede(a: Pattern, b: Pattern) -> Bool {
 }
 
 // The symptom that tends to come first is first, and those that were seen only once are last.
-pub fn line_up(kept: Diary, periods: [Span]) -> List<Pattern> {
+pub fn line_up(kept: Diary, periods: [Span], pauses: Pauses) -> List<Pattern> {
   claim every i in 1..result.size { may_precede(result[i - 1], result[i]) }
-  claim every pattern in result { is_true_to(kept, run_ups(periods), pattern) }
+  claim every pattern in result {
+    is_true_to(kept, pauses, current_run_ups(periods, pauses), pattern)
+  }
 
-  // No symptom that came before a period is left out.
+  // No symptom that came before a period is left out, unless its day is ignored.
   claim every day, note in kept.notes {
-    if run_ups(periods).any(run_up => run_up.first <= day <= run_up.last) {
+    if not is_ignored(day, pauses)
+        and current_run_ups(periods, pauses).any(run_up => run_up.first <= day <= run_up.last) {
       every symptom in note.symptoms {
         any pattern in result { pattern.symptom == symptom }
       }
     }
   }
 
-  spans = run_ups(periods)
+  spans = current_run_ups(periods, pauses)
   symptoms = common_symptoms + kept.own_symptoms()
-  found = symptoms.filter_map(symptom => pattern_of(symptom, spans, kept))
+  found = symptoms.filter_map(symptom => pattern_of(symptom, spans, kept, pauses))
   prove every symptom in symptoms {
-    onsets_of(symptom, spans, kept).is_empty()
+    onsets_of(symptom, spans, kept, pauses).is_empty()
       or any pattern in found { pattern.symptom == symptom }
   }
 
   prove every day, note in kept.notes {
     every symptom in note.symptoms {
-      if spans.any(run_up => run_up.first <= day <= run_up.last) {
-        not onsets_of(symptom, spans, kept).is_empty()
+      if not is_ignored(day, pauses) and spans.any(run_up => run_up.first <= day <= run_up.last) {
+        not onsets_of(symptom, spans, kept, pauses).is_empty()
       }
     }
   } by {
-    sighting_gives_an_onset(symptom, day, spans, kept)
+    sighting_gives_an_onset(symptom, day, spans, kept, pauses)
   }
 
   found.sorted_by(pattern => (not pattern.is_repeated(), -pattern.onset, -pattern.seen))

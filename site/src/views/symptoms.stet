@@ -3,7 +3,7 @@ import page
 import extra/data_table
 import widgets/list_keys
 import widgets/tooltips
-import ../rules/patterns { Pattern, line_up, longest_lead, run_ups }
+import ../rules/patterns { Pattern, current_run_ups, line_up, longest_lead }
 import ../state/store
 import ./words { in_days }
 
@@ -19,8 +19,8 @@ fn lead_label(lead: Int) -> Text {
 }
 
 pub view Symptoms() {
-  live found = line_up(store.shown, store.all_periods)
-  live compared = run_ups(store.all_periods).size
+  live found = line_up(store.shown, store.all_periods, store.facts.pauses)
+  live compared = current_run_ups(store.all_periods, store.facts.pauses).size
   live table = data_table.table(@found, pattern => pattern.symptom, columns)
 
   <section class="card report">
