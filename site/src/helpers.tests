@@ -14,18 +14,19 @@ pub fn day(text: Str) -> Day {
 // A diary with a period of four days from each of these dates, each day logged as it came.
 pub fn diary_with(starts: [Str]) -> Diary { diary_from(starts.map(start => Int(day(start)))) }
 
-// The same, with cycles of these lengths, oldest first, up to a period on February 10, 2027.
-pub fn diary_of_cycles(lengths: [Int]) -> Diary {
-  diary_from(List.filled_by(lengths.size + 1, i => day("2027-02-10") - lengths[i..].sum()))
+// The same, with cycles of these lengths, oldest first, up to a period from `latest`.
+pub fn diary_of_cycles(lengths: [Int], latest: Str = "2027-02-10") -> Diary {
+  diary_from(List.filled_by(lengths.size + 1, i => day(latest) - lengths[i..].sum()))
 }
 
 fn diary_from(starts: [Int]) -> Diary {
   var kept = Diary()
-  for start in starts {
-    for bled in start..start + 4 { kept.set_flow(bled, :medium, bled) }
-  }
-
+  for start in starts { bleed(edit kept, start) }
   kept
+}
+
+pub fn bleed(edit kept: Diary, start: Int, length: Int = 4) {
+  for bled in start..start + length { kept.set_flow(bled, :medium, bled) }
 }
 
 pub fn pause(first: Day, last: Day, sequel: Sequel = :carry_on) -> Pause {

@@ -7,6 +7,7 @@ import ../rules/cycles { Answer, Cycle, Standing, current_cycles, current_standi
 import ../rules/days { Day, date_of }
 import ../rules/diary { Diary }
 import ../rules/forecast { predict }
+import ../rules/pauses { pause_since }
 import ../rules/periods { Flow }
 import ../rules/sample { sample_diary }
 import ./clock
@@ -41,6 +42,9 @@ pub live current = current_cycles(@all_cycles, @facts.pauses)
 pub live usual = usual_length(@current, @facts.answers)
 pub live queried = @all_cycles.filter(cycle => standing(cycle) == :queried)
 pub live next = predict(@all_periods, @facts.answers, @facts.pauses)
+
+// The pause that's on, or the last one if no period has started since.
+pub live latest_pause = pause_since(@all_periods.last()?.first else Int.min_value(), @facts.pauses)
 
 pub fn standing(cycle: Cycle) -> Standing { current_standing(cycle, @facts.answers, @facts.pauses, @usual) }
 

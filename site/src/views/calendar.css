@@ -27,6 +27,7 @@ h2 { flex: 1; font-size: 1.15rem }
 .day::before { content: ""; position: absolute; inset: 0.2rem 0 }
 .day.in-period::before { background: var(--period-band) }
 .day.in-window::before, .swatch { background: var(--window-band) }
+.day.paused::before, .swatch.hatched { background: var(--paused) }
 .day.in-window { color: var(--window-text); font-weight: 600 }
 .day.band-start::before { left: calc(50% - 1.2rem); border-top-left-radius: 2rem; border-bottom-left-radius: 2rem }
 .day.band-end::before { right: calc(50% - 1.2rem); border-top-right-radius: 2rem; border-bottom-right-radius: 2rem }
@@ -74,3 +75,4 @@ h2 { flex: 1; font-size: 1.15rem }
 .legend li { display: flex; align-items: center; gap: 0.35rem; margin: 0 }
 .legend .disc { width: 0.85rem; height: 0.85rem }
 .swatch { width: 1.6rem; height: 0.85rem; border-radius: 1rem }
+.swatch.hatched { border-radius: 0.15rem; box-shadow: inset 0 0 0 1px var(--paused-stripe) }

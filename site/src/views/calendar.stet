@@ -2,6 +2,7 @@
 import icons { Icon }
 import locale
 import ../rules/days { Day, date_of }
+import ../rules/pauses { is_paused }
 import ../rules/periods { Flow }
 import ../state/clock
 import ../state/cursor
@@ -113,6 +114,7 @@ view DayButton(day: Day, on.tap) {
     class="day flow-{@flow.name}"
     class.in-period={@period is not none}
     class.in-window={@window is not none}
+    class.paused={is_paused(day, store.facts.pauses)}
     class.band-start={@band?.first == day}
     class.band-end={@band?.last == day}
     class.odd-month={@date.month % 2 == 1}
@@ -145,6 +147,7 @@ fn describe(day: Day, flow: Flow, is_in_window: Bool) -> Text {
   var parts: List<Text> = [full_date(day)]
   if flow != :dry { parts.push(flow.name) }
   if store.shown.notes.has(day) { parts.push("has notes") }
+  if is_paused(day, store.facts.pauses) { parts.push("paused") }
   if is_in_window { parts.push("likely start") }
   parts.join(", ")
 }
@@ -156,5 +159,6 @@ view Legend() {
     }
     <li><span class="noted"></span>"Notes"</li>
     <li><span class="swatch"></span>"Likely start"</li>
+    <li><span class="swatch hatched"></span>"Paused"</li>
   </ul>
 }

@@ -2,8 +2,9 @@
 import locale
 import text_search
 import widgets/combobox
-import ../rules/days { Day, date_of }
+import ../rules/days { Day, Span, date_of }
 import ../rules/diary { common_symptoms }
+import ../rules/pauses { has_paused_day, is_paused }
 import ../rules/periods { Flow }
 import ../state/clock
 import ../state/store
@@ -49,7 +50,9 @@ fn place_of(day: Day) -> Text {
     gap => "{in_days(gap)} ago"
   }
 
+  if is_paused(day, store.facts.pauses) { return "{when} · Paused" }
   period = store.all_periods.last_where(it => it.first <= day) else return when
+  if has_paused_day(Span { first: period.first, last: day }, store.facts.pauses) { return when }
   "{when} · Cycle day {day - period.first + 1}"
 }
 

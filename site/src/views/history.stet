@@ -61,7 +61,7 @@ pub view History() {
     <hgroup>
       <h2>"Your cycles"</h2>
       <p>
-        "A cycle runs from the first day of one period to the first day of the next. Predictions and the figures here use the latest six that count."
+        "A cycle runs from the first day of one period to the first day of the next. Predictions and the figures here use the latest six that count, since any fresh start."
       </p>
     </hgroup>
     if store.all_cycles.is_empty() {
@@ -129,13 +129,14 @@ view RowMenu(start: Int, cycle: Cycle?) {
 
 view AnswerItems(cycle: Cycle) {
   live given = store.facts.answers.get(cycle)
+  live is_held = store.standing(cycle) == :paused
 
   <hr/>
-  <menus.RadioItem checked={@given is none} on.click={store.set_answer(cycle, none)}>
+  <menus.RadioItem checked={@given is none} disabled={@is_held} on.click={store.set_answer(cycle, none)}>
     "Let the diary judge it"
   </menus.RadioItem>
   for answer in Answer.all {
-    <menus.RadioItem checked={@given == answer} on.click={store.set_answer(cycle, answer)}>
+    <menus.RadioItem checked={@given == answer} disabled={@is_held} on.click={store.set_answer(cycle, answer)}>
       {answer_label(answer)}
     </menus.RadioItem>
   }

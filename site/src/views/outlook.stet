@@ -3,19 +3,37 @@ import icons { Icon }
 import ../rules/cycles { Cycle, typical_longest, typical_shortest }
 import ../rules/days { Span }
 import ../rules/forecast { margin }
+import ../rules/pauses { Pause }
 import ../state/clock
 import ../state/store
 import ./dial { Dial, EmptyDial }
-import ./words { date_range, in_days, range_of_days }
+import ./words { date_range, full_date, in_days, pause_dates, range_of_days }
 
 pub view Outlook() {
   <section class="card outlook" aria-label="Next period">
-    if store.all_periods.last() is some(latest) {
+    if store.latest_pause is some(pause) {
+      <Paused pause={pause}/>
+    } else if store.all_periods.last() is some(latest) {
       <Prospect latest={latest}/>
     } else {
       <Welcome/>
     }
   </section>
+}
+
+view Paused(pause: Pause) {
+  <div class="on-hold">
+    <span class="emblem"><Icon name={icons.pause}/></span>
+    <hgroup>
+      if pause.ending is none {
+        <h2>"Paused since {full_date(pause.first)}"</h2>
+        <p>"You can log days as usual. There’s no window until a period starts after the pause."</p>
+      } else {
+        <h2>"Waiting for a period"</h2>
+        <p>"Your pause ({pause_dates(pause)}) is over. There’ll be a window once a period starts."</p>
+      }
+    </hgroup>
+  </div>
 }
 
 view Prospect(latest: Span) {

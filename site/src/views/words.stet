@@ -1,6 +1,7 @@
 // How dates and lengths are written, all over the page.
 import locale
 import ../rules/days { Span, date_of }
+import ../rules/pauses { Pause }
 
 pub fn in_days(count: Int) -> Text { count.with_noun("day", "days") }
 
@@ -17,6 +18,11 @@ pub fn date_range(span: Span) -> Text {
 pub fn from_and_to(first: Int, last: Int) -> Text {
   is_one_year = date_of(first).year == date_of(last).year
   "{if is_one_year { short_date(first) } else { full_date(first) }} to {full_date(last)}"
+}
+
+pub fn pause_dates(pause: Pause) -> Text {
+  ending = pause.ending else return "{full_date(pause.first)} onward"
+  if ending.last == pause.first { full_date(pause.first) } else { from_and_to(pause.first, ending.last) }
 }
 
 pub fn range_of_days(fewest: Int, most: Int) -> Text {

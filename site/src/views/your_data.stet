@@ -12,8 +12,10 @@ import ../state/cursor
 import ../state/store
 
 fn contents(kept: Diary) -> Text {
-  period_count = kept.facts().periods().size.with_noun("period", "periods")
-  "{period_count} and {kept.notes.size.with_noun("day", "days")} of notes"
+  facts = kept.facts()
+  var counts = facts.periods().size.with_noun("period", "periods")
+  if not facts.pauses.is_empty() { counts += ", {facts.pauses.size.with_noun("pause", "pauses")}" }
+  "{counts} and {kept.notes.size.with_noun("day", "days")} of notes"
 }
 
 fn download_backup() {
@@ -112,7 +114,7 @@ view Choices() {
     </Choice>
     <Choice
       title="Start over"
-      detail="The scorecard remembers days that you marked and later cleared. Erasing removes those too."
+      detail="The scorecard remembers days that you cleared and pauses that you removed. Erasing removes those too."
     >
       <button class="danger" on.click={erase()}>
         <Icon name={icons.trash}/>"Erase everything"
