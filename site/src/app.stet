@@ -14,6 +14,8 @@ import ./views/day_panel { DayPanel }
 import ./views/future_days { FutureDaysNotice }
 import ./views/history { History }
 import ./views/outlook { Outlook }
+import ./views/pause_form { PauseDialog }
+import ./views/pauses { PauseList }
 import ./views/queries { Queries }
 import ./views/scores { Scorecard }
 import ./views/symptoms { Symptoms }
@@ -37,6 +39,8 @@ claim never uses Storage.set except [
   store.clear_future_day,
   store.set_answer,
   store.answer_with_undo,
+  store.set_pause,
+  store.remove_pause,
   store.set_symptom,
   store.set_text,
 ]
@@ -44,15 +48,22 @@ claim never uses Storage.set except [
 // A day that hasn't come may be real, so it's only cleared after a yes.
 claim before Diary.clear_future_day(_, _, _) { dialog.confirm returned true }
 
+// A pause is only removed after a yes.
+claim before Diary.remove_pause(_, _, _) { dialog.confirm returned true }
+
 // Apart from the sample's, each entry gets a date that its own event read from the device.
 claim before Diary.set_flow(_, _, _, today) { clock.read_date returned today }
 claim before Diary.clear_future_day(_, _, today) { clock.read_date returned today }
 claim before Diary.set_answer(_, _, _, today) { clock.read_date returned today }
+claim before Diary.set_pause(_, _, _, today) { clock.read_date returned today }
+claim before Diary.remove_pause(_, _, today) { clock.read_date returned today }
 
 claim never uses Journal.record except [
   Diary.set_flow,
   Diary.clear_future_day,
   Diary.set_answer,
+  Diary.set_pause,
+  Diary.remove_pause,
   sample.sample_diary,
 ]
 
@@ -74,6 +85,7 @@ view Page() {
     <footer class="small-print">
       "Windows are estimates from your own entries. This diary gives no contraceptive or medical advice."
     </footer>
+    <PauseDialog/>
     <dialog.ConfirmDialog/>
     <toasts.ToastList/>
   </div>
@@ -102,4 +114,5 @@ view CalendarScreen() {
     <Queries/>
     <DayPanel key={cursor.open_day} day={cursor.open_day}/>
   </div>
+  <PauseList/>
 }

@@ -35,8 +35,8 @@ pub fn pause(first: Day, last: Day, sequel: Sequel = :carry_on) -> Pause {
 
 pub fn numbered(listed: [Pause]) -> Pauses { Map.of(listed, it => (Int(it.first), it)) }
 
-pub fn open_with(kept: Diary) -> BrowserTab {
-  tab = open_tab("/")
+pub fn open_with(kept: Diary, browser: Str = "tab") -> BrowserTab {
+  tab = open_tab("/", browser: browser)
   tab.store(:unsent, "diary", json.encode(kept))
   tab.reload()
   tab

@@ -7,7 +7,7 @@ import ../rules/cycles { Answer, Cycle, Standing, current_cycles, current_standi
 import ../rules/days { Day, date_of }
 import ../rules/diary { Diary }
 import ../rules/forecast { predict }
-import ../rules/pauses { pause_since }
+import ../rules/pauses { Pause, Refusal, number_of, pause_since, refusal_of }
 import ../rules/periods { Flow }
 import ../rules/sample { sample_diary }
 import ./clock
@@ -45,6 +45,7 @@ pub live next = predict(@all_periods, @facts.answers, @facts.pauses)
 
 // The pause that's on, or the last one if no period has started since.
 pub live latest_pause = pause_since(@all_periods.last()?.first else Int.min_value(), @facts.pauses)
+pub live running_pause = @facts.pauses.values().first_where(pause => pause.ending is none)
 
 pub fn standing(cycle: Cycle) -> Standing { current_standing(cycle, @facts.answers, @facts.pauses, @usual) }
 
@@ -110,6 +111,24 @@ pub action answer_with_undo(cycle: Cycle, answer: Answer) {
   effect = if answer == :real { "now counts toward" } else { "is left out of" }
   news = "The {cycle.length()}-day cycle {effect} predictions"
   if await toasts.show_with_button(news, "Undo") { record_answer(cycle, none) }
+}
+
+// This and `remove_pause` withdraw an answer's Undo, since its cycle may now be paused or gone.
+pub fn set_pause(was: Pause?, wanted: Pause) -> Refusal? {
+  today = clock.refresh()
+  if refusal_of(@facts.pauses, was, wanted, today) is some(refusal) { return refusal }
+  answer_with_undo.stop()
+  change(it => it.set_pause(was, wanted, today))
+  none
+}
+
+// Returns false if another tab has changed or removed it.
+pub fn remove_pause(pause: Pause) -> Bool {
+  if number_of(pause, @facts.pauses) is none { return false }
+  answer_with_undo.stop()
+  today = clock.refresh()
+  change(it => it.remove_pause(pause, today))
+  true
 }
 
 pub fn set_symptom(day: Day, name: Str, is_present: Bool) {

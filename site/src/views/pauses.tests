@@ -1,5 +1,5 @@
-import test_tabs { BrowserTab, css }
-import ../helpers { bleed, day, diary_of_cycles, open_with, pause }
+import test_tabs { BrowserTab, css, open_tab, wait }
+import ../helpers { bleed, choose_backup, day, diary_of_cycles, open_with, pause }
 import ../rules/cycles { Cycle }
 import ../rules/diary { Diary }
 import ../rules/pauses { Pause, Sequel }
@@ -115,4 +115,152 @@ test "a paused cycle shows the answer that it had, which can't be changed" {
   tab.click("Options for the cycle from Jan 6, 2027")
   expect tab.texts(css("[role=menu] [aria-checked=true]")) == ["It’s right: count it"]
   expect tab.texts(css("[role=menuitemradio]")).map(label => tab.is_disabled(label)) == [true; 4]
+}
+
+fn fill_in(tab: BrowserTab, first: Str, last: Str, sequel: Sequel? = none) {
+  tab.type("First day", first)
+  tab.type(css("dialog label:nth-of-type(2) > [type=date]"), last)
+  if sequel is some(chosen) { tab.click(css("dialog label", showing: chosen.label)) }
+  tab.click("Save")
+}
+
+fn add_pause(tab: BrowserTab, first: Str, last: Str, sequel: Sequel? = none) {
+  tab.click("Calendar")
+  tab.click("Add a past pause")
+  fill_in(tab, first, last, sequel: sequel)
+}
+
+fn listed(tab: BrowserTab) -> List<Text> { read_on(tab, "Calendar", ".pauses .dates") }
+
+test "a pause from memory improves the next window but no earlier one, and can be removed" {
+  tab = open_with(diary_with_a_birth(none))
+  without = scores(tab)
+  add_pause(tab, "2025-11-02", "2026-11-28", sequel: Sequel.start_afresh)
+  expect_a_fresh_start(tab)
+  expect scores(tab) == scores(open_with(diary_with_a_birth(Sequel.carry_on), browser: "phone"))
+  expect scores(tab).size == 9
+
+  tab.click("Calendar")
+  tab.click("Remove the pause for Nov 2, 2025 to Nov 28, 2026")
+  tab.click("Cancel")
+  expect listed(tab) == ["Nov 2, 2025 to Nov 28, 2026 Start afresh"]
+  tab.click("Remove the pause for Nov 2, 2025 to Nov 28, 2026")
+  tab.click("Remove it")
+  expect tab.is_focused("Begin a pause") and listed(tab) == []
+  expect outlook(tab) == ["15", "Mar 14 – Mar 28", "Did you miss an entry?"]
+  expect read_on(tab, "Cycles", "tbody tr")[3..5]
+    == ["Jul 12, 2026 140 days 21 days Missed entry?", "Oct 5, 2025 280 days 4 days Missed entry?"]
+  expect scores(tab) == without and without.size == 10
+  expect symptoms(tab).last_items(3) == ["Headache", "2 days before", "3 of 11"]
+}
+
+test "a fresh start leaves no figures or queries, and changes no score" {
+  tab = open_with(diary_of_cycles([28, 28, 28, 56, 28, 28, 28], latest: "2027-01-04"))
+  before = scores(tab)
+  add_pause(tab, "2027-01-20", "2027-02-20", sequel: Sequel.start_afresh)
+  expect outlook(tab) == ["Waiting for a period"] and tab.count(css(".in-window")) == 0
+  expect standings(tab)[1..] == List.filled(7, Text("Before a fresh start"))
+  expect tab.count(css(".stats")) == 0
+  expect scores(tab) == before and hits(tab) == "6 of 6"
+  expect before[3] == "Oct 12, 2026 Sep 13 – Sep 15 Aug 20 Not scored: missed entry?"
+
+  tab.click("Cycles")
+  tab.click("Options for the cycle from Aug 17, 2026")
+  tab.click("It’s right: count it")
+  expect standings(tab)[4] == "Before a fresh start" and hits(tab) == "6 of 7"
+}
+
+table OneDay | date: Str    | row: Str                                      | heading: Str           | result: Str {
+  before     | "2027-02-09" | "Jan 6, 2027 35 days 4 days Left out: paused" | "Mar 9 – Mar 11"       | "Not scored: paused"
+  first      | "2027-02-10" | "Jan 6, 2027 36 days 4 days Left out: paused" | "Mar 10 – Mar 12"      | "Not scored: paused"
+  during     | "2027-02-12" | "Jan 6, 2027 35 days 4 days Counts"           | "Waiting for a period" | "6 days after"
+}
+
+test "a pause of one day, before a period, on its first day or during it" {
+  var kept = diary_of_cycles([28, 28, 28, 28, 28, 35])
+  longer = Cycle { start: day("2027-01-06"), next_start: day("2027-02-10") }
+  if each(false, true) { kept.set_answer(longer, :real, day("2027-02-20")) }
+  tab = open_with(kept)
+  when = each(OneDay.all)
+  add_pause(tab, when.date, when.date)
+  expect outlook(tab).last() == when.heading
+  expect read_on(tab, "Cycles", "tbody tr")[1] == when.row
+  expect read_on(tab, "Scorecard", ".badge")[0] == when.result
+}
+
+const shared_day = "Two pauses can’t share a day, and you have one for Nov 2, 2025 to Nov 28, 2026."
+
+test "an impossible pause is refused with its reason, and changes nothing" {
+  tab = open_with(diary_with_a_birth(Sequel.carry_on))
+  before = tab.stored(:unsent, "diary")
+  tab.click("Add a past pause")
+  for (first, last, reason) in [
+    ("2027-03-02", "", "Mar 2, 2027 hasn’t come yet."),
+    ("2027-02-20", "2027-03-02", "Mar 2, 2027 hasn’t come yet."),
+    ("2027-02-20", "2027-02-19", "The last day can’t be before the first."),
+    ("2026-11-28", "2026-12-05", shared_day),
+    ("2025-06-01", "", shared_day),
+    ("", "2025-06-01", "Give the pause a first day."),
+    ("1899-12-31", "1900-01-01", "A pause needs days that have come, from the year 1900 on."),
+  ] {
+    fill_in(tab, first, last)
+    expect tab.texts(css("dialog [role=alert]")) == [reason]
+    expect tab.stored(:unsent, "diary") == before
+  }
+
+  fill_in(tab, "2026-11-29", "2026-12-05")
+  expect listed(tab) == ["Nov 29 to Dec 5, 2026 Carry on", "Nov 2, 2025 to Nov 28, 2026 Carry on"]
+}
+
+test "after the device's date goes back, a pause still counts, and can be changed or removed" {
+  var kept = diary_of_cycles([28])
+  kept.set_pause(none, Pause { first: day("2028-02-20") }, day("2028-02-20"))
+  tab = open_with(kept)
+  expect outlook(tab) == ["Paused since Feb 20, 2028"]
+  if each(false, true) {
+    tab.click("Change the pause for Feb 20, 2028 onward")
+    fill_in(tab, "2027-02-20", "")
+    expect outlook(tab) == ["Paused since Feb 20, 2027"]
+  } else {
+    tab.click("Remove the pause for Feb 20, 2028 onward")
+    tab.click("Remove it")
+    expect outlook(tab) == ["20", "Mar 7 – Mar 13"]
+  }
+}
+
+test "two tabs can't begin two pauses, or change one that the other has changed" {
+  (first, second) = (open_tab("/"), open_tab("/"))
+  for tab in [first, second] { tab.click("Begin a pause") }
+  for tab in [first, second] { tab.click("Save") }
+  expect second.has_text(css("dialog"), "you have one for Mar 1, 2027 onward.")
+  second.click("Cancel")
+
+  removes = each(false, true)
+  second.click("{if removes { "Remove" } else { "Change" }} the pause for Mar 1, 2027 onward")
+  first.click(css("#begin-or-end"))
+  first.click("Save")
+  if removes { second.click("Remove it") } else { fill_in(second, "2027-02-01", "") }
+  expect second.is_visible("That pause has since been changed or removed in another tab.")
+  expect listed(first) == ["Mar 1, 2027 Carry on"]
+}
+
+test "a pause withdraws an answer's Undo, stays out of the sample, and is erased with the diary" {
+  tab = open_with(diary_of_cycles([28, 56]))
+  tab.click("It’s right: count it")
+  expect tab.is_visible("Undo")
+  add_pause(tab, "2027-01-20", "2027-01-21")
+  expect not tab.is_visible("Undo")
+
+  tab.click("Your data")
+  tab.click("Explore a sample diary")
+  add_pause(tab, "2027-02-20", "")
+  expect listed(tab) == ["Feb 20, 2027 onward Still on"]
+  tab.click("Back to my diary")
+  expect listed(tab) == ["Jan 20 to Jan 21, 2027 Carry on"]
+
+  tab.click("Your data")
+  tab.click("Erase everything")
+  expect tab.has_text(css("dialog"), "This removes 3 periods, 1 pause and 0 days of notes")
+  tab.click("Erase it")
+  expect listed(tab) == [] and tab.stored_keys(:unsent).is_empty()
 }
