@@ -34,7 +34,7 @@ No clinician has reviewed these.
 | A corrected cycle | Moving either of its dates makes it a new cycle, which the scorecard judges as logged at that moment. Putting the date back restores its row. |
 | A day that hasn't come | It can't be marked. If one has bleeding or spotting, because the device's date has gone back, it still counts, and Calendar shows a notice of the latest. You can clear that one after a yes, with no Undo, and its symptoms and note stay. If it comes while you're being asked, it's kept. |
 | The open day | Coming back to the tab opens today, if the date has changed since you opened a day. A tab that stays in view keeps its day. |
-| Undo | It's for the latest tap or answer, and goes once you set a flow or an answer another way. An answer's also goes when you change your pauses. |
+| Undo | It's for the latest tap or answer, and goes once you set a flow or an answer another way. A tap's also goes when you open a pause's form, and an answer's when you change your pauses. |
 | When a symptom begins | The median of its earliest day in the 14 before each of the latest 12 periods, or on their first day. It needs two periods, and days of the period before don't count. |
 
 ### Pauses

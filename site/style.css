@@ -20,8 +20,8 @@
   --query: light-dark(#d9a23c, #a87b25);
   --query-wash: light-dark(#fdf1d8, #352a14);
 
-  --paused-stripe: light-dark(#d9cdc5, #4a4042);
-  --paused: repeating-linear-gradient(135deg, var(--paused-stripe) 0 1.5px, transparent 1.5px 7px);
+  --paused-stripe: light-dark(#e2d7d0, #443a3c);
+  --paused: repeating-linear-gradient(135deg, var(--paused-stripe) 0 1.5px, transparent 1.5px 8px);
 
   --window: light-dark(#8570cf, #a996ec);
   --window-text: light-dark(#4b3796, #d8ceff);

@@ -81,6 +81,12 @@ pub fn Facts.flow_on(self, day: Day) -> Flow { @flows.get(day) else :dry }
 
 pub fn Facts.periods(self) -> List<Span> { find_periods(@flows, @pauses) }
 
+// The last day to suggest for `pause`, so that the bleeding on `day` starts a period when it began.
+pub fn Facts.day_before_bleeding(self, day: Day, pause: Pause) -> Day {
+  began = find_periods(@flows, Map()).last_where(it => it.has(day))?.first else day
+  max(began - 1, pause.first)
+}
+
 // The days that have bleeding or spotting but haven't come, since the device's date has gone back.
 pub data FutureDays { latest: Day, others: Int }
 

@@ -7,6 +7,7 @@ import ../rules/periods { Flow }
 import ../state/clock
 import ../state/cursor
 import ../state/store
+import ./pause_form
 import ./words { full_date, short_date }
 
 table TapMode | label: Str      | hint: Str {
@@ -49,6 +50,7 @@ pub view Calendar() {
       Window.scroll_into_view("day-panel")
     } else if store.facts.flow_on(day) == :dry {
       store.mark_with_undo(day, :medium)
+      pause_form.offer_to_end(day)
     } else if was_picked {
       store.mark_with_undo(day, :dry)
     }

@@ -8,6 +8,7 @@ import ../rules/pauses { has_paused_day, is_paused }
 import ../rules/periods { Flow }
 import ../state/clock
 import ../state/store
+import ./pause_form { ask_to_end_before, running_on }
 import ./words { in_days }
 
 pub view DayPanel(day: Day) {
@@ -68,6 +69,14 @@ view FlowPicker(day: Day) {
       </button>
     }
     if @chosen == :spotting { <p>"Spotting is kept, but it never starts a new cycle."</p> }
+    if @chosen.is_bleeding and is_paused(day, store.facts.pauses) {
+      <p class="starts-none" role="status">
+        "Bleeding on a paused day is kept, but it starts no period."
+        if running_on(day) is not none {
+          <button class="small" on.click={ask_to_end_before(day)}>"End the pause"</button>
+        }
+      </p>
+    }
   </div>
 }
 

@@ -9,6 +9,7 @@ h2 { font-size: 1.5rem }
 .basis { font-size: 0.8rem; color: var(--muted-foreground) }
 
 .on-hold { display: grid; grid-template-columns: auto minmax(0, 1fr); align-items: center; gap: 1rem }
+.on-hold button { margin-top: 0.6rem }
 .emblem { display: grid; place-items: center; width: 4rem; aspect-ratio: 1; margin-inline: auto; border-radius: 50%; background: var(--paused); box-shadow: inset 0 0 0 2px var(--track) }
 .emblem :global(svg) { width: 40%; height: 40% }
 

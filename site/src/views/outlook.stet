@@ -7,6 +7,7 @@ import ../rules/pauses { Pause }
 import ../state/clock
 import ../state/store
 import ./dial { Dial, EmptyDial }
+import ./pause_form { ask_to_end }
 import ./words { date_range, full_date, in_days, pause_dates, range_of_days }
 
 pub view Outlook() {
@@ -28,6 +29,7 @@ view Paused(pause: Pause) {
       if pause.ending is none {
         <h2>"Paused since {full_date(pause.first)}"</h2>
         <p>"You can log days as usual. There’s no window until a period starts after the pause."</p>
+        <button class="small" on.click={ask_to_end(pause, clock.refresh())}>"End the pause"</button>
       } else {
         <h2>"Waiting for a period"</h2>
         <p>"Your pause ({pause_dates(pause)}) is over. There’ll be a window once a period starts."</p>

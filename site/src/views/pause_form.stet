@@ -1,6 +1,7 @@
 // The one form for beginning, ending, adding and changing a pause.
 import time { Date }
 import widgets/dialog
+import widgets/toasts
 import ../rules/days { Day, date_of, day_of }
 import ../rules/pauses { Ending, Pause, Refusal, Sequel }
 import ../state/store
@@ -11,16 +12,44 @@ data Request { title: Text, was: Pause? = none, first: Day? = none, last: Day? =
 
 var request: Request? = none
 
-pub fn ask_to_begin(today: Day) { @request = Request { title: "Begin a pause", first: today } }
+// A toast stays in front of a dialog, where on a phone it would cover Save.
+fn open(wanted: Request) {
+  offer_to_end.stop()
+  store.mark_with_undo.stop()
+  @request = wanted
+}
 
-pub fn ask_to_add() { @request = Request { title: "Add a past pause" } }
+pub fn ask_to_begin(today: Day) { open(Request { title: "Begin a pause", first: today }) }
+
+pub fn ask_to_add() { open(Request { title: "Add a past pause" }) }
 
 pub fn ask_to_end(was: Pause, last: Day) {
-  @request = Request { title: "End the pause", was, first: was.first, last }
+  open(Request { title: "End the pause", was, first: was.first, last })
+}
+
+// Returns the pause that's still on, if `day` is in it.
+pub fn running_on(day: Day) -> Pause? {
+  pause = try store.running_pause
+  if pause.first <= day { pause } else { none }
+}
+
+pub fn ask_to_end_before(bleeding: Day) {
+  pause = running_on(bleeding) else return
+  ask_to_end(pause, store.facts.day_before_bleeding(bleeding, pause))
+}
+
+// The day panel says this too, but on a phone it's out of sight of the calendar.
+pub action offer_to_end(bleeding: Day) {
+  restart if running
+
+  if running_on(bleeding) is none { return }
+  if await toasts.show_with_button("Bleeding during a pause starts no period", "End the pause") {
+    ask_to_end_before(bleeding)
+  }
 }
 
 pub fn ask_to_change(was: Pause) {
-  @request = Request { title: "Change the pause", was, first: was.first, last: was.ending?.last }
+  open(Request { title: "Change the pause", was, first: was.first, last: was.ending?.last })
 }
 
 pub fn reason_for(refusal: Refusal) -> Text {
@@ -73,7 +102,7 @@ view PauseForm(asked: Request, on.close) {
     <label>"First day" <input type="date" value={edit @first}/></label>
     <label>
       "Last day"
-      <input type="date" value={edit @last}/>
+      <input type="date" value={edit @last} autofocus={asked.was is not none and asked.was?.ending is none}/>
       <small>"This day is paused too. Leave it empty if the pause is still on."</small>
     </label>
     <fieldset disabled={@last is none}>

@@ -264,3 +264,81 @@ test "a pause withdraws an answer's Undo, stays out of the sample, and is erased
   tab.click("Erase it")
   expect listed(tab) == [] and tab.stored_keys(:unsent).is_empty()
 }
+
+// Her latest period was in August. She begins a pause from September, and then marks February 26.
+fn open_and_bleed_in_a_pause() -> BrowserTab {
+  tab = open_with(diary_of_cycles([28; 6], latest: "2026-08-10"))
+  tab.click("Begin a pause")
+  fill_in(tab, "2026-09-07", "")
+  tab.click("Feb 26, 2027, paused")
+  tab
+}
+
+test "during a pause nothing is late, and bleeding is kept but starts no period" {
+  tab = open_and_bleed_in_a_pause()
+  expect outlook(tab) == ["Paused since Sep 7, 2026"] and tab.count(css(".timing, .in-window")) == 0
+  expect tab.name_of(css(".flow-medium.day")) == "Feb 26, 2027, medium, paused"
+  expect tab.texts(css("#day-panel hgroup p")) == ["3 days ago · Paused"]
+  expect tab.count(css(".toast", showing: "starts no period")) == 1
+  expect tab.count(css(".day.paused")) == 70 and tab.count(css(".in-period")) == 0
+
+  expect standings(tab)[1..] == List.filled(6, Text("Counts"))
+  expect tab.texts(css("tbody tr"))[0] == "Aug 10, 2026 – 4 days Latest period"
+  expect scores(tab).size == 6 and hits(tab) == "6 of 6"
+}
+
+test "ending a pause before that bleeding makes it a period, which outlasts a reload and a backup" {
+  tab = open_and_bleed_in_a_pause()
+  tab.click(css(".toast button", text: "End the pause"))
+  fill_in(tab, "2026-09-07", "2027-02-26")
+  expect outlook(tab) == ["Waiting for a period"] and tab.count(css(".in-window")) == 0
+  expect tab.texts(css(".starts-none"))
+    == ["Bleeding on a paused day is kept, but it starts no period."]
+  tab.click("Change the pause for Sep 7, 2026 to Feb 26, 2027")
+  fill_in(tab, "2026-09-07", "2027-02-25")
+
+  tab.click("Your data")
+  tab.click("Download a backup")
+  phone = open_tab("/", browser: "phone")
+  phone.click("Your data")
+  choose_backup(phone, tab.downloads()[0].text())
+  phone.click("Replace my diary")
+
+  if each(false, true) { tab.reload() }
+  for either in [tab, phone] {
+    expect outlook(either) == ["4", "Mar 25 – Mar 27"]
+    expect read_on(either, "Cycles", "tbody tr")[1]
+      == "Aug 10, 2026 200 days 4 days Left out: paused"
+    expect scores(either)[0] == "Feb 26, 2027 Sep 6 – Sep 8 Aug 13 Not scored: paused"
+    expect hits(either) == "6 of 6"
+  }
+}
+
+test "the day panel offers to end a pause too, on the day before that bleeding began" {
+  tab = open_and_bleed_in_a_pause()
+  wait(20s)
+  tab.click("Today")
+  expect tab.count(css(".starts-none")) == 0
+  tab.click("Light")
+  tab.click(css(".starts-none button"))
+  tab.click("Save")
+  expect listed(tab) == ["Sep 7, 2026 to Feb 25, 2027 Carry on"]
+}
+
+test "bleeding from before a pause isn't said to start no period" {
+  tab = open_tab("/")
+  tab.click("Begin a pause")
+  tab.click("Save")
+  tab.click("Feb 28, 2027")
+  expect tab.is_visible("Marked bleeding on Feb 28") and not tab.screen().contains("no period")
+}
+
+test "on a small phone, a pause can be ended straight after a tap" {
+  tab = open_and_bleed_in_a_pause()
+  tab.resize(340, 640)
+  tab.click(css(".outlook button"))
+  expect tab.count(css(".toast")) == 0 and not tab.overflows_horizontally(css("dialog"))
+  tab.click("Save")
+  expect listed(tab) == ["Sep 7, 2026 to Mar 1, 2027 Carry on"]
+  expect not tab.overflows_horizontally(css("html"))
+}

@@ -27,7 +27,7 @@ pub view Symptoms() {
     <hgroup>
       <h2>"What tends to come first"</h2>
       <p>
-        "The two weeks before each recent period, laid on top of one another. The stronger a square’s color, the more often you logged that symptom on that day."
+        "The two weeks before each recent period, laid on top of one another. The stronger a square’s color, the more often you logged that symptom on that day. Paused days are left out, as is all before a fresh start."
       </p>
     </hgroup>
     if @found.is_empty() {
