@@ -63,7 +63,10 @@ pub fn is_before_fresh_start(day: Int, pauses: Pauses) -> Bool {
 pub fn are_in_one_stretch(a: Int, b: Int, pauses: Pauses) -> Bool {
   claim result == not starts_afresh_between(a, b, pauses)
 
-  pauses.all((_, pause) => pause.ending?.sequel != :start_afresh or pause.lasts_until(a) == pause.lasts_until(b))
+  pauses.all(
+    (_, pause) => pause.ending?.sequel != :start_afresh
+      or pause.lasts_until(a) == pause.lasts_until(b)
+  )
 }
 
 // Returns the latest pause, unless it was over before `day`.

@@ -1,4 +1,9 @@
-import ../helpers { numbered, pause }
+import ../helpers { bleed, numbered, pause }
+import ./cycles { Answer, cycles_between }
+import ./diary { Diary }
+import ./forecast { Forecast, predict }
+import ./patterns { Pattern, line_up }
+import ./scorecard { score_all }
 
 // Today is day 30, and there's a pause over days 10 to 20.
 fn refusal_to_add(wanted: Pause) -> Refusal? {
@@ -29,4 +34,108 @@ test "after the date goes back, a pause can be changed, but not given a new date
 
   expect refusal_of(known, was, pause(41, 50), 30) == Refusal.not_yet(41)
   expect refusal_of(known, was, pause(40, 49), 30) == Refusal.not_yet(49)
+}
+
+// Each action is for a day that's some way back.
+type Action = period | cramps | answer(Answer) | begin | end(Sequel) | add(u8, Sequel) | remove
+data Step { days_later: u8, days_back: u8, action: Action }
+type Steps = List<Step> where it.size <= 30
+
+fn act(edit kept: Diary, step: Step, today: Day) {
+  day: Day = today - 3 - step.days_back % 40
+  facts = kept.facts()
+  newest = facts.pauses.values().max_by(it => it.first)
+  match (step.action, newest) {
+    (:period, _) => for bled in day..day + 3 { kept.set_flow(bled, :medium, today) }
+    (:cramps, _) => kept.set_symptom(day, "Cramps", true)
+    (:answer(answer), _) => for cycle in cycles_between(facts.periods()).last_items(1) {
+      kept.set_answer(cycle, answer, today)
+    }
+    (:begin, _) => kept.set_pause(none, Pause { first: day }, today)
+    (:add(more, sequel), _) => kept.set_pause(none, pause(day - more % 40, day, sequel), today)
+    (:end(sequel), some(was)) => kept.set_pause(was, pause(was.first, day, sequel), today)
+    (:remove, some(was)) => kept.remove_pause(was, today)
+    else => {}
+  }
+}
+
+// Three periods come first, so that there's always a window for the steps to change.
+fn with_history() -> Diary {
+  var kept = Diary()
+  for start in [0, 28, 58] { bleed(edit kept, start) }
+  kept
+}
+
+fn outlook_of(kept: Diary) -> (Forecast?, List<Pattern>) {
+  facts = kept.facts()
+  (
+    predict(facts.periods(), facts.answers, facts.pauses),
+    line_up(kept, facts.periods(), facts.pauses),
+  )
+}
+
+test "removing her pauses gives what she'd have had without them" (steps: Steps) {
+  var kept = with_history(), plain = with_history(), today = 70
+  for step in steps {
+    today += step.days_later % 30
+    count = kept.journal.entries.size
+    act(edit kept, step, today)
+    if step.action is :period | :cramps { act(edit plain, step, today) }
+    if kept.journal.entries.get(count)?.change is some(:answer(cycle, answer)) {
+      plain.set_answer(cycle, answer, today)
+    }
+  }
+
+  for _, gone in kept.facts().pauses { kept.remove_pause(gone, today) }
+  expect kept.facts() == plain.facts() and kept.notes == plain.notes
+  expect outlook_of(kept) == outlook_of(plain)
+}
+
+test "after a fresh start, the window and the symptoms are those of a new diary" (
+  before: Steps,
+  after: Steps,
+) {
+  var kept = with_history(), fresh = Diary(), today = 70
+  for step in before {
+    today += step.days_later % 30
+    act(edit kept, step, today)
+  }
+
+  for _, running in kept.facts().pauses {
+    if running.ending is none { kept.set_pause(running, pause(running.first, today), today) }
+  }
+
+  kept.set_symptom(today + 1, "Cramps", true)
+  kept.set_pause(none, pause(today + 2, today + 8, :start_afresh), today + 8)
+  today += 9
+  for either in [0, 1] {
+    edit diary = if either == 0 { kept } else { fresh }
+    bleed(edit diary, today)
+    var later = today + 90
+    for step in after {
+      if step.action is not :period | :cramps | :begin | :add(_, _) { continue }
+      later += step.days_later % 30
+      act(edit diary, step, later)
+    }
+  }
+
+  expect outlook_of(kept) == outlook_of(fresh)
+}
+
+test "each row has a window that was showing before its period, whatever she did to her pauses" (
+  steps: Steps,
+) {
+  var kept = with_history(), today = 70
+  var showing = Map<Int, Span?>()
+  for step in steps {
+    today += step.days_later % 30
+    act(edit kept, step, today)
+    showing[today] = outlook_of(kept).0?.window
+  }
+
+  for score in score_all(kept.journal) {
+    given = score.prediction else continue
+    expect given.as_of < score.cycle.next_start
+    if given.as_of >= 70 { expect showing[given.as_of] == given.window }
+  }
 }
