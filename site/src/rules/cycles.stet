@@ -1,7 +1,10 @@
 // Measures the cycles, and decides which of them a prediction may learn from.
 import ./days { Span }
 import ./median { is_median, median }
-import ./pauses { Pauses, are_in_one_stretch, starts_afresh_between, has_paused_day, is_before_fresh_start, is_paused_on, starts_afresh_after }
+import ./pauses {
+  Pauses, are_in_one_stretch, starts_afresh_between, has_paused_day, is_before_fresh_start,
+  is_paused_on, starts_afresh_after,
+}
 
 part proofs/cycles
 
@@ -38,7 +41,14 @@ pub type Answer = missed_entry | one_off | real
 pub type Answers = Map<Cycle, Answer>
 
 // Only a cycle that's `counted` goes into a prediction.
-pub type Standing = counted | queried | too_short | missed_entry | one_off | paused | before_fresh_start
+pub type Standing =
+  | counted
+  | queried
+  | too_short
+  | missed_entry
+  | one_off
+  | paused
+  | before_fresh_start
 
 pub fn cycles_between(periods: [Span]) -> List<Cycle> {
   claim result.size == max(periods.size - 1, 0)
@@ -52,19 +62,25 @@ pub fn cycles_between(periods: [Span]) -> List<Cycle> {
   })
 }
 
-// Returns the cycles of the latest stretch that have no paused day. Only these may go into the usual
-// length and the next window.
+// Returns the cycles of the latest stretch that have no paused day. Only these may go into the
+// usual length and the next window.
 pub fn current_cycles(cycles: [Cycle], pauses: Pauses) -> List<Cycle> {
   claim result == still_current(cycles, pauses)
 
-  cycles.filter(cycle => not cycle.is_paused(pauses) and not is_before_fresh_start(cycle.start, pauses))
+  cycles.filter(
+    cycle => not cycle.is_paused(pauses) and not is_before_fresh_start(cycle.start, pauses)
+  )
 }
 
 // Returns the cycles that have no paused day, from the stretch that `day` is in.
 pub fn cycles_around(day: Int, cycles: [Cycle], pauses: Pauses) -> List<Cycle> {
-  claim result == cycles.filter(cycle => not was_paused(cycle, pauses) and not starts_afresh_between(day, cycle.start, pauses))
+  claim result == cycles.filter(
+    cycle => not was_paused(cycle, pauses) and not starts_afresh_between(day, cycle.start, pauses)
+  )
 
-  cycles.filter(cycle => not cycle.is_paused(pauses) and are_in_one_stretch(day, cycle.start, pauses))
+  cycles.filter(
+    cycle => not cycle.is_paused(pauses) and are_in_one_stretch(day, cycle.start, pauses)
+  )
 }
 
 // "About twice" begins at 1.7 times, which is what two rather short cycles add up to. It has no
@@ -113,7 +129,9 @@ pub spec fn was_paused(cycle: Cycle, pauses: Pauses) -> Bool {
 }
 
 pub spec fn still_current(cycles: [Cycle], pauses: Pauses) -> [Cycle] {
-  cycles.filter(cycle => not was_paused(cycle, pauses) and not starts_afresh_after(cycle.start, pauses))
+  cycles.filter(
+    cycle => not was_paused(cycle, pauses) and not starts_afresh_after(cycle.start, pauses)
+  )
 }
 
 spec fn is_left_in(cycle: Cycle, answers: Answers) -> Bool {

@@ -3,7 +3,9 @@ import json
 import locale
 import storage
 import widgets/toasts
-import ../rules/cycles { Answer, Cycle, Standing, current_cycles, current_standing, cycles_between, usual_length }
+import ../rules/cycles {
+  Answer, Cycle, Standing, current_cycles, current_standing, cycles_between, usual_length,
+}
 import ../rules/days { Day, date_of }
 import ../rules/diary { Diary }
 import ../rules/forecast { predict }
@@ -47,7 +49,9 @@ pub live next = predict(@all_periods, @facts.answers, @facts.pauses)
 pub live latest_pause = pause_since(@all_periods.last()?.first else Int.min_value(), @facts.pauses)
 pub live running_pause = @facts.pauses.values().first_where(pause => pause.ending is none)
 
-pub fn standing(cycle: Cycle) -> Standing { current_standing(cycle, @facts.answers, @facts.pauses, @usual) }
+pub fn standing(cycle: Cycle) -> Standing {
+  current_standing(cycle, @facts.answers, @facts.pauses, @usual)
+}
 
 fn change(make_change: pure fn(edit Diary)) {
   if edit @trial is some(made_up) { make_change(edit made_up) } else { @saved.change(make_change) }

@@ -29,12 +29,12 @@ const columns = [
 const longest_bar = 60
 
 table standing_label(standing: Standing) -> Str {
-  :counted      => "Counts"
-  :queried      => "Missed entry?"
-  :too_short    => "Left out: very short"
-  :missed_entry => "Left out: missed entry"
-  :one_off      => "Left out: one-off"
-  :paused => "Left out: paused"
+  :counted            => "Counts"
+  :queried            => "Missed entry?"
+  :too_short          => "Left out: very short"
+  :missed_entry       => "Left out: missed entry"
+  :one_off            => "Left out: one-off"
+  :paused             => "Left out: paused"
   :before_fresh_start => "Before a fresh start"
 }
 
@@ -132,11 +132,19 @@ view AnswerItems(cycle: Cycle) {
   live is_held = store.standing(cycle) == :paused
 
   <hr/>
-  <menus.RadioItem checked={@given is none} disabled={@is_held} on.click={store.set_answer(cycle, none)}>
+  <menus.RadioItem
+    checked={@given is none}
+    disabled={@is_held}
+    on.click={store.set_answer(cycle, none)}
+  >
     "Let the diary judge it"
   </menus.RadioItem>
   for answer in Answer.all {
-    <menus.RadioItem checked={@given == answer} disabled={@is_held} on.click={store.set_answer(cycle, answer)}>
+    <menus.RadioItem
+      checked={@given == answer}
+      disabled={@is_held}
+      on.click={store.set_answer(cycle, answer)}
+    >
       {answer_label(answer)}
     </menus.RadioItem>
   }

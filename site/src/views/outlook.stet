@@ -32,7 +32,9 @@ view Paused(pause: Pause) {
         <button class="small" on.click={ask_to_end(pause, clock.refresh())}>"End the pause"</button>
       } else {
         <h2>"Waiting for a period"</h2>
-        <p>"Your pause ({pause_dates(pause)}) is over. There’ll be a window once a period starts."</p>
+        <p>
+          "Your pause ({pause_dates(pause)}) is over. There’ll be a window once a period starts."
+        </p>
       }
     </hgroup>
   </div>

@@ -57,12 +57,13 @@ pub fn reason_for(refusal: Refusal) -> Text {
     :gone => "That pause has since been changed or removed in another tab."
     :not_yet(day) => "{full_date(day)} hasn’t come yet."
     :ends_too_soon => "The last day can’t be before the first."
-    :shares_a_day(other) => "Two pauses can’t share a day, and you have one for {pause_dates(other)}."
+    :shares_a_day(other) =>
+      "Two pauses can’t share a day, and you have one for {pause_dates(other)}."
   }
 }
 
 table effect_of(sequel: Sequel) -> Str {
-  :carry_on => "Your earlier cycles count as before."
+  :carry_on     => "Your earlier cycles count as before."
   :start_afresh => "Windows, figures and symptoms use only what comes after. Nothing is deleted."
 }
 
@@ -102,14 +103,23 @@ view PauseForm(asked: Request, on.close) {
     <label>"First day" <input type="date" value={edit @first}/></label>
     <label>
       "Last day"
-      <input type="date" value={edit @last} autofocus={asked.was is not none and asked.was?.ending is none}/>
+      <input
+        type="date"
+        value={edit @last}
+        autofocus={asked.was is not none and asked.was?.ending is none}
+      />
       <small>"This day is paused too. Leave it empty if the pause is still on."</small>
     </label>
     <fieldset disabled={@last is none}>
       <legend>"After the last day"</legend>
       for choice in Sequel.all {
         <label>
-          <input type="radio" name="sequel" checked={choice == @sequel} on.change={@sequel = choice}/>
+          <input
+            type="radio"
+            name="sequel"
+            checked={choice == @sequel}
+            on.change={@sequel = choice}
+          />
           {choice.label}
           <small>{effect_of(choice)}</small>
         </label>

@@ -22,7 +22,11 @@ pub fn from_and_to(first: Int, last: Int) -> Text {
 
 pub fn pause_dates(pause: Pause) -> Text {
   ending = pause.ending else return "{full_date(pause.first)} onward"
-  if ending.last == pause.first { full_date(pause.first) } else { from_and_to(pause.first, ending.last) }
+  if ending.last == pause.first {
+    full_date(pause.first)
+  } else {
+    from_and_to(pause.first, ending.last)
+  }
 }
 
 pub fn range_of_days(fewest: Int, most: Int) -> Text {

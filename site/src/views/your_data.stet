@@ -14,7 +14,10 @@ import ../state/store
 fn contents(kept: Diary) -> Text {
   facts = kept.facts()
   var counts = facts.periods().size.with_noun("period", "periods")
-  if not facts.pauses.is_empty() { counts += ", {facts.pauses.size.with_noun("pause", "pauses")}" }
+  if not facts.pauses.is_empty() {
+    counts += ", {facts.pauses.size.with_noun("pause", "pauses")}"
+  }
+
   "{counts} and {kept.notes.size.with_noun("day", "days")} of notes"
 }
 

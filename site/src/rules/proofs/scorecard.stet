@@ -56,7 +56,7 @@ proof fn window_dates_from_an_entry(entries: [Entry], day: Int, cutoff: Int, pre
 spec fn are_periods_of(entries: [Entry], found: [Span]) -> Bool {
   are_apart(found)
     and (every period in found {
-      starts_on(entries, period.first) and bled_on(entries, period.last)
+      starts_on(entries, period.first) and bled_unpaused(entries, period.last)
     })
     and (every day: Int {
       if starts_on(entries, day) {
@@ -64,7 +64,7 @@ spec fn are_periods_of(entries: [Entry], found: [Span]) -> Bool {
       }
     })
     and every day: Int {
-      if bled_on(entries, day) {
+      if bled_unpaused(entries, day) {
         any period in found { period.first <= day <= period.last }
       }
     }
@@ -72,9 +72,11 @@ spec fn are_periods_of(entries: [Entry], found: [Span]) -> Bool {
 
 proof fn periods_follow_the_entries(entries: [Entry], facts: Facts, found: [Span]) {
   require every day: days.Day { facts.flow_on(day) == last_flow(entries, day) }
+  require every number: Int { facts.pauses.get(number) == last_pause(entries, number) }
   require facts.periods() returns _ and identical(facts.periods(), found)
   claim are_periods_of(entries, found)
 
+  prove every day: Int { paused_on(entries, day) == is_paused_on(day, facts.pauses) }
   prove every day: Int {
     if bled_on(entries, day) { facts.flows.get(day) is some(flow) and flow.is_bleeding }
   } by {
@@ -91,7 +93,9 @@ proof fn needs_its_last_day(entries: [Entry], cycle: Cycle) {
 proof fn other_entries_add_no_cycle(entries: [Entry], cycle: Cycle) {
   require entries.size > 0
   claim if has_cycle(entries, cycle) and not has_cycle(entries[..entries.size - 1], cycle) {
-    entries[entries.size - 1].change is :flow(day, _) and cycle.start - 7 <= day <= cycle.next_start
+    newest = entries[entries.size - 1].change
+    newest is :pause(_, _)
+      or (newest is :flow(day, _) and cycle.start - 7 <= day <= cycle.next_start)
   }
 }
 

@@ -4,6 +4,7 @@ part of scorecard
 proof fn same_bleeding(plain: [Entry], spotted: [Entry], at: Int) {
   require adds_spotting(plain, spotted, at)
   claim every day: Int { bled_on(plain, day) == bled_on(spotted, day) }
+  claim every number: Int { last_pause(plain, number) == last_pause(spotted, number) }
 
   if at < plain.size {
     same_bleeding(plain[..plain.size - 1], spotted[..plain.size], at)
@@ -23,9 +24,9 @@ proof fn same_periods_and_answers(plain: [Entry], spotted: [Entry], at: Int) {
 
   spec a = replay(plain)
   spec b = replay(spotted)
-  claim identical(a.answers, b.answers) and identical(a.periods(), b.periods())
+  claim differ_only_in_flows(a, b) and identical(a.periods(), b.periods())
 
-  flows_leave_the_answers(plain, spotted, at)
+  flows_leave_the_rest(plain, spotted, at)
   same_bleeding(plain, spotted, at)
   periods_follow_the_entries(plain, a, a.periods())
   periods_follow_the_entries(spotted, b, b.periods())
