@@ -153,26 +153,42 @@ pub spec fn adds_a_flow(entries: [Entry], longer: [Entry], at: Int) -> Bool {
     and longer[at].change is :flow(_, _)
 }
 
-pub spec fn differ_only_in_flows(a: Facts, b: Facts) -> Bool {
-  identical(a.answers, b.answers) and identical(a.pauses, b.pauses)
-}
-
-pub proof fn flows_leave_the_rest(entries: [Entry], longer: [Entry], at: Int) {
+pub proof fn flows_leave_the_answers(entries: [Entry], longer: [Entry], at: Int) {
   require adds_a_flow(entries, longer, at)
   require replay(entries) returns _ and replay(longer) returns _
-  claim differ_only_in_flows(replay(entries), replay(longer))
+  claim identical(replay(entries).answers, replay(longer).answers)
 
   prove every count in 0..at + 1 {
-    differ_only_in_flows(
-      replay.given(entries).after(count).facts,
-      replay.given(longer).after(count).facts,
+    identical(
+      replay.given(entries).after(count).facts.answers,
+      replay.given(longer).after(count).facts.answers,
     )
   }
 
   prove every count in at..entries.size + 1 {
-    differ_only_in_flows(
-      replay.given(entries).after(count).facts,
-      replay.given(longer).after(count + 1).facts,
+    identical(
+      replay.given(entries).after(count).facts.answers,
+      replay.given(longer).after(count + 1).facts.answers,
+    )
+  }
+}
+
+pub proof fn flows_leave_the_pauses(entries: [Entry], longer: [Entry], at: Int) {
+  require adds_a_flow(entries, longer, at)
+  require replay(entries) returns _ and replay(longer) returns _
+  claim identical(replay(entries).pauses, replay(longer).pauses)
+
+  prove every count in 0..at + 1 {
+    identical(
+      replay.given(entries).after(count).facts.pauses,
+      replay.given(longer).after(count).facts.pauses,
+    )
+  }
+
+  prove every count in at..entries.size + 1 {
+    identical(
+      replay.given(entries).after(count).facts.pauses,
+      replay.given(longer).after(count + 1).facts.pauses,
     )
   }
 }

@@ -48,10 +48,15 @@ pub fn is_paused(day: Int, pauses: Pauses) -> Bool {
 pub fn has_paused_day(span: Span, pauses: Pauses) -> Bool {
   claim result == any day in span.first..=span.last { is_paused_on(day, pauses) }
 
-  pauses.any((_, pause) => {
+  for _, pause in pauses {
     both_begun = max(pause.first, span.first)
-    both_begun <= span.last and pause.lasts_until(both_begun)
-  })
+    if both_begun <= span.last and pause.lasts_until(both_begun) {
+      prove is_paused_on(both_begun, pauses)
+      return true
+    }
+  }
+
+  false
 }
 
 pub fn is_before_fresh_start(day: Int, pauses: Pauses) -> Bool {
@@ -80,11 +85,17 @@ pub fn pause_since(day: Int, pauses: Pauses) -> Pause? {
     }
   }
 
-  pauses.values().filter(pause => pause.lasts_until(max(day, pause.first))).max_by(it => it.first)
+  since = pauses.values().filter(pause => pause.lasts_until(max(day, pause.first)))
+  newest = try since.max_by(pause => pause.first)
+  prove is_paused_on(max(day, newest.first), pauses)
+  newest
 }
 
+// If two pauses share any day, they share the first day of one of them.
 spec fn share_a_day(a: Pause, b: Pause) -> Bool {
-  any day: Int { covers(a, day) and covers(b, day) }
+  claim every day: Int { result or not (covers(a, day) and covers(b, day)) }
+
+  (covers(a, a.first) and covers(b, a.first)) or (covers(a, b.first) and covers(b, b.first))
 }
 
 // No pause ends before it begins, and no two share a day.
@@ -129,6 +140,12 @@ pub fn refusal_of(pauses: Pauses, was: Pause?, wanted: Pause, today: Day) -> Ref
     is_true_of(refusal, pauses, was, wanted, today)
   } else {
     every refusal: Refusal { not is_true_of(refusal, pauses, was, wanted, today) }
+  }
+
+  // So a pause that isn't refused leaves them all in order.
+  claim if result is none {
+    covers(wanted, wanted.first)
+      and every _, other in pauses { was == other or not share_a_day(other, wanted) }
   }
 
   if was is some(pause) and number_of(pause, pauses) is none { return Refusal.gone }

@@ -5,7 +5,7 @@ import ./cycles {
 import ./days { Span }
 import ./forecast { Forecast, predict }
 import ./journal {
-  Entry, Facts, Journal, adds_a_flow, differ_only_in_flows, flows_leave_the_rest,
+  Entry, Facts, Journal, adds_a_flow, flows_leave_the_answers, flows_leave_the_pauses,
   has_none_in_advance, last_answer, last_flow, last_pause, made_by, marks_bleeding, replay,
 }
 import ./pauses { covers, is_paused_on }

@@ -82,6 +82,10 @@ proof fn periods_follow_the_entries(entries: [Entry], facts: Facts, found: [Span
   } by {
     bleeding_has_an_entry(entries, day)
   }
+
+  prove every day, flow in facts.flows {
+    bled_unpaused(entries, day) == (flow.is_bleeding and not is_paused_on(day, facts.pauses))
+  }
 }
 
 proof fn needs_its_last_day(entries: [Entry], cycle: Cycle) {

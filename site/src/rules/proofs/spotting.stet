@@ -24,9 +24,11 @@ proof fn same_periods_and_answers(plain: [Entry], spotted: [Entry], at: Int) {
 
   spec a = replay(plain)
   spec b = replay(spotted)
-  claim differ_only_in_flows(a, b) and identical(a.periods(), b.periods())
+  claim identical(a.answers, b.answers) and identical(a.pauses, b.pauses)
+  claim identical(a.periods(), b.periods())
 
-  flows_leave_the_rest(plain, spotted, at)
+  flows_leave_the_answers(plain, spotted, at)
+  flows_leave_the_pauses(plain, spotted, at)
   same_bleeding(plain, spotted, at)
   periods_follow_the_entries(plain, a, a.periods())
   periods_follow_the_entries(spotted, b, b.periods())
