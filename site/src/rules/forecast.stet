@@ -104,3 +104,19 @@ pub fn predict(periods: [Span], answers: Answers, pauses: Pauses) -> Forecast? {
   basis = recent_counted(measured, answers, usual_length(measured, answers))
   Forecast { after, window: try window_after(after, basis), basis }
 }
+
+pub proof fn order_of_pauses_is_ignored(periods: [Span], answers: Answers, a: Pauses, b: Pauses) {
+  require every number: Int { a.get(number) == b.get(number) }
+  require predict(periods, answers, a) returns _ and predict(periods, answers, b) returns _
+  claim predict(periods, answers, a) == predict(periods, answers, b)
+
+  unfold predict
+  prove every day: Int { is_paused_on(day, a) == is_paused_on(day, b) }
+  prove every day: Int { starts_afresh_after(day, a) == starts_afresh_after(day, b) }
+  if not periods.is_empty() {
+    prove identical(
+      still_current(cycles_between(periods), a),
+      still_current(cycles_between(periods), b),
+    )
+  }
+}

@@ -6,6 +6,8 @@ import ./days { Day, Span }
 import ./pauses { Pause, Pauses }
 import ./periods { Flow, Flows, find_periods }
 
+part proofs/journal
+
 // An answer of none takes back an earlier one, and a pause of none removes the one of that number.
 pub type Change = flow(Day, Flow) | answer(Cycle, Answer?) | pause(Int, Pause?)
 
@@ -153,42 +155,7 @@ pub spec fn adds_a_flow(entries: [Entry], longer: [Entry], at: Int) -> Bool {
     and longer[at].change is :flow(_, _)
 }
 
-pub proof fn flows_leave_the_answers(entries: [Entry], longer: [Entry], at: Int) {
-  require adds_a_flow(entries, longer, at)
-  require replay(entries) returns _ and replay(longer) returns _
-  claim identical(replay(entries).answers, replay(longer).answers)
-
-  prove every count in 0..at + 1 {
-    identical(
-      replay.given(entries).after(count).facts.answers,
-      replay.given(longer).after(count).facts.answers,
-    )
-  }
-
-  prove every count in at..entries.size + 1 {
-    identical(
-      replay.given(entries).after(count).facts.answers,
-      replay.given(longer).after(count + 1).facts.answers,
-    )
-  }
-}
-
-pub proof fn flows_leave_the_pauses(entries: [Entry], longer: [Entry], at: Int) {
-  require adds_a_flow(entries, longer, at)
-  require replay(entries) returns _ and replay(longer) returns _
-  claim identical(replay(entries).pauses, replay(longer).pauses)
-
-  prove every count in 0..at + 1 {
-    identical(
-      replay.given(entries).after(count).facts.pauses,
-      replay.given(longer).after(count).facts.pauses,
-    )
-  }
-
-  prove every count in at..entries.size + 1 {
-    identical(
-      replay.given(entries).after(count).facts.pauses,
-      replay.given(longer).after(count + 1).facts.pauses,
-    )
-  }
+// The entries that there would be if this pause had never been entered.
+pub spec fn without_pause(entries: [Entry], number: Int) -> [Entry] {
+  entries.filter(entry => not (entry.change is :pause(changed, _) and changed == number))
 }

@@ -3,14 +3,16 @@ import ./cycles {
   Cycle, Standing, cycles_around, cycles_between, standing_of, usual_length, was_paused,
 }
 import ./days { Span }
-import ./forecast { Forecast, predict }
+import ./forecast { Forecast, order_of_pauses_is_ignored, predict }
 import ./journal {
   Entry, Facts, Journal, adds_a_flow, flows_leave_the_answers, flows_leave_the_pauses,
-  has_none_in_advance, last_answer, last_flow, last_pause, made_by, marks_bleeding, replay,
+  has_none_in_advance, last_answer, last_flow, last_pause, made_by, marks_bleeding,
+  pause_leaves_the_answers, pause_leaves_the_days, replay, without_pause,
 }
 import ./pauses { covers, is_paused_on }
 import ./periods { are_apart, clear_days }
 
+part removal
 part spotting
 part proofs/scorecard
 part proofs/spotting

@@ -1,0 +1,79 @@
+// Lemmas for why an entry of one kind leaves the facts of the other kinds alone.
+part of journal
+
+pub proof fn flows_leave_the_answers(entries: [Entry], longer: [Entry], at: Int) {
+  require adds_a_flow(entries, longer, at)
+  require replay(entries) returns _ and replay(longer) returns _
+  claim identical(replay(entries).answers, replay(longer).answers)
+
+  prove every count in 0..at + 1 {
+    identical(
+      replay.given(entries).after(count).facts.answers,
+      replay.given(longer).after(count).facts.answers,
+    )
+  }
+
+  prove every count in at..entries.size + 1 {
+    identical(
+      replay.given(entries).after(count).facts.answers,
+      replay.given(longer).after(count + 1).facts.answers,
+    )
+  }
+}
+
+pub proof fn flows_leave_the_pauses(entries: [Entry], longer: [Entry], at: Int) {
+  require adds_a_flow(entries, longer, at)
+  require replay(entries) returns _ and replay(longer) returns _
+  claim identical(replay(entries).pauses, replay(longer).pauses)
+
+  prove every count in 0..at + 1 {
+    identical(
+      replay.given(entries).after(count).facts.pauses,
+      replay.given(longer).after(count).facts.pauses,
+    )
+  }
+
+  prove every count in at..entries.size + 1 {
+    identical(
+      replay.given(entries).after(count).facts.pauses,
+      replay.given(longer).after(count + 1).facts.pauses,
+    )
+  }
+}
+
+pub proof fn pause_leaves_the_days(entries: [Entry], number: Int) {
+  spec plain = without_pause(entries, number)
+  claim every day: Int { last_flow(plain, day) == last_flow(entries, day) }
+  claim every other: Int {
+    last_pause(plain, other) == if other == number { none } else { last_pause(entries, other) }
+  }
+
+  if entries.size > 0 { pause_leaves_the_days(entries[..entries.size - 1], number) }
+}
+
+pub proof fn pause_leaves_the_answers(entries: [Entry], plain: [Entry], number: Int) {
+  require identical(plain, without_pause(entries, number))
+  require replay(entries) returns _ and replay(plain) returns _
+  claim identical(replay(entries).answers, replay(plain).answers)
+
+  same_answers_after(entries.size, entries, plain, number)
+}
+
+proof fn same_answers_after(count: Size, entries: [Entry], plain: [Entry], number: Int) {
+  require count <= entries.size and identical(plain, without_pause(entries, number))
+  require replay(entries) returns _ and replay(plain) returns _
+
+  spec kept = without_pause(entries[..count], number).size
+  claim kept <= plain.size
+    and identical(
+      replay.given(entries).after(count).facts.answers,
+      replay.given(plain).after(kept).facts.answers,
+    )
+
+  prove identical(entries, entries[..count] + entries[count..])
+  prove identical(
+    plain,
+    without_pause(entries[..count], number) + without_pause(entries[count..], number),
+  )
+  if count > 0 { same_answers_after(count - 1, entries, plain, number) }
+}

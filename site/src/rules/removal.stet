@@ -1,0 +1,26 @@
+// A pause loses nothing. This compares a journal that has had one removed with the same journal
+// as it would be if that pause had never been entered, changed or removed.
+part of scorecard
+
+pub proof fn removed_pause_leaves_no_trace(entries: [Entry], plain: [Entry], number: Int) {
+  require identical(plain, without_pause(entries, number)) and last_pause(entries, number) is none
+  require can_be_grouped(entries) and can_be_grouped(plain)
+  require forecast_from(entries) returns _ and forecast_from(plain) returns _
+
+  spec a = replay(entries)
+  spec b = replay(plain)
+  claim every day: days.Day { a.flow_on(day) == b.flow_on(day) }
+  claim every other: Int { a.pauses.get(other) == b.pauses.get(other) }
+  claim identical(a.answers, b.answers) and identical(a.periods(), b.periods())
+  claim forecast_from(entries) == forecast_from(plain)
+
+  pause_leaves_the_days(entries, number)
+  pause_leaves_the_answers(entries, plain, number)
+  periods_follow_the_entries(entries, a, a.periods())
+  periods_follow_the_entries(plain, b, b.periods())
+  prove every day: Int { paused_on(entries, day) == paused_on(plain, day) }
+  prove every day: Int { starts_on(entries, day) == starts_on(plain, day) }
+  periods_are_unique(entries, a.periods(), b.periods())
+  unfold forecast_from
+  order_of_pauses_is_ignored(a.periods(), a.answers, a.pauses, b.pauses)
+}
