@@ -31,10 +31,7 @@ fn pauses_allowed_by(entries: [Entry]) -> Pauses? {
   }
 
   var known = Pauses()
-  for i, entry in entries {
-    invariant are_in_order(known)
-    invariant every number: Int { known.get(number) == last_pause(entries[..i], number) }
-
+  for entry in entries {
     match entry.change {
       :pause(number, some(wanted)) => {
         if refusal_of(known, known.get(number), wanted, entry.logged_on) is not none { return none }

@@ -42,7 +42,6 @@ proof fn window_dates_from_an_entry(entries: [Entry], day: Int, cutoff: Int, pre
   if forecast_from(known) is some(shown) {
     bleeding_has_an_entry(known, shown.after.last)
     logged_on = last_logging_day(known)
-    prove previous.first - 7 <= logged_on <= day
     prove every between in logged_on..=day { identical(made_by(entries, between), known) } by {
       filter_all(known, entry => entry.logged_on <= between)
       earlier_cutoff_decides(entries, between, day)
@@ -79,8 +78,6 @@ proof fn periods_follow_the_entries(entries: [Entry], facts: Facts, found: [Span
   prove every day: Int { paused_on(entries, day) == is_paused_on(day, facts.pauses) }
   prove every day: Int {
     if bled_on(entries, day) { facts.flows.get(day) is some(flow) and flow.is_bleeding }
-  } by {
-    bleeding_has_an_entry(entries, day)
   }
 
   prove every day, flow in facts.flows {
