@@ -75,57 +75,64 @@ Most of the proofs are about the functions in site/src/rules, for calls that ret
 
 **Spotting alone never starts a new cycle.**
 
-- Periods start on exactly the days of bleeding that follow a clear week. Every day of bleeding is in just one period, and no period starts or ends on a day of spotting.
+- Periods start on exactly the days of bleeding that follow a clear week, taking a paused day as one with none. Every other day of bleeding is in just one period, and no period starts or ends on a day of spotting.
 - Adding spotting leaves the next window alone, and each scorecard row's window and result, whatever is logged afterward. Only a row's "As it stood on" may move.
 - That's for a day that had no bleeding, since turning bleeding into spotting is a correction. For the scorecard, it also supposes that the device's clock hasn't gone back since that day was last edited.
 
 **A cycle of about twice the usual length is queried before it affects predictions.**
 
-- An unanswered cycle is queried exactly when it's 1.7 times the usual length or more, and a queried one doesn't count.
-- The window has exactly the days that the table above gives, from the latest period and the latest six cycles that count. There's a window whenever that leaves any day.
+- An unanswered cycle of the latest stretch, with no paused day, is queried exactly when it's 1.7 times the usual length or more, and a queried one doesn't count.
+- The window has exactly the days that the table above gives, from the latest period and the latest six cycles that count. There's a window whenever that leaves any day, unless a pause has begun since that period did.
 - The usual length is the median of those six, and the first guess is the one in step 1. Several lengths may fit, and it's only tested that the search finds the one that step 2 leads to.
 - Doubled cycles of 48 days or more can't become usual by themselves. Take any length of 28 days or more: if every longer cycle is at least 1.7 times that long and unconfirmed, the usual length is no more than that.
 - It's only tested that among six or more cycles that all count and are within five days of one another, one or two short ones get none of those queried.
 
-**What you log is what's kept.** Bleeding and answers go in a journal, each with the day it was entered.
+**A pause keeps its days out of predictions, and loses nothing.**
 
-- Marking a day or answering a query makes that change and no other. A day that hasn't come can't be marked with bleeding or spotting, and a backup that has one marked in advance is refused.
+- No period starts or ends on a paused day. No cycle with a paused day, or from before a fresh start, goes into the next window or the usual length behind it. Once a pause begins, there's no window until a period starts after it.
+- A cycle is "Left out: paused" exactly when it has a paused day, and otherwise "Before a fresh start" exactly when one follows it.
+- A pause is refused exactly when the table above says so, or if the one that you're changing is gone, and the reason is true. Adding or changing one never leaves two that share a day, or one that ends before it begins, and nor does a backup. That a backup's pauses have no date that hadn't come is only tested.
+- Removing a pause gives the bleeding, periods, answers, other pauses and next window of a journal that never had it. Pauses leave your notes alone. That Symptoms then shows the same is only tested.
+
+**What you log is what's kept.** Bleeding, answers and pauses go in a journal, each with the day it was entered.
+
+- Marking a day, answering a query, or adding, changing or removing a pause makes that change and no other. Answering a cycle that has a paused day changes nothing. A day that hasn't come can't be marked with bleeding or spotting, and a backup that has one marked in advance is refused.
 - Clearing a day that hasn't come changes no other day, note or answer. One is found for the notice whenever any is marked: it's the latest, and the count of the others is right.
-- Each day and each cycle has what its latest entry gave it. Notes and symptoms leave the journal alone.
+- Each day, each cycle and each pause has what its latest entry gave it. Notes and symptoms leave the journal alone.
 - Writing a note, or adding or removing a symptom, makes that change and leaves every other note and symptom alone. Matching what you typed to a symptom's name is only tested.
 - A change made today leaves what was known on earlier days alone.
 
 **Each past prediction is scored using only what had been logged by then.**
 
-- Every cycle gets a row, and its window comes from the entries made by some day before its period started.
+- Every cycle gets a row, and its window comes from the entries made by some day before its period started. Pauses are entries too.
 - Nothing that's logged after a period's first day was marked goes into its window, whatever the device's clock says. Unless the clock has gone back, that leaves out nothing from an earlier day.
 - If the entries that remain ended any day with a window for that period, the row has the last of them, even if the period before it has since been corrected within the limit above. This and the proof that spotting leaves a row alone suppose that no day was marked in advance, which would take editing the browser's storage by hand.
 - "In the window", "before" and "after" are true of that window.
-- A row with a window goes unscored exactly when you've said that you missed an entry, or its cycle was queried when it was logged and still is, and it gives the right reason. "When it was logged" is just after the first entry that gave the cycle its dates, and no later entry changes how it stood then.
+- A row is "Not scored: paused" exactly when its cycle now has a paused day. Any other row with a window goes unscored exactly when you've said that you missed an entry, or its cycle was queried when it was logged and still is, and it gives the right reason. "When it was logged" is just after the first entry that gave the cycle its dates, and no later entry changes how it stood then. That it's judged by its own stretch's usual length is only tested.
 - The hits, the number scored, the average width and the furthest miss are those of the scored rows.
 
-**The other figures.** The symptoms seen before two periods or more come first, by how early they begin and then by how often they came. Each one's beginning and counts are true to your notes, and none that came in those days is left out. "Usual period" is the median of the periods that began the cycles it's given. That the page gives it the latest six that count is only tested.
+**The other figures.** The symptoms seen before two periods or more come first, by how early they begin and then by how often they came. Each one's beginning and counts are true to your notes, and none that came in those days is left out, apart from paused days and all before a fresh start, which never count. "Usual period" is the median of the periods that began the cycles it's given. That the page gives it the latest six that count is only tested.
 
-**The page.** The compiler checks that its code makes no request and has no link or picture to load (package.stet), and that only Erase, Restore and the seven functions for your edits write to storage. That those seven make just their own edits is only tested. It's proved, on Stet's experimental model of a page, that Erase and Restore run only after a yes, as does clearing a day that hasn't come, and that each new entry outside the sample gets a date that its own tap read from the device. It's only tested that this is the local date, and that an Undo reads it again.
+**The page.** The compiler checks that its code makes no request and has no link or picture to load (package.stet), and that only Erase, Restore and the nine functions for your edits write to storage. That those nine make just their own edits is only tested. It's proved, on Stet's experimental model of a page, that Erase and Restore run only after a yes, as do clearing a day that hasn't come and removing a pause, and that each new entry outside the sample gets a date that its own tap read from the device. It's only tested that this is the local date, and that an Undo reads it again.
 
 **Only tested:** that each control makes the change that it names, that the page passes the rules the right values and draws their answers, saving, and backups. So is opening offline: test/offline.mjs opens the built site again in Chromium after its server has stopped.
 
 ## What to know before you rely on it
 
 - Neither the diary nor a backup is encrypted. Other pages on the same site could read the diary, so give it a site of its own.
-- Clearing the browser's data erases it, so download a backup now and then. Restoring one replaces the diary. Older versions of the page refuse a backup in which a day was cleared before it came.
+- Clearing the browser's data erases it, so download a backup now and then. Restoring one replaces the diary. Older versions of the page refuse a backup in which a day was cleared before it came. They can't read a diary or a backup that has ever had a pause.
 - If a change can't be saved, the page says so, and has it only in that tab. It's lost if that tab closes or another one saves, and the warning then goes too.
 - A symptom that you type is saved when you press Enter or leave its field.
 - A saved diary that can't be read is kept until you erase everything, and *Your data* offers it for download.
 - Past windows aren't stored. They're worked out again from the journal by the rules above, so one may differ from what an older version of the page showed, or from what it showed while the device's clock was wrong.
 - A day that you clear before it comes has still been marked once. If a period later starts on that very day, its window comes only from what was logged before that mark, so it goes unscored if the period before it was logged since.
-- A deleted note is gone, but a day of bleeding that you clear stays in the journal, for the scorecard, until you erase everything.
+- A deleted note is gone, but a day of bleeding that you clear and a pause that you remove stay in the journal, for the scorecard, until you erase everything.
 
 ## The code
 
 In site/src, rules/ has plain functions and their claims, rules/proofs/ has the lemmas for those, state/ has the saved diary, the date and what's open, and views/ has each part of the page with its styles and tests.
 
-The page uses Stet's look, icons, tabs, dialog, toasts, menus, tooltips, list_keys, MultiSelect, the file button from uploads, and data_table for all three tables. It leaves out two parts that might have fitted:
+The page uses Stet's look, icons, tabs, dialog, toasts, menus, tooltips, list_keys, MultiSelect, the file button from uploads, and data_table for all three tables. The pauses are a plain list, with no columns to sort. It leaves out two parts that might have fitted:
 
 - widgets/shortcuts is for commands across a page. The only keys here move within the calendar, or along a symptom's squares.
 - extra/undo puts back an earlier copy of a value, and the journal must only be added to. Undo here makes a new entry.
