@@ -2,7 +2,7 @@
 
 A menstrual diary that stays in your browser. It groups the days you bled into periods, shades a likely window for the next start, and keeps score of its earlier windows. It gives no contraceptive or medical advice.
 
-- **Calendar:** tap the days you bled. A marked day opens at one tap, and clears at the next. Choose *Add notes*, or use the arrow keys, to open a day without marking it, and add spotting, symptoms or a note. Under *Pauses* you can begin, end, add, change or remove a pause.
+- **Calendar:** tap the days you bled. A marked day opens at one tap, and clears at the next. Choose *Add notes*, or use the arrow keys, to open a day without marking it, and add spotting, symptoms or a note. If the open day's bleeding wasn't a period, turn on *Not a period*. Under *Pauses* you can begin, end, add, change or remove a pause.
 - **Cycles** lists each cycle and the latest period, and lets you count a cycle or leave it out.
 - **Symptoms** lines them up by days before a period, to show which tend to come first.
 - **Scorecard** sets each past window beside the day that the period started.
@@ -22,7 +22,7 @@ No clinician has reviewed these.
 
 | | |
 |-|-|
-| A new period | Light, medium or heavy bleeding after seven days without any. Spotting is ignored, and so is bleeding on a paused day. |
+| A new period | Light, medium or heavy bleeding after seven days without any. Spotting is ignored, and so is bleeding on a paused day or one that's *Not a period*. |
 | The usual length | The median of the latest six cycles that count. See below for how to work it out. |
 | "About twice" | 1.7 times the usual length, or more. It's judged afresh as the usual length changes, until you answer, so a query can lapse: after 28, 28, 28, a cycle of 48 is queried, but four of 29 later it counts. An answer lapses if either of its cycle's dates moves. |
 | A very short cycle | One of under 15 days is left out, unless you count it. |
@@ -34,8 +34,19 @@ No clinician has reviewed these.
 | A corrected cycle | Moving either of its dates makes it a new cycle, which the scorecard judges as logged at that moment. Putting the date back restores its row. |
 | A day that hasn't come | It can't be marked. If one has bleeding or spotting, because the device's date has gone back, it still counts, and Calendar shows a notice of the latest. You can clear that one after a yes, with no Undo, and its symptoms and note stay. If it comes while you're being asked, it's kept. |
 | The open day | Coming back to the tab opens today, if the date has changed since you opened a day. A tab that stays in view keeps its day. |
-| Undo | It's for the latest tap or answer, and goes once you set a flow or an answer another way. A tap's also goes when you open a pause's form, and an answer's when you change your pauses. |
+| Undo | It's for the latest tap or answer, and goes once you set a flow or an answer another way. A tap's also goes when you turn *Not a period* on or off, or open a pause's form, and an answer's when you change your pauses. |
 | When a symptom begins | The median of its earliest day in the 14 before each of the latest 12 periods, or on their first day. It needs two periods, and days of the period before don't count. |
+
+### Not a period
+
+| | |
+|-|-|
+| The switch | A day of light, medium or heavy bleeding has one, for that day alone. It starts off, and can't be changed on a day that hasn't come. |
+| With it on | The day keeps its flow, symptoms and note, and has its own mark on the calendar. Periods are grouped as if it had no bleeding, so one can run across it. No cycle is left out, and its symptoms still count. |
+| Changing the flow | Light, medium and heavy leave it on. Clearing the day, or making it spotting, turns it off. The Undo of a tap that cleared the day brings back the flow and the switch together. |
+| Turning it off | You get the periods, answers and next window that you'd have had without it. |
+| On the scorecard | Turning it on or off is a correction, like clearing or marking the day, and is dated like one. So it improves the next window, but never an earlier one. |
+| On a paused day | It stays when the pause is changed or removed. You're still offered to end a pause that's on. When that's for bleeding that may be a period, days that are *Not a period* don't count as its beginning. |
 
 ### Pauses
 
