@@ -20,7 +20,11 @@ pub fn read_backup(text: Str) -> Diary? {
 }
 
 fn is_marked_in_advance(entry: Entry) -> Bool {
-  entry.change is :flow(day, flow) and flow != :dry and day > entry.logged_on
+  match entry.change {
+    :flow(day, flow) => flow != :dry and day > entry.logged_on
+    :not_a_period(day, _) => day > entry.logged_on
+    else => false
+  }
 }
 
 // Returns the pauses that these entries leave, or none if the page would have refused one of them.

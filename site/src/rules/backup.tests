@@ -26,6 +26,14 @@ test "a backup may clear a day in advance, but not mark one" {
   expect (read_backup(text.replace("FLOW", flow.name)) is not none) == (flow == :dry)
 }
 
+test "in a backup, a day that's not a period has to have come, and to have bleeding" {
+  (day, flow) = (each(9, 10), each(Flow.all))
+  text =
+    `{"journal":{"entries":[{"logged_on":9,"change":{"not_a_period":[DAY,"FLOW"]}}]},"notes":[]}`
+  restored = read_backup(text.replace("DAY", "{day}").replace("FLOW", flow.name))
+  expect (restored is not none) == (day == 9 and flow is :light | :medium | :heavy)
+}
+
 // A backup with a pause over days 1 to 5, and then another entry about a pause, both made on day 9.
 fn backup_with(number: Int, first: Int, last: Int?) -> Text {
   ending = if last is some(day) {

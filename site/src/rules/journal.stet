@@ -4,12 +4,18 @@ import json { Json }
 import ./cycles { Answer, Answers, Cycle }
 import ./days { Day, Span }
 import ./pauses { Pause, Pauses }
-import ./periods { Flow, Flows, find_periods }
+import ./periods { Bleeding, Flow, Flows, NonPeriods, find_periods }
 
 part proofs/journal
 
 // An answer of none takes back an earlier one, and a pause of none removes the one of that number.
-pub type Change = flow(Day, Flow) | answer(Cycle, Answer?) | pause(Int, Pause?)
+// `flow` and `not_a_period` each give a day its flow, with its switch off or on. So an Undo brings
+// back both in one entry, and the scorecard sees no moment between them when the day was a period.
+pub type Change =
+  | flow(Day, Flow)
+  | answer(Cycle, Answer?)
+  | pause(Int, Pause?)
+  | not_a_period(Day, Bleeding)
 
 pub data Entry { logged_on: Day, change: Change }
 
@@ -33,6 +39,7 @@ pub fn Journal.record(edit self, change: Change, today: Day) {
 pub spec fn has_none_in_advance(entries: [Entry]) -> Bool {
   every entry in entries {
     not (entry.change is :flow(day, flow) and flow != :dry and day > entry.logged_on)
+      and not (entry.change is :not_a_period(day, _) and day > entry.logged_on)
   }
 }
 
@@ -48,7 +55,8 @@ pub fn Journal.logged_by(self, day: Int) -> List<Entry> {
 }
 
 pub spec fn marks_bleeding(entry: Entry, day: Int) -> Bool {
-  entry.change is :flow(marked, :light | :medium | :heavy) and marked == day
+  entry.change is :flow(marked, :light | :medium | :heavy) | :not_a_period(marked, _)
+    and marked == day
 }
 
 // Returns the journal as it was just before `day` was first marked as bleeding, or all of it if
@@ -60,9 +68,12 @@ pub fn Journal.before_marking(self, day: Int) -> Journal {
   claim every entry in result.entries { not marks_bleeding(entry, day) }
   claim if @entries.get(result.entries.size) is some(next) { marks_bleeding(next, day) }
 
-  marked_at = @entries.find_where(
-    entry => entry.change is :flow(marked, flow) and marked == day and flow.is_bleeding
-  )
+  marked_at = @entries.find_where(entry => match entry.change {
+    :flow(marked, flow) => marked == day and flow.is_bleeding
+    :not_a_period(marked, _) => marked == day
+    else => false
+  })
+
   Journal { entries: @entries[..(marked_at else @entries.size)] }
 }
 
@@ -77,15 +88,20 @@ pub proof fn steady_clock_loses_nothing(log: Journal, day: Day, earlier: Day) {
 }
 
 // What some entries add up to.
-pub data Facts { flows: Flows = Map(), answers: Answers = Map(), pauses: Pauses = Map() }
+pub data Facts {
+  flows: Flows = Map(),
+  non_periods: NonPeriods = Set(),
+  answers: Answers = Map(),
+  pauses: Pauses = Map(),
+}
 
 pub fn Facts.flow_on(self, day: Day) -> Flow { @flows.get(day) else :dry }
 
-pub fn Facts.periods(self) -> List<Span> { find_periods(@flows, @pauses) }
+pub fn Facts.periods(self) -> List<Span> { find_periods(@flows, @non_periods, @pauses) }
 
 // The last day to suggest for `pause`, so that the bleeding on `day` starts a period when it began.
 pub fn Facts.day_before_bleeding(self, day: Day, pause: Pause) -> Day {
-  began = find_periods(@flows, Map()).last_where(it => it.has(day))?.first else day
+  began = find_periods(@flows, Set(), Map()).last_where(it => it.has(day))?.first else day
   max(began - 1, pause.first)
 }
 
@@ -112,7 +128,18 @@ pub fn Facts.future_days(self, today: Day) -> FutureDays? {
 pub spec fn last_flow(entries: [Entry], day: Int) -> Flow {
   newest = entries.last() else return :dry
   if newest.change is :flow(marked, flow) and marked == day { return flow }
+  if newest.change is :not_a_period(marked, flow) and marked == day { return flow }
   last_flow(entries[..entries.size - 1], day)
+}
+
+// That entry also says whether it's not a period.
+pub spec fn is_non_period(entries: [Entry], day: Int) -> Bool {
+  claim if result { last_flow(entries, day).is_bleeding }
+
+  newest = entries.last() else return false
+  if newest.change is :flow(marked, _) and marked == day { return false }
+  if newest.change is :not_a_period(marked, _) and marked == day { return true }
+  is_non_period(entries[..entries.size - 1], day)
 }
 
 pub spec fn last_answer(entries: [Entry], cycle: Cycle) -> Answer? {
@@ -129,13 +156,21 @@ pub spec fn last_pause(entries: [Entry], number: Int) -> Pause? {
 
 pub fn replay(entries: [Entry]) -> Facts {
   claim every day: Day { result.flow_on(day) == last_flow(entries, day) }
+  claim every day: Day { result.non_periods.has(day) == is_non_period(entries, day) }
   claim every cycle: Cycle { result.answers.get(cycle) == last_answer(entries, cycle) }
   claim every number: Int { result.pauses.get(number) == last_pause(entries, number) }
 
   var facts = Facts {}
   for entry in entries {
     match entry.change {
-      :flow(day, flow) => facts.flows[day] = flow
+      :flow(day, flow) => {
+        facts.flows[day] = flow
+        _ = facts.non_periods.swap_remove(day)
+      }
+      :not_a_period(day, flow) => {
+        facts.flows[day] = flow
+        _ = facts.non_periods.add(day)
+      }
       :answer(cycle, some(answer)) => facts.answers[cycle] = answer
       :answer(cycle, none) => _ = facts.answers.swap_remove(cycle)
       :pause(number, some(pause)) => facts.pauses[number] = pause

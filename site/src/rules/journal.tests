@@ -33,3 +33,15 @@ test "the days that haven't come include spotting, but not today or a day that w
   expect facts.future_days(10) == FutureDays { latest: 30, others: 1 }
   expect facts.future_days(30) is none
 }
+
+test "a day is not a period from the entry that says so until the next for that day" {
+  var journal = Journal()
+  journal.record(:flow(10, :light), 10)
+  journal.record(:not_a_period(10, :light), 11)
+  journal.record(:flow(30, :light), 30)
+  journal.record(:flow(10, :light), 31)
+  known = [10, 11, 30, 31].map(day => replay(journal.logged_by(day)))
+  expect known.map(facts => facts.periods().map(period => period.first))
+    == [[10], [], [30], [10, 30]]
+  expect known.all(facts => facts.flow_on(10) == :light)
+}

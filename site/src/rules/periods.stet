@@ -13,32 +13,44 @@ pub table Flow | label: Str | is_bleeding: Bool {
   heavy        | "Heavy"    | true
 }
 
+pub type Bleeding = Flow where it.is_bleeding, "must be light, medium or heavy"
+
 pub type Flows = Map<Day, Flow>
+
+// The days of bleeding that she has said are not a period.
+pub type NonPeriods = Set<Day>
 
 spec fn bled_on(flows: Flows, day: Int) -> Bool {
   any logged, flow in flows { logged == day and flow is :light | :medium | :heavy }
 }
 
-spec fn starts_period(flows: Flows, pauses: Pauses, day: Int) -> Bool {
-  bled_on(flows, day) and not is_paused_on(day, pauses) and every other, flow in flows {
-    not (flow.is_bleeding and day - clear_days <= other < day) or is_paused_on(other, pauses)
-  }
+pub spec fn is_passed_over(day: Int, non_periods: NonPeriods, pauses: Pauses) -> Bool {
+  non_periods.has(day) or is_paused_on(day, pauses)
 }
 
-// Returns the periods, oldest first, each from its first day of bleeding to its last. A paused day
-// counts as one with no bleeding.
-pub fn find_periods(flows: Flows, pauses: Pauses) -> List<Span> {
+spec fn starts_period(flows: Flows, non_periods: NonPeriods, pauses: Pauses, day: Int) -> Bool {
+  bled_on(flows, day)
+    and not is_passed_over(day, non_periods, pauses)
+    and every other, flow in flows {
+      not (flow.is_bleeding and day - clear_days <= other < day)
+        or is_passed_over(other, non_periods, pauses)
+    }
+}
+
+// Returns the periods, oldest first, each from its first day of bleeding to its last. A day that's
+// paused, or not a period, counts as one with no bleeding.
+pub fn find_periods(flows: Flows, non_periods: NonPeriods, pauses: Pauses) -> List<Span> {
   // A period starts on just those days of bleeding that follow a clear week.
-  claim every period in result { starts_period(flows, pauses, period.first) }
+  claim every period in result { starts_period(flows, non_periods, pauses, period.first) }
   claim every day, _ in flows {
-    if starts_period(flows, pauses, day) {
+    if starts_period(flows, non_periods, pauses, day) {
       any period in result { period.first == day }
     }
   }
 
   // Every day of bleeding is in a period, and no day is in two.
   claim every day, flow in flows {
-    if flow.is_bleeding and not is_paused_on(day, pauses) {
+    if flow.is_bleeding and not is_passed_over(day, non_periods, pauses) {
       any period in result { period.has(day) }
     }
   }
@@ -58,10 +70,15 @@ pub fn find_periods(flows: Flows, pauses: Pauses) -> List<Span> {
     not is_paused_on(period.first, pauses) and not is_paused_on(period.last, pauses)
   }
 
-  periods = group(bleeding_days(flows, pauses))
+  // Nor does a day that she has said is not a period.
+  claim every period in result {
+    not non_periods.has(period.first) and not non_periods.has(period.last)
+  }
+
+  periods = group(bleeding_days(flows, non_periods, pauses))
   prove every day, _ in flows {
     every period in periods {
-      if starts_period(flows, pauses, day) and period.has(day) { period.first == day }
+      if starts_period(flows, non_periods, pauses, day) and period.has(day) { period.first == day }
     }
   }
 
@@ -75,18 +92,24 @@ pub spec fn are_apart(periods: [Span]) -> Bool {
   }
 }
 
-fn bleeding_days(flows: Flows, pauses: Pauses) -> List<Day> {
+fn bleeding_days(flows: Flows, non_periods: NonPeriods, pauses: Pauses) -> List<Day> {
   claim every day in result {
-    flows.get(day) is some(flow) and flow.is_bleeding and not is_paused_on(day, pauses)
+    flows.get(day) is some(flow)
+      and flow.is_bleeding
+      and not is_passed_over(day, non_periods, pauses)
   }
 
   claim every day, flow in flows {
-    if flow.is_bleeding and not is_paused_on(day, pauses) { result.has(day) }
+    if flow.is_bleeding and not is_passed_over(day, non_periods, pauses) { result.has(day) }
   }
 
   claim result.is_sorted()
 
-  flows.keys().filter(day => flows[day].is_bleeding and not is_paused(day, pauses)).sorted()
+  flows.keys()
+    .filter(
+      day => flows[day].is_bleeding and not non_periods.has(day) and not is_paused(day, pauses)
+    )
+    .sorted()
 }
 
 fn group(days: [Day]) -> List<Span> {

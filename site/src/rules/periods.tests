@@ -1,8 +1,12 @@
 import ../helpers { numbered, pause }
 import ./pauses { Pause }
 
-fn grouped(marks: [(Day, Flow)], paused: [Pause] = []) -> List<(Int, Int)> {
-  find_periods(Map.of(marks, mark => mark), numbered(paused))
+fn grouped(
+  marks: [(Day, Flow)],
+  paused: [Pause] = [],
+  non_periods: [Day] = [],
+) -> List<(Int, Int)> {
+  find_periods(Map.of(marks, mark => mark), Set.of(non_periods), numbered(paused))
     .map(period => (period.first, period.last))
 }
 
@@ -35,4 +39,13 @@ test "bleeding on a paused day doesn't start, lengthen or join periods" {
   expect grouped(marks, paused: [pause(2, 2)]) == [(1, 12)]
   expect grouped(marks, paused: [pause(7, 7)]) == [(1, 2), (12, 12)]
   expect grouped(marks, paused: [Pause { first: 2 }]) == [(1, 1)]
+}
+
+test "a day that's not a period doesn't start, lengthen or join periods" {
+  marks: List<(Day, Flow)> = [(1, :heavy), (2, :heavy), (7, :light), (12, :light)]
+  expect grouped(marks, non_periods: [1]) == [(2, 12)]
+  expect grouped(marks, non_periods: [2]) == [(1, 12)]
+  expect grouped(marks, non_periods: [7]) == [(1, 2), (12, 12)]
+  expect grouped(marks, non_periods: [12]) == [(1, 7)]
+  expect grouped(marks, paused: [pause(12, 12)], non_periods: [1, 2, 7]) == []
 }

@@ -6,7 +6,7 @@ import ./days { Span }
 import ./forecast { Forecast, order_of_pauses_is_ignored, predict }
 import ./journal {
   Entry, Facts, Journal, adds_a_flow, flows_leave_the_answers, flows_leave_the_pauses,
-  has_none_in_advance, last_answer, last_flow, last_pause, made_by, marks_bleeding,
+  has_none_in_advance, is_non_period, last_answer, last_flow, last_pause, made_by, marks_bleeding,
   pause_leaves_the_answers, pause_leaves_the_days, replay, without_pause,
 }
 import ./pauses { covers, is_paused_on }
@@ -169,12 +169,12 @@ spec fn paused_on(entries: [Entry], day: Int) -> Bool {
   }
 }
 
-spec fn bled_unpaused(entries: [Entry], day: Int) -> Bool {
-  bled_on(entries, day) and not paused_on(entries, day)
+spec fn is_period_day(entries: [Entry], day: Int) -> Bool {
+  bled_on(entries, day) and not is_non_period(entries, day) and not paused_on(entries, day)
 }
 
 spec fn starts_on(entries: [Entry], day: Int) -> Bool {
-  bled_unpaused(entries, day) and every other in day - 7..day { not bled_unpaused(entries, other) }
+  is_period_day(entries, day) and every other in day - 7..day { not is_period_day(entries, other) }
 }
 
 spec fn has_cycle(entries: [Entry], cycle: Cycle) -> Bool {
@@ -207,7 +207,7 @@ fn standing_from(entries: [Entry], cycle: Cycle) -> Standing? {
 // pauses.
 fn bears_on(entry: Entry, cycle: Cycle) -> Bool {
   match entry.change {
-    :flow(day, _) => cycle.start - clear_days <= day <= cycle.next_start
+    :flow(day, _) | :not_a_period(day, _) => cycle.start - clear_days <= day <= cycle.next_start
     :answer(_, _) => false
     :pause(_, _) => true
   }

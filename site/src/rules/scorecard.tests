@@ -286,3 +286,26 @@ test "a long cycle that was logged under a pause is queried once that's removed,
   log.record(:pause(0, none), 321)
   expect outcomes(log)[1] == :queried
 }
+
+test "saying that a day wasn't a period changes a window only if she says so in time" {
+  logged_on = each(95, 96)
+  var log = kept_promptly([0, 28, 48, 68])
+  log.record(:not_a_period(48, :medium), logged_on)
+  log.record(:flow(96, :medium), 96)
+  expect windows(log).last() == if logged_on == 95 { (94, 110) } else { (87, 97) }
+}
+
+test "a day that's not a period has no row, and the next period is scored by the window before it" {
+  var log = kept_promptly([0, 28, 41])
+  log.record(:not_a_period(41, :medium), each(41, 50, 56))
+  log.record(:flow(56, :medium), 56)
+  expect windows(log) == [(21, 35), (53, 59)] and outcomes(log) == [:inside, :inside]
+}
+
+test "a doubled cycle that the switch makes is queried as it's logged, and isn't a miss" {
+  var log = kept_promptly([0, 28, 56, 84])
+  log.record(:not_a_period(56, :medium), 85)
+  expect outcomes(log) == [:inside, :queried]
+  log.record(:flow(56, :medium), 86)
+  expect outcomes(log) == [:inside, :inside, :inside]
+}

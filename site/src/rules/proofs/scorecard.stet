@@ -55,7 +55,7 @@ proof fn window_dates_from_an_entry(entries: [Entry], day: Int, cutoff: Int, pre
 spec fn are_periods_of(entries: [Entry], found: [Span]) -> Bool {
   are_apart(found)
     and (every period in found {
-      starts_on(entries, period.first) and bled_unpaused(entries, period.last)
+      starts_on(entries, period.first) and is_period_day(entries, period.last)
     })
     and (every day: Int {
       if starts_on(entries, day) {
@@ -63,7 +63,7 @@ spec fn are_periods_of(entries: [Entry], found: [Span]) -> Bool {
       }
     })
     and every day: Int {
-      if bled_unpaused(entries, day) {
+      if is_period_day(entries, day) {
         any period in found { period.first <= day <= period.last }
       }
     }
@@ -81,7 +81,7 @@ proof fn periods_follow_the_entries(entries: [Entry], facts: Facts, found: [Span
   }
 
   prove every day, flow in facts.flows {
-    bled_unpaused(entries, day) == (flow.is_bleeding and not is_paused_on(day, facts.pauses))
+    is_period_day(entries, day) == (flow.is_bleeding and not is_paused_on(day, facts.pauses))
   }
 }
 
