@@ -52,6 +52,7 @@ claim before Diary.clear_future_day(_, _, _) { dialog.confirm returned true }
 claim before Diary.remove_pause(_, _, _) { dialog.confirm returned true }
 
 // Apart from the sample's, each entry gets a date that its own event read from the device.
+claim before Diary.mark(_, _, _, _, today) { clock.read_date returned today }
 claim before Diary.set_flow(_, _, _, today) { clock.read_date returned today }
 claim before Diary.clear_future_day(_, _, today) { clock.read_date returned today }
 claim before Diary.set_answer(_, _, _, today) { clock.read_date returned today }
@@ -59,7 +60,7 @@ claim before Diary.set_pause(_, _, _, today) { clock.read_date returned today }
 claim before Diary.remove_pause(_, _, today) { clock.read_date returned today }
 
 claim never uses Journal.record except [
-  Diary.set_flow,
+  Diary.mark,
   Diary.clear_future_day,
   Diary.set_answer,
   Diary.set_pause,

@@ -69,6 +69,7 @@ table Typed | text: Str {
 
 type Edit =
   | mark(Flow)
+  | switch(Bool)
   | clear_future
   | answer(Answer?)
   | write(Text)
@@ -84,6 +85,7 @@ test "whatever she does, and however the clock jumps, her backup is accepted" (
     (day, today) = (Day(chosen % 4), Day(clock % 6))
     match change {
       :mark(flow) => kept.set_flow(day, flow, today)
+      :switch(is_on) => kept.set_non_period(day, is_on, today)
       :clear_future => kept.clear_future_day(day, today)
       :answer(answer) => kept.set_answer(Cycle { start: -56, next_start: day }, answer, today)
       :write(text) => kept.set_text(day, text)

@@ -15,10 +15,16 @@ pub data Note { symptoms: List<Text> = [], text: Text = "" }
 
 // No prediction depends on the notes, so they stay out of the journal, and a deleted one is gone.
 pub type Diary { pub readonly journal: Journal, pub readonly notes: Map<Day, Note> }
-  // Only these five add to the journal, so no other change can move a window or a score.
-  claim every method except [set_flow, clear_future_day, set_answer, set_pause, remove_pause] {
-    identical(@journal, old @journal)
-  }
+  // Only these add to the journal, so no other change can move a window or a score.
+  claim every method except [
+    mark,
+    set_flow,
+    set_non_period,
+    clear_future_day,
+    set_answer,
+    set_pause,
+    remove_pause,
+  ] { identical(@journal, old @journal) }
   claim every method {
     if has_none_in_advance(old @journal.entries) { has_none_in_advance(@journal.entries) }
   }
@@ -28,6 +34,8 @@ pub Diary is Json
 pub fn Diary.new(log: Journal = Journal()) -> Diary { Diary { journal: log, notes: Map() } }
 
 spec fn Diary.last_flow(self, day: Day) -> Flow { journal.last_flow(@journal.entries, day) }
+
+spec fn Diary.is_non_period(self, day: Day) -> Bool { journal.is_non_period(@journal.entries, day) }
 
 spec fn Diary.last_answer(self, cycle: Cycle) -> Answer? {
   journal.last_answer(@journal.entries, cycle)
@@ -39,6 +47,7 @@ spec fn Diary.last_pause(self, number: Int) -> Pause? {
 
 pub fn Diary.facts(self) -> Facts {
   claim every day: Day { result.flow_on(day) == @last_flow(day) }
+  claim every day: Day { result.non_periods.has(day) == @is_non_period(day) }
   claim every cycle: Cycle { result.answers.get(cycle) == @last_answer(cycle) }
   claim every number: Int { result.pauses.get(number) == @last_pause(number) }
 
@@ -55,19 +64,71 @@ spec fn adds_just(entry: Entry, before: Diary, after: Diary) -> Bool {
   after.journal.entries == before.journal.entries + [entry] and identical(after.notes, before.notes)
 }
 
-// A day that hasn't come yet is left alone.
-pub fn Diary.set_flow(edit self, day: Day, flow: Flow, today: Day) {
+spec fn have_same_other_days(a: Diary, b: Diary, day: Day) -> Bool {
+  every other: Day {
+    other == day
+      or (a.last_flow(other) == b.last_flow(other)
+        and a.is_non_period(other) == b.is_non_period(other))
+  }
+}
+
+// Whether the only change, if any, is an entry that gives `day` this flow.
+spec fn marks_just(day: Day, flow: Flow, before: Diary, after: Diary, today: Day) -> Bool {
+  identical(after, before)
+    or adds_just(Entry { logged_on: today, change: :flow(day, flow) }, before, after)
+    or (flow.is_bleeding
+      and adds_just(Entry { logged_on: today, change: :not_a_period(day, flow) }, before, after))
+}
+
+// Gives a day its flow and its switch at once. Only bleeding can be not a period, and a day that
+// hasn't come yet is left alone.
+pub fn Diary.mark(edit self, day: Day, flow: Flow, is_non_period: Bool, today: Day) {
   claim have_same_past(self, old self, today)
-  claim if day > today { identical(self, old self) } else { @last_flow(day) == flow }
-  claim every other: Day {
-    other == day or @last_flow(other) == (old self).last_flow(other)
+  claim if day > today {
+    identical(self, old self)
+  } else {
+    @last_flow(day) == flow
+      and @is_non_period(day) == (is_non_period and flow is :light | :medium | :heavy)
   }
 
-  claim identical(self, old self)
-    or adds_just(Entry { logged_on: today, change: :flow(day, flow) }, old self, self)
+  claim have_same_other_days(self, old self, day) and marks_just(day, flow, old self, self, today)
 
-  if day > today or @facts().flow_on(day) == flow { return }
-  @journal.record(:flow(day, flow), today)
+  known = @facts()
+  is_on = is_non_period and flow.is_bleeding
+  if day > today or (known.flow_on(day) == flow and known.non_periods.has(day) == is_on) { return }
+  @journal.record(if is_on { :not_a_period(day, flow) } else { :flow(day, flow) }, today)
+}
+
+// A day stays not a period for as long as it has bleeding.
+pub fn Diary.set_flow(edit self, day: Day, flow: Flow, today: Day) {
+  claim have_same_past(self, old self, today)
+  claim if day > today {
+    identical(self, old self)
+  } else {
+    @last_flow(day) == flow
+      and @is_non_period(day)
+        == ((old self).is_non_period(day) and flow is :light | :medium | :heavy)
+  }
+
+  claim have_same_other_days(self, old self, day) and marks_just(day, flow, old self, self, today)
+
+  @mark(day, flow, @facts().non_periods.has(day), today)
+}
+
+pub fn Diary.set_non_period(edit self, day: Day, is_on: Bool, today: Day) {
+  spec flow = (old self).last_flow(day)
+  claim have_same_past(self, old self, today)
+  claim if day > today {
+    identical(self, old self)
+  } else {
+    @is_non_period(day) == (is_on and flow is :light | :medium | :heavy)
+  }
+
+  // The day keeps its flow, and every note, answer and pause stays too.
+  claim @last_flow(day) == flow
+  claim have_same_other_days(self, old self, day) and marks_just(day, flow, old self, self, today)
+
+  @mark(day, @facts().flow_on(day), is_on, today)
 }
 
 // This is kept apart from `set_flow`, so that no tap or Undo can clear such a day without asking.
@@ -75,10 +136,7 @@ pub fn Diary.set_flow(edit self, day: Day, flow: Flow, today: Day) {
 pub fn Diary.clear_future_day(edit self, day: Day, today: Day) {
   claim have_same_past(self, old self, today)
   claim if day > today { @last_flow(day) == :dry } else { identical(self, old self) }
-  claim every other: Day {
-    other == day or @last_flow(other) == (old self).last_flow(other)
-  }
-
+  claim have_same_other_days(self, old self, day)
   claim every cycle: Cycle { @last_answer(cycle) == (old self).last_answer(cycle) }
   claim identical(self, old self)
     or adds_just(Entry { logged_on: today, change: :flow(day, :dry) }, old self, self)

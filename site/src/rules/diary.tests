@@ -19,6 +19,41 @@ test "only clear_future_day clears a day that hasn't come, and it clears no othe
   expect kept.facts().flow_on(10) == :heavy and kept.facts().flow_on(11) == :dry
 }
 
+test "a day stays not a period while it has bleeding, and no longer" {
+  var kept = Diary()
+  for day in [10, 11] { kept.set_flow(day, :light, 11) }
+  kept.set_non_period(10, true, 11)
+  flow = each(Flow.all)
+  kept.set_flow(10, flow, 11)
+  expect kept.facts().flow_on(10) == flow
+
+  kept.set_flow(10, :medium, 11)
+  expect kept.facts().non_periods.has(10) == (flow is :light | :medium | :heavy)
+  expect not kept.facts().non_periods.has(11)
+}
+
+test "the switch adds no entry on a day that has no bleeding, hasn't come or is already so" {
+  var kept = Diary()
+  for (day, flow) in [(8, Flow.spotting), (9, :light), (10, :light), (11, :light), (12, :light)] {
+    kept.set_flow(day, flow, 12)
+  }
+
+  for day in [10, 12] { kept.set_non_period(day, true, 12) }
+  before = kept
+  for day in [7, 8, 10, 11] { kept.set_non_period(day, true, 10) }
+  for day in [7, 8, 9, 12] { kept.set_non_period(day, false, 10) }
+  expect kept == before
+}
+
+test "a day that's not a period is noticed if it hasn't come, and clearing it turns the switch off" {
+  var kept = Diary()
+  kept.mark(11, :light, true, 11)
+  expect kept.facts().future_days(10)?.latest == 11
+  kept.clear_future_day(11, 10)
+  kept.set_flow(11, :light, 11)
+  expect kept.facts().non_periods.is_empty()
+}
+
 test "a symptom keeps the spelling that it first had" {
   var kept = Diary()
   kept.set_symptom(1, "Nausea", true)
