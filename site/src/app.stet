@@ -35,6 +35,7 @@ claim never uses Storage.set except [
   store.erase,
   store.restore,
   store.set_flow,
+  store.set_non_period,
   store.mark_with_undo,
   store.clear_future_day,
   store.set_answer,
@@ -54,6 +55,7 @@ claim before Diary.remove_pause(_, _, _) { dialog.confirm returned true }
 // Apart from the sample's, each entry gets a date that its own event read from the device.
 claim before Diary.mark(_, _, _, _, today) { clock.read_date returned today }
 claim before Diary.set_flow(_, _, _, today) { clock.read_date returned today }
+claim before Diary.set_non_period(_, _, _, today) { clock.read_date returned today }
 claim before Diary.clear_future_day(_, _, today) { clock.read_date returned today }
 claim before Diary.set_answer(_, _, _, today) { clock.read_date returned today }
 claim before Diary.set_pause(_, _, _, today) { clock.read_date returned today }

@@ -46,3 +46,34 @@ pub fn choose_backup(tab: BrowserTab, text: Str) {
   tab.add_file("backup.json", "application/json", text.bytes)
   tab.type(css("input[type=file]"), "backup.json")
 }
+
+pub fn read_on(tab: BrowserTab, screen: Str, selector: Str) -> List<Text> {
+  tab.click(css("[role=tab]", text: screen))
+  tab.texts(css(selector))
+}
+
+// The window or what stands in its place, with the cycle day and any query.
+pub fn outlook(tab: BrowserTab) -> List<Text> {
+  read_on(tab, "Calendar", ".dial .count, .outlook h2, .query h2")
+}
+
+pub fn standings(tab: BrowserTab) -> List<Text> { read_on(tab, "Cycles", ".badge") }
+
+pub fn scores(tab: BrowserTab) -> List<Text> { read_on(tab, "Scorecard", "tbody tr") }
+
+pub fn hits(tab: BrowserTab) -> Text { read_on(tab, "Scorecard", ".stats dd")[0] }
+
+pub fn symptoms(tab: BrowserTab) -> List<Text> { read_on(tab, "Symptoms", "td:not(.drawing)") }
+
+pub fn fill_in(tab: BrowserTab, first: Str, last: Str, sequel: Sequel? = none) {
+  tab.type("First day", first)
+  tab.type(css("dialog label:nth-of-type(2) > [type=date]"), last)
+  if sequel is some(chosen) { tab.click(css("dialog label", showing: chosen.label)) }
+  tab.click("Save")
+}
+
+pub fn add_pause(tab: BrowserTab, first: Str, last: Str, sequel: Sequel? = none) {
+  tab.click("Calendar")
+  tab.click("Add a past pause")
+  fill_in(tab, first, last, sequel: sequel)
+}

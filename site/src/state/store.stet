@@ -68,7 +68,8 @@ pub fn show_sample(is_shown: Bool) {
   @trial = if is_shown { sample_diary(clock.refresh()) } else { none }
 }
 
-// This and `set_answer` withdraw an earlier Undo, which could take back the new choice too.
+// This, `set_non_period` and `set_answer` withdraw an earlier Undo, which could take back the new
+// choice too.
 pub fn set_flow(day: Day, flow: Flow) {
   mark_with_undo.stop()
   record_flow(day, flow)
@@ -77,6 +78,12 @@ pub fn set_flow(day: Day, flow: Flow) {
 fn record_flow(day: Day, flow: Flow) {
   today = clock.refresh()
   change(it => it.set_flow(day, flow, today))
+}
+
+pub fn set_non_period(day: Day, is_on: Bool) {
+  mark_with_undo.stop()
+  today = clock.refresh()
+  change(it => it.set_non_period(day, is_on, today))
 }
 
 // A tap on the calendar is easy to make by accident, so the latest one can be undone.

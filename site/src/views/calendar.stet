@@ -134,6 +134,7 @@ view DayButton(day: Day, on.tap) {
         <small>{locale.date(@date, :short_month)}</small>
       }
       <span class="date">"{@date.day}"</span>
+      if store.facts.non_periods.has(day) { <span class="non-period"></span> }
       if store.shown.notes.has(day) { <span class="noted"></span> }
     </span>
   </button>
@@ -148,6 +149,7 @@ fn names_its_month(day: Day) -> Bool {
 fn describe(day: Day, flow: Flow, is_in_window: Bool) -> Text {
   var parts: List<Text> = [full_date(day)]
   if flow != :dry { parts.push(flow.name) }
+  if store.facts.non_periods.has(day) { parts.push("not a period") }
   if store.shown.notes.has(day) { parts.push("has notes") }
   if is_paused(day, store.facts.pauses) { parts.push("paused") }
   if is_in_window { parts.push("likely start") }
@@ -159,6 +161,7 @@ view Legend() {
     for flow in Flow.all if flow != :dry {
       <li class="flow-{flow.name}"><span class="disc"></span>{flow.label}</li>
     }
+    <li><span class="non-period"></span>"Not a period"</li>
     <li><span class="noted"></span>"Notes"</li>
     <li><span class="swatch"></span>"Likely start"</li>
     <li><span class="swatch hatched"></span>"Paused"</li>

@@ -9,6 +9,7 @@ textarea { font-weight: 400 }
 .flows > button { display: grid; justify-items: center; justify-content: center; gap: 0.4rem; padding: 0.75rem 0 0.4rem; border-radius: 0.7rem; font-size: 0.75rem }
 .flows > button:hover { background: var(--wash) }
 .flows > button[aria-pressed="true"] { background: var(--wash); box-shadow: inset 0 0 0 1.5px var(--foreground) }
+.switch { grid-column: 1 / -1; display: grid; gap: 0.2rem; margin-top: 0.4rem }
 .flows .starts-none { display: grid; justify-items: start; gap: 0.4rem; color: var(--foreground) }
 
 .drop { box-sizing: border-box; width: 1.2rem; height: 1.2rem; border-radius: 0 50% 50% 50%; rotate: 45deg }

@@ -69,6 +69,7 @@ view FlowPicker(day: Day) {
       </button>
     }
     if @chosen == :spotting { <p>"Spotting is kept, but it never starts a new cycle."</p> }
+    if @chosen.is_bleeding { <NonPeriodSwitch day={day}/> }
     if @chosen.is_bleeding and is_paused(day, store.facts.pauses) {
       <p class="starts-none" role="status">
         "Bleeding on a paused day is kept, but it starts no period."
@@ -77,6 +78,23 @@ view FlowPicker(day: Day) {
         }
       </p>
     }
+  </div>
+}
+
+view NonPeriodSwitch(day: Day) {
+  <div class="switch">
+    <label>
+      <input
+        type="checkbox"
+        role="switch"
+        aria-describedby="non-period-hint"
+        checked={store.facts.non_periods.has(day)}
+        disabled={day > clock.today}
+        on.change={store.set_non_period(day, checked)}
+      />
+      "Not a period"
+    </label>
+    <p id="non-period-hint">"Keeps this day’s bleeding, but leaves it out of your periods."</p>
   </div>
 }
 

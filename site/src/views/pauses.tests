@@ -1,5 +1,8 @@
 import test_tabs { BrowserTab, css, open_tab, wait }
-import ../helpers { bleed, choose_backup, day, diary_of_cycles, open_with, pause }
+import ../helpers {
+  add_pause, bleed, choose_backup, day, diary_of_cycles, fill_in, hits, open_with, outlook, pause,
+  read_on, scores, standings, symptoms,
+}
 import ../rules/cycles { Cycle }
 import ../rules/diary { Diary }
 import ../rules/pauses { Pause, Sequel }
@@ -24,24 +27,6 @@ fn diary_with_a_birth(sequel: Sequel?) -> Diary {
 
   kept
 }
-
-fn read_on(tab: BrowserTab, screen: Str, selector: Str) -> List<Text> {
-  tab.click(css("[role=tab]", text: screen))
-  tab.texts(css(selector))
-}
-
-// The window or what stands in its place, with the cycle day and any query.
-fn outlook(tab: BrowserTab) -> List<Text> {
-  read_on(tab, "Calendar", ".dial .count, .outlook h2, .query h2")
-}
-
-fn standings(tab: BrowserTab) -> List<Text> { read_on(tab, "Cycles", ".badge") }
-
-fn scores(tab: BrowserTab) -> List<Text> { read_on(tab, "Scorecard", "tbody tr") }
-
-fn hits(tab: BrowserTab) -> Text { read_on(tab, "Scorecard", ".stats dd")[0] }
-
-fn symptoms(tab: BrowserTab) -> List<Text> { read_on(tab, "Symptoms", "td:not(.drawing)") }
 
 const carried_on_scores: List<Text> = [
   "Feb 15, 2027 Feb 4 – Feb 18 Jan 11 In the window",
@@ -115,19 +100,6 @@ test "a paused cycle shows the answer that it had, which can't be changed" {
   tab.click("Options for the cycle from Jan 6, 2027")
   expect tab.texts(css("[role=menu] [aria-checked=true]")) == ["It’s right: count it"]
   expect tab.texts(css("[role=menuitemradio]")).map(label => tab.is_disabled(label)) == [true; 4]
-}
-
-fn fill_in(tab: BrowserTab, first: Str, last: Str, sequel: Sequel? = none) {
-  tab.type("First day", first)
-  tab.type(css("dialog label:nth-of-type(2) > [type=date]"), last)
-  if sequel is some(chosen) { tab.click(css("dialog label", showing: chosen.label)) }
-  tab.click("Save")
-}
-
-fn add_pause(tab: BrowserTab, first: Str, last: Str, sequel: Sequel? = none) {
-  tab.click("Calendar")
-  tab.click("Add a past pause")
-  fill_in(tab, first, last, sequel: sequel)
 }
 
 fn listed(tab: BrowserTab) -> List<Text> { read_on(tab, "Calendar", ".pauses .dates") }
