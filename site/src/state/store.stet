@@ -90,12 +90,14 @@ pub fn set_non_period(day: Day, is_on: Bool) {
 pub action mark_with_undo(day: Day, flow: Flow) {
   restart if running
 
-  before = @facts.flow_on(day)
+  (before, was_non_period) = (@facts.flow_on(day), @facts.non_periods.has(day))
   record_flow(day, flow)
   date = locale.date(date_of(day), :month_and_day)
   news = if flow == :dry { "Cleared {date}" } else { "Marked bleeding on {date}" }
   wants_undo = await toasts.show_with_button(news, "Undo", duration: 6s)
-  if wants_undo { record_flow(day, before) }
+  if not wants_undo { return }
+  today = clock.refresh()
+  change(it => it.mark(day, before, was_non_period, today))
 }
 
 // This has no Undo, and withdraws a tap's, which she might take for one.

@@ -28,6 +28,23 @@ test "an Undo just after midnight gets the new date, and not the tap's" with tes
     == [day("2027-03-01"), day("2027-03-02")]
 }
 
+test "the switch is dated today just after midnight, and an Undo brings it back in one entry"
+    with test_tabs {
+  tab = open_with(diary_with(["2027-02-10"]))
+  wait(40s)
+  tab.reload()
+  tab.click("Feb 10, 2027, medium")
+  wait(15h - 30s)
+  expect tab.is_disabled("Mar 2, 2027")
+  for label in ["Not a period", "Feb 10, 2027, medium, not a period", "Undo"] { tab.click(label) }
+
+  added = json.decode<Diary>(tab.stored(:unsent, "diary") else "").journal.entries[4..].list()
+  first = day("2027-02-10")
+  expect added.map(entry => entry.change)
+    == [:not_a_period(first, :medium), :flow(first, :dry), :not_a_period(first, :medium)]
+  expect added.all(entry => entry.logged_on == day("2027-03-02"))
+}
+
 test "Undo doesn't take back an answer that she gave afterward" with test_tabs {
   tab = open_with(diary_with(["2026-11-16", "2026-12-15", "2027-02-10"]))
   tab.click("It’s right: count it")

@@ -77,6 +77,30 @@ test "the switch shortens a period that the day made longer, and only bleeding h
   expect not tab.is_checked("Not a period")
 }
 
+test "the switch outlasts a change of flow and an undone tap, but not spotting or clearing" {
+  tab = open_with(diary_with_light(["2027-02-21"]))
+  flip(tab, "Feb 21, 2027, light")
+  tab.click("Heavy")
+  tab.click("Mark bleeding")
+  tab.click("Feb 21, 2027, heavy, not a period")
+  expect tab.name_of(css(".day.open")) == "Feb 21, 2027"
+  tab.click("Undo")
+  expect tab.name_of(css(".day.open")) == "Feb 21, 2027, heavy, not a period"
+  expect tab.is_checked("Not a period") and outlook(tab) == ["22", "Mar 7 – Mar 9"]
+
+  tab.click(each("Spotting", "None", "Feb 21, 2027, heavy, not a period"))
+  tab.click("Light")
+  expect not tab.is_checked("Not a period") and outlook(tab) == ["9", "Mar 20 – Mar 22"]
+}
+
+test "the switch withdraws the Undo of the tap that marked the day" {
+  tab = open_tab("/")
+  tab.click("Feb 21, 2027")
+  expect tab.is_visible("Undo")
+  tab.click("Not a period")
+  expect not tab.is_visible("Undo")
+}
+
 test "the cycle around such a day counts, and so do the day's symptoms" {
   var kept = diary_of_cycles([28; 5], latest: "2027-01-27")
   kept.set_flow(day("2027-02-14"), :light, day("2027-02-14"))
