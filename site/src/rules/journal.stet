@@ -100,8 +100,10 @@ pub fn Facts.flow_on(self, day: Day) -> Flow { @flows.get(day) else :dry }
 pub fn Facts.periods(self) -> List<Span> { find_periods(@flows, @non_periods, @pauses) }
 
 // The last day to suggest for `pause`, so that the bleeding on `day` starts a period when it began.
+// If that bleeding is itself not a period, it may have begun on any day that had some.
 pub fn Facts.day_before_bleeding(self, day: Day, pause: Pause) -> Day {
-  began = find_periods(@flows, Set(), Map()).last_where(it => it.has(day))?.first else day
+  passed_over = if @non_periods.has(day) { NonPeriods() } else { @non_periods }
+  began = find_periods(@flows, passed_over, Map()).last_where(it => it.has(day))?.first else day
   max(began - 1, pause.first)
 }
 

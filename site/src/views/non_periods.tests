@@ -4,6 +4,7 @@ import ../helpers {
   standings, symptoms,
 }
 import ../rules/diary { Diary }
+import ../rules/pauses { Pause }
 
 with test_tabs
 
@@ -131,6 +132,23 @@ test "a paused day keeps its switch when the pause is changed or removed" {
   }
 
   expect tab.is_checked("Not a period") and outlook(tab) == ["22", "Mar 7 – Mar 9"]
+}
+
+test "days that aren't a period don't bring forward the last day that's suggested for a pause" {
+  var kept = Diary()
+  kept.set_pause(none, Pause { first: day("2027-02-01") }, day("2027-02-01"))
+  for date in ["2027-02-15", "2027-02-20"] { kept.mark(day(date), :light, true, day(date)) }
+  bleed(edit kept, day("2027-02-25"), length: 2)
+
+  tab = open_with(kept)
+  (label, last) = each(
+    ("Feb 26, 2027, medium, paused", "Feb 24"),
+    ("Feb 20, 2027, light, not a period, paused", "Feb 14"),
+  )
+  tab.click(label)
+  tab.click(css(".starts-none button"))
+  tab.click("Save")
+  expect tab.texts(css(".pauses .dates")) == ["Feb 1 to {last}, 2027 Carry on"]
 }
 
 test "the switch shows in another tab, stays out of the sample, and is erased with the diary" {
