@@ -62,16 +62,8 @@ h2 { flex: 1; font-size: 1.15rem }
 .noted { width: 0.44rem; height: 0.44rem; border-radius: 50%; background: var(--symptom) }
 .disc .noted { position: absolute; bottom: -0.15rem; left: calc(50% - 0.22rem); box-shadow: 0 0 0 1.5px var(--card) }
 
-/* A ring with a stroke through it, which doesn't rely on color. */
-.non-period {
-  box-sizing: border-box;
-  width: 0.85rem;
-  height: 0.85rem;
-  border: 1.5px solid var(--foreground);
-  border-radius: 50%;
-  background: linear-gradient(135deg, var(--card) 42%, var(--foreground) 43% 57%, var(--card) 58%);
-}
-.disc .non-period { position: absolute; top: -0.15rem; right: -0.2rem; box-shadow: 0 0 0 1.5px var(--card) }
+.non-period { display: grid; border-radius: 50%; background: var(--card); color: var(--foreground); font-size: 0.9rem }
+.disc .non-period { position: absolute; right: -0.25rem; bottom: -0.15rem }
 
 .legend {
   display: flex;

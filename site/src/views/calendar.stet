@@ -134,10 +134,14 @@ view DayButton(day: Day, on.tap) {
         <small>{locale.date(@date, :short_month)}</small>
       }
       <span class="date">"{@date.day}"</span>
-      if store.facts.non_periods.has(day) { <span class="non-period"></span> }
+      if store.facts.non_periods.has(day) { <NonPeriodMark/> }
       if store.shown.notes.has(day) { <span class="noted"></span> }
     </span>
   </button>
+}
+
+view NonPeriodMark() {
+  <span class="non-period"><Icon name={icons.ban}/></span>
 }
 
 // If the first of a month says "Today", the second has the month's name.
@@ -161,7 +165,7 @@ view Legend() {
     for flow in Flow.all if flow != :dry {
       <li class="flow-{flow.name}"><span class="disc"></span>{flow.label}</li>
     }
-    <li><span class="non-period"></span>"Not a period"</li>
+    <li><NonPeriodMark/>"Not a period"</li>
     <li><span class="noted"></span>"Notes"</li>
     <li><span class="swatch"></span>"Likely start"</li>
     <li><span class="swatch hatched"></span>"Paused"</li>
