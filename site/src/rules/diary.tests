@@ -1,4 +1,8 @@
 import ../helpers { pause }
+import ./cycles { cycles_between }
+import ./forecast { Forecast, predict }
+import ./patterns { Pattern, line_up }
+import ./scorecard { score_all }
 
 test "a day that hasn't come, or that's already so, adds no entry" {
   var kept = Diary()
@@ -104,4 +108,94 @@ test "a cycle's answer is kept while it has a paused day, and can't be changed" 
   kept.set_pause(pause(55, 55), pause(56, 56), 60)
   kept.set_answer(cycle, :one_off, 60)
   expect kept.facts().answers.get(cycle) == :one_off
+}
+
+// Each action is for one of the latest weeks. On so few days, it often meets an earlier one.
+type Action = bleed | flow(Flow) | switch(Bool) | cramps | answer(Answer) | pause | remove_pause
+data Step { weeks_later: u8, weeks_back: u8, action: Action }
+type Steps = List<Step> where it.size <= 40
+
+fn act(edit kept: Diary, action: Action, day: Day, today: Day) {
+  match action {
+    :bleed => kept.set_flow(day, :light, today)
+    :flow(flow) => kept.set_flow(day, flow, today)
+    :switch(is_on) => kept.set_non_period(day, is_on, today)
+    :cramps => kept.set_symptom(day, "Cramps", true)
+    :answer(answer) => for cycle in cycles_between(kept.facts().periods()).last_items(1) {
+      kept.set_answer(cycle, answer, today)
+    }
+    :pause => kept.set_pause(none, pause(day, day), today)
+    :remove_pause => for gone in kept.facts().pauses.values().last_items(1) {
+      kept.remove_pause(gone, today)
+    }
+  }
+}
+
+// She begins with a period every four weeks. A switch is always tried on a day that has bleeding.
+fn schedule(steps: Steps) -> List<(Action, Day, Day)> {
+  var planned = List<(Action, Day, Day)>(), today: Day = 84
+  for start in [0, 28, 56, 84] { planned.push((:bleed, start, start)) }
+  for step in steps {
+    today += 7 * Int(step.weeks_later % 3)
+    day: Day = today - 7 * Int(step.weeks_back % 10)
+    if step.action == :switch(true) { planned.push((:bleed, day, today)) }
+    planned.push((step.action, day, today))
+  }
+
+  planned
+}
+
+fn outlook_of(kept: Diary) -> (Forecast?, List<Pattern>) {
+  facts = kept.facts()
+  (
+    predict(facts.periods(), facts.answers, facts.pauses),
+    line_up(kept, facts.periods(), facts.pauses),
+  )
+}
+
+test "a day that's not a period gives the periods, window, symptoms and scores of a clear one" (
+  steps: Steps,
+) {
+  var kept = Diary(), cleared = Diary(), switched = Set<Day>()
+  for (action, day, today) in schedule(steps) {
+    act(edit kept, action, day, today)
+    match action {
+      :switch(true) => _ = switched.add(day)
+      :switch(false) | :flow(:dry | :spotting) => _ = switched.swap_remove(day)
+      else => {}
+    }
+
+    if action is :bleed | :flow(_) | :switch(_) {
+      cleared.set_flow(day, if switched.has(day) { :dry } else { kept.facts().flow_on(day) }, today)
+    } else {
+      act(edit cleared, action, day, today)
+    }
+
+    expect kept.facts().non_periods == switched
+      and kept.facts().periods() == cleared.facts().periods()
+  }
+
+  expect outlook_of(kept) == outlook_of(cleared)
+  expect score_all(kept.journal).map(row => (row.cycle, row.prediction?.window, row.outcome))
+    == score_all(cleared.journal).map(row => (row.cycle, row.prediction?.window, row.outcome))
+}
+
+test "turning her switches off gives what she'd have had without them" (steps: Steps) {
+  var kept = Diary(), plain = Diary()
+  for (action, day, today) in schedule(steps) {
+    count = kept.journal.entries.size
+    act(edit kept, action, day, today)
+    if action is not :switch(_) | :answer(_) { act(edit plain, action, day, today) }
+    if kept.journal.entries.get(count)?.change is some(:answer(cycle, answer)) {
+      plain.set_answer(cycle, answer, today)
+    }
+  }
+
+  for day in kept.facts().non_periods { kept.set_non_period(day, false, 1000) }
+
+  // A pause's number comes from the journal's length, and she never sees it.
+  (now, expected) = (kept.facts(), plain.facts())
+  expect Facts { ..now, pauses: Map() } == Facts { ..expected, pauses: Map() }
+  expect now.pauses.values() == expected.pauses.values() and kept.notes == plain.notes
+  expect outlook_of(kept) == outlook_of(plain)
 }
