@@ -75,7 +75,14 @@ pub fn find_periods(flows: Flows, non_periods: NonPeriods, pauses: Pauses) -> Li
     not non_periods.has(period.first) and not non_periods.has(period.last)
   }
 
-  periods = group(bleeding_days(flows, non_periods, pauses))
+  days = bleeding_days(flows, non_periods, pauses)
+  periods = group(days)
+  prove every day, _ in flows {
+    if starts_period(flows, non_periods, pauses, day) {
+      every other in days { not (day - clear_days <= other < day) }
+    }
+  }
+
   prove every day, _ in flows {
     every period in periods {
       if starts_period(flows, non_periods, pauses, day) and period.has(day) { period.first == day }
@@ -121,6 +128,15 @@ fn group(days: [Day]) -> List<Span> {
 
   claim every period in result {
     any day in days { day == period.last }
+  }
+
+  // Each of a period's days but the first has another in the week before it.
+  claim every period in result {
+    every day in days {
+      if period.first < day <= period.last {
+        any other in days { day - clear_days <= other < day }
+      }
+    }
   }
 
   claim every day in days {

@@ -9,7 +9,10 @@ pub proof fn removed_pause_leaves_no_trace(entries: [Entry], plain: [Entry], num
 
   spec a = replay(entries)
   spec b = replay(plain)
-  claim every day: days.Day { a.flow_on(day) == b.flow_on(day) }
+  claim every day: days.Day {
+    a.flow_on(day) == b.flow_on(day) and a.non_periods.has(day) == b.non_periods.has(day)
+  }
+
   claim every other: Int { a.pauses.get(other) == b.pauses.get(other) }
   claim identical(a.answers, b.answers) and identical(a.periods(), b.periods())
   claim forecast_from(entries) == forecast_from(plain)

@@ -10,7 +10,7 @@ import ./journal {
   pause_leaves_the_answers, pause_leaves_the_days, replay, without_pause,
 }
 import ./pauses { covers, is_paused_on }
-import ./periods { are_apart, clear_days }
+import ./periods { are_apart, clear_days, is_passed_over }
 
 part removal
 part spotting

@@ -44,6 +44,7 @@ pub proof fn flows_leave_the_pauses(entries: [Entry], longer: [Entry], at: Int) 
 pub proof fn pause_leaves_the_days(entries: [Entry], number: Int) {
   spec plain = without_pause(entries, number)
   claim every day: Int { last_flow(plain, day) == last_flow(entries, day) }
+  claim every day: Int { is_non_period(plain, day) == is_non_period(entries, day) }
   claim every other: Int {
     last_pause(plain, other) == if other == number { none } else { last_pause(entries, other) }
   }

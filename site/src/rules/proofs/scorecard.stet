@@ -71,6 +71,7 @@ spec fn are_periods_of(entries: [Entry], found: [Span]) -> Bool {
 
 proof fn periods_follow_the_entries(entries: [Entry], facts: Facts, found: [Span]) {
   require every day: days.Day { facts.flow_on(day) == last_flow(entries, day) }
+  require every day: days.Day { facts.non_periods.has(day) == is_non_period(entries, day) }
   require every number: Int { facts.pauses.get(number) == last_pause(entries, number) }
   require facts.periods() returns _ and identical(facts.periods(), found)
   claim are_periods_of(entries, found)
@@ -81,7 +82,8 @@ proof fn periods_follow_the_entries(entries: [Entry], facts: Facts, found: [Span
   }
 
   prove every day, flow in facts.flows {
-    is_period_day(entries, day) == (flow.is_bleeding and not is_paused_on(day, facts.pauses))
+    is_period_day(entries, day)
+      == (flow.is_bleeding and not is_passed_over(day, facts.non_periods, facts.pauses))
   }
 }
 
@@ -96,7 +98,8 @@ proof fn other_entries_add_no_cycle(entries: [Entry], cycle: Cycle) {
   claim if has_cycle(entries, cycle) and not has_cycle(entries[..entries.size - 1], cycle) {
     newest = entries[entries.size - 1].change
     newest is :pause(_, _)
-      or (newest is :flow(day, _) and cycle.start - 7 <= day <= cycle.next_start)
+      or (newest is :flow(day, _) | :not_a_period(day, _)
+        and cycle.start - 7 <= day <= cycle.next_start)
   }
 }
 

@@ -4,6 +4,7 @@ part of scorecard
 proof fn same_bleeding(plain: [Entry], spotted: [Entry], at: Int) {
   require adds_spotting(plain, spotted, at)
   claim every day: Int { bled_on(plain, day) == bled_on(spotted, day) }
+  claim every day: Int { is_non_period(plain, day) == is_non_period(spotted, day) }
   claim every number: Int { last_pause(plain, number) == last_pause(spotted, number) }
 
   if at < plain.size {
@@ -41,7 +42,8 @@ proof fn cutoff_keeps_flow(entries: [Entry], day: Int, cutoff: Int) {
     if entry.change is :flow(marked, _) and marked == day { entry.logged_on <= cutoff }
   }
 
-  claim last_flow(made_by(entries, cutoff), day) == last_flow(entries, day)
+  claim is_non_period(entries, day)
+    or last_flow(made_by(entries, cutoff), day) == last_flow(entries, day)
 
   if entries.size > 0 { cutoff_keeps_flow(entries[..entries.size - 1], day, cutoff) }
 }
