@@ -196,3 +196,14 @@ pub spec fn adds_a_flow(entries: [Entry], longer: [Entry], at: Int) -> Bool {
 pub spec fn without_pause(entries: [Entry], number: Int) -> [Entry] {
   entries.filter(entry => not (entry.change is :pause(changed, _) and changed == number))
 }
+
+// Whether `plain` has the same entries, except that they give `day` its flow with the switch off.
+pub spec fn is_without_switch(entries: [Entry], plain: [Entry], day: Day) -> Bool {
+  plain.size == entries.size and every i, entry in entries {
+    if entry.change is :not_a_period(marked, flow) and marked == day {
+      plain[i].change == :flow(day, flow)
+    } else {
+      plain[i].change == entry.change
+    }
+  }
+}

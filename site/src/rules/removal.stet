@@ -19,11 +19,8 @@ pub proof fn removed_pause_leaves_no_trace(entries: [Entry], plain: [Entry], num
 
   pause_leaves_the_days(entries, number)
   pause_leaves_the_answers(entries, plain, number)
-  periods_follow_the_entries(entries, a, a.periods())
-  periods_follow_the_entries(plain, b, b.periods())
   prove every day: Int { paused_on(entries, day) == paused_on(plain, day) }
-  prove every day: Int { starts_on(entries, day) == starts_on(plain, day) }
-  periods_are_unique(entries, a.periods(), b.periods())
+  same_days_give_same_periods(entries, plain)
   unfold forecast_from
   order_of_pauses_is_ignored(a.periods(), a.answers, a.pauses, b.pauses)
 }

@@ -6,14 +6,16 @@ import ./days { Span }
 import ./forecast { Forecast, order_of_pauses_is_ignored, predict }
 import ./journal {
   Entry, Facts, Journal, adds_a_flow, flows_leave_the_answers, flows_leave_the_pauses,
-  has_none_in_advance, is_non_period, last_answer, last_flow, last_pause, made_by, marks_bleeding,
-  pause_leaves_the_answers, pause_leaves_the_days, replay, without_pause,
+  has_none_in_advance, is_non_period, is_without_switch, last_answer, last_flow, last_pause,
+  made_by, marks_bleeding, pause_leaves_the_answers, pause_leaves_the_days, replay,
+  switch_leaves_answers_and_pauses, switch_leaves_the_days, without_pause,
 }
 import ./pauses { covers, is_paused_on }
 import ./periods { are_apart, clear_days, is_passed_over }
 
 part removal
 part spotting
+part switching
 part proofs/scorecard
 part proofs/spotting
 

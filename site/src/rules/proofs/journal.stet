@@ -78,3 +78,37 @@ proof fn same_answers_after(count: Size, entries: [Entry], plain: [Entry], numbe
   )
   if count > 0 { same_answers_after(count - 1, entries, plain, number) }
 }
+
+pub proof fn switch_leaves_the_days(entries: [Entry], plain: [Entry], day: Day) {
+  require is_without_switch(entries, plain, day)
+  claim every other: Int { last_flow(plain, other) == last_flow(entries, other) }
+  claim every other: Int {
+    is_non_period(plain, other) == (other != day and is_non_period(entries, other))
+  }
+
+  claim every number: Int { last_pause(plain, number) == last_pause(entries, number) }
+
+  if entries.size > 0 {
+    switch_leaves_the_days(entries[..entries.size - 1], plain[..plain.size - 1], day)
+  }
+}
+
+pub proof fn switch_leaves_answers_and_pauses(entries: [Entry], plain: [Entry], day: Day) {
+  require is_without_switch(entries, plain, day)
+  require replay(entries) returns _ and replay(plain) returns _
+  claim identical(replay(entries).answers, replay(plain).answers)
+  claim identical(replay(entries).pauses, replay(plain).pauses)
+
+  switch_leaves_them_after(entries.size, entries, plain, day)
+}
+
+proof fn switch_leaves_them_after(count: Size, entries: [Entry], plain: [Entry], day: Day) {
+  require count <= entries.size and is_without_switch(entries, plain, day)
+  require replay(entries) returns _ and replay(plain) returns _
+
+  spec a = replay.given(entries).after(count).facts
+  spec b = replay.given(plain).after(count).facts
+  claim identical(a.answers, b.answers) and identical(a.pauses, b.pauses)
+
+  if count > 0 { switch_leaves_them_after(count - 1, entries, plain, day) }
+}

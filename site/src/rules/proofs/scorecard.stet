@@ -87,6 +87,17 @@ proof fn periods_follow_the_entries(entries: [Entry], facts: Facts, found: [Span
   }
 }
 
+proof fn same_days_give_same_periods(a: [Entry], b: [Entry]) {
+  require can_be_grouped(a) and can_be_grouped(b)
+  require every day: Int { is_period_day(a, day) == is_period_day(b, day) }
+  claim identical(replay(a).periods(), replay(b).periods())
+
+  periods_follow_the_entries(a, replay(a), replay(a).periods())
+  periods_follow_the_entries(b, replay(b), replay(b).periods())
+  prove every day: Int { starts_on(a, day) == starts_on(b, day) }
+  periods_are_unique(a, replay(a).periods(), replay(b).periods())
+}
+
 proof fn needs_its_last_day(entries: [Entry], cycle: Cycle) {
   claim if when_logged(entries, cycle) is not none {
     any entry in entries { entry.change is :flow(day, _) and day == cycle.next_start }

@@ -31,10 +31,7 @@ proof fn same_periods_and_answers(plain: [Entry], spotted: [Entry], at: Int) {
   flows_leave_the_answers(plain, spotted, at)
   flows_leave_the_pauses(plain, spotted, at)
   same_bleeding(plain, spotted, at)
-  periods_follow_the_entries(plain, a, a.periods())
-  periods_follow_the_entries(spotted, b, b.periods())
-  prove every day: Int { starts_on(plain, day) == starts_on(spotted, day) }
-  periods_are_unique(plain, a.periods(), b.periods())
+  same_days_give_same_periods(plain, spotted)
 }
 
 proof fn cutoff_keeps_flow(entries: [Entry], day: Int, cutoff: Int) {
