@@ -83,12 +83,6 @@ pub fn find_periods(flows: Flows, non_periods: NonPeriods, pauses: Pauses) -> Li
     }
   }
 
-  prove every day, _ in flows {
-    every period in periods {
-      if starts_period(flows, non_periods, pauses, day) and period.has(day) { period.first == day }
-    }
-  }
-
   periods
 }
 

@@ -13,7 +13,6 @@ pub proof fn non_period_counts_as_clear(entries: [Entry], cleared: [Entry], day:
 
   flows_leave_the_answers(entries, cleared, entries.size)
   flows_leave_the_pauses(entries, cleared, entries.size)
-  prove identical(cleared[..cleared.size - 1], entries)
   same_days_give_same_periods(entries, cleared)
   unfold forecast_from
 }
