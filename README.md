@@ -46,7 +46,7 @@ No clinician has reviewed these.
 | Changing the flow | Light, medium and heavy leave it on. Clearing the day, or making it spotting, turns it off. The Undo of a tap that cleared the day brings back the flow and the switch together. |
 | Turning it off | You get the periods, answers and next window that you'd have had without it. |
 | On the scorecard | Turning it on or off is a correction, like clearing or marking the day, and is dated like one. So it improves the next window, but never an earlier one. |
-| On a paused day | It stays when the pause is changed or removed. You're still offered to end a pause that's on. When that's for bleeding that may be a period, days that are *Not a period* don't count as its beginning. |
+| On a paused day | It stays when the pause is changed or removed. You're still offered to end a pause that's on. The last day that's suggested passes over earlier days that are *Not a period*, unless the open day is one too. |
 
 ### Pauses
 
@@ -86,7 +86,7 @@ Most of the proofs are about the functions in site/src/rules, for calls that ret
 
 **Spotting alone never starts a new cycle.**
 
-- Periods start on exactly the days of bleeding that follow a clear week, taking a paused day as one with none. Every other day of bleeding is in just one period, and no period starts or ends on a day of spotting.
+- Periods start on exactly the days of bleeding that follow a clear week, taking a day that's paused or *Not a period* as one with none. Every other day of bleeding is in just one period, and no period starts or ends on a day of spotting.
 - Adding spotting leaves the next window alone, and each scorecard row's window and result, whatever is logged afterward. Only a row's "As it stood on" may move.
 - That's for a day that had no bleeding, since turning bleeding into spotting is a correction. For the scorecard, it also supposes that the device's clock hasn't gone back since that day was last edited.
 
@@ -105,7 +105,13 @@ Most of the proofs are about the functions in site/src/rules, for calls that ret
 - A pause is refused exactly when the table above says so, or if the one that you're changing is gone, and the reason is true. Adding or changing one never leaves two that share a day, or one that ends before it begins, and nor does a backup. That a backup's pauses have no date that hadn't come is only tested.
 - Removing a pause gives the bleeding, periods, answers, other pauses and next window of a journal that never had it. Pauses leave your notes alone. That Symptoms then shows the same is only tested.
 
-**What you log is what's kept.** Bleeding, answers and pauses go in a journal, each with the day it was entered.
+**A day that's *Not a period* never starts a period or makes one last longer, and the switch loses nothing.**
+
+- No period starts or ends on such a day, and the periods and the next window are those that you'd get by clearing it. That Symptoms, and each scorecard row's window and result, are too is only tested.
+- Turning the switch off gives the bleeding, other switches, periods, answers, pauses and next window of a journal in which it was never on. That Symptoms then shows the same is only tested.
+- The switch changes no flow, note or other day. It can be on only for a day with bleeding, and can't be changed on one that hasn't come. A new flow leaves it as it was if that's light, medium or heavy, and otherwise turns it off. That Undo brings it back is only tested.
+
+**What you log is what's kept.** Bleeding, its switch, answers and pauses go in a journal, each with the day it was entered.
 
 - Marking a day, answering a query, or adding, changing or removing a pause makes that change and no other. Answering a cycle that has a paused day changes nothing. A day that hasn't come can't be marked with bleeding or spotting, and a backup that has one marked in advance is refused.
 - Clearing a day that hasn't come changes no other day, note or answer. One is found for the notice whenever any is marked: it's the latest, and the count of the others is right.
@@ -115,7 +121,7 @@ Most of the proofs are about the functions in site/src/rules, for calls that ret
 
 **Each past prediction is scored using only what had been logged by then.**
 
-- Every cycle gets a row, and its window comes from the entries made by some day before its period started. Pauses are entries too.
+- Every cycle gets a row, and its window comes from the entries made by some day before its period started. Pauses and switches are entries too.
 - Nothing that's logged after a period's first day was marked goes into its window, whatever the device's clock says. Unless the clock has gone back, that leaves out nothing from an earlier day.
 - If the entries that remain ended any day with a window for that period, the row has the last of them, even if the period before it has since been corrected within the limit above. This and the proof that spotting leaves a row alone suppose that no day was marked in advance, which would take editing the browser's storage by hand.
 - "In the window", "before" and "after" are true of that window.
@@ -124,20 +130,20 @@ Most of the proofs are about the functions in site/src/rules, for calls that ret
 
 **The other figures.** The symptoms seen before two periods or more come first, by how early they begin and then by how often they came. Each one's beginning and counts are true to your notes, and none that came in those days is left out, apart from paused days and all before a fresh start, which never count. "Usual period" is the median of the periods that began the cycles it's given. That the page gives it the latest six that count is only tested.
 
-**The page.** The compiler checks that its code makes no request and has no link or picture to load (package.stet), and that only Erase, Restore and the nine functions for your edits write to storage. That those nine make just their own edits is only tested. It's proved, on Stet's experimental model of a page, that Erase and Restore run only after a yes, as do clearing a day that hasn't come and removing a pause, and that each new entry outside the sample gets a date that its own tap read from the device. It's only tested that this is the local date, and that an Undo reads it again.
+**The page.** The compiler checks that its code makes no request and has no link or picture to load (package.stet), and that only Erase, Restore and the ten functions for your edits write to storage. That those ten make just their own edits is only tested. It's proved, on Stet's experimental model of a page, that Erase and Restore run only after a yes, as do clearing a day that hasn't come and removing a pause, and that each new entry outside the sample gets a date that its own tap read from the device. It's only tested that this is the local date, and that an Undo reads it again.
 
 **Only tested:** that each control makes the change that it names, that the page passes the rules the right values and draws their answers, saving, and backups. So is opening offline: test/offline.mjs opens the built site again in Chromium after its server has stopped.
 
 ## What to know before you rely on it
 
 - Neither the diary nor a backup is encrypted. Other pages on the same site could read the diary, so give it a site of its own.
-- Clearing the browser's data erases it, so download a backup now and then. Restoring one replaces the diary. Older versions of the page refuse a backup in which a day was cleared before it came. They can't read a diary or a backup that has ever had a pause.
+- Clearing the browser's data erases it, so download a backup now and then. Restoring one replaces the diary. Older versions of the page refuse a backup in which a day was cleared before it came. They can't read a diary or a backup that has ever had a pause, or a day that's *Not a period*.
 - If a change can't be saved, the page says so, and has it only in that tab. It's lost if that tab closes or another one saves, and the warning then goes too.
 - A symptom that you type is saved when you press Enter or leave its field.
 - A saved diary that can't be read is kept until you erase everything, and *Your data* offers it for download.
 - Past windows aren't stored. They're worked out again from the journal by the rules above, so one may differ from what an older version of the page showed, or from what it showed while the device's clock was wrong.
 - A day that you clear before it comes has still been marked once. If a period later starts on that very day, its window comes only from what was logged before that mark, so it goes unscored if the period before it was logged since.
-- A deleted note is gone, but a day of bleeding that you clear and a pause that you remove stay in the journal, for the scorecard, until you erase everything.
+- A deleted note is gone, but a day of bleeding that you clear, a switch that you turn off and a pause that you remove stay in the journal, for the scorecard, until you erase everything.
 
 ## The code
 
