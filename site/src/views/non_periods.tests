@@ -174,3 +174,19 @@ test "the switch shows in another tab, stays out of the sample, and is erased wi
   other.click("Light")
   expect not other.is_checked("Not a period")
 }
+
+test "a diary or a backup from before the switch opens with it off" {
+  earlier =
+    `{"journal":{"entries":[{"logged_on":20878,"change":{"flow":[20878,"light"]}}]},"notes":[]}`
+  tab = open_tab("/")
+  if each(false, true) {
+    tab.store(:unsent, "diary", earlier)
+    tab.reload()
+  } else {
+    tab.click("Your data")
+    choose_backup(tab, earlier)
+    tab.click("Replace my diary")
+  }
+
+  expect outlook(tab) == ["1", "Mar 22 – Apr 5"] and not tab.is_checked("Not a period")
+}
