@@ -45,7 +45,7 @@ No clinician has reviewed these.
 | With it on | The day keeps its flow, symptoms and note, and has its own mark on the calendar. Periods are grouped as if it had no bleeding, so one can run across it. No cycle is left out, and its symptoms still count. |
 | Changing the flow | Light, medium and heavy leave it on. Clearing the day, or making it spotting, turns it off. The Undo of a tap that cleared the day brings back the flow and the switch together. |
 | Turning it off | You get the periods, answers and next window that you'd have had without it. |
-| On the scorecard | Turning it on or off is a correction, like clearing or marking the day, and is dated like one. So it improves the next window, but never an earlier one. |
+| On the scorecard | Turning it on or off is a correction, like clearing or marking the day, and is dated like one. So it improves the next window, but never an earlier one. **It takes your word:** if the day alone was a period, its row goes, even a miss, and the next period is scored by the last window given for the one before. |
 | On a paused day | It stays when the pause is changed or removed. You're still offered to end a pause that's on. The last day that's suggested passes over earlier days that are *Not a period*, unless the open day is one too. |
 
 ### Pauses
