@@ -82,64 +82,81 @@ For 45, 48, 50, 49, 48, 50, 28, the list is 45 and 28, so the guess is 45. By th
 
 ## What's proved
 
-Most of the proofs are about the functions in site/src/rules, for calls that return. It's proved that the search for the usual length and the scoring always end, but not that nothing panics: indexes and sums are checked as the page runs.
+The proofs are mostly about the rules in site/src/rules. They say that an answer is right if one is given. It's proved that the search for the usual length and the scoring always end, but not that nothing panics: indexes and sums are checked as the page runs.
+
+**For every rule below, it's only tested** that each control makes the change that it names, and that the page passes the rules the right values and draws their answers. Undo, saving, making and restoring backups, and opening offline are only tested too.
 
 **Spotting alone never starts a new cycle.**
 
-- Periods start on exactly the days of bleeding that follow a clear week, taking a day that's paused or *Not a period* as one with none. Every other day of bleeding is in just one period, and no period starts or ends on a day of spotting.
-- Adding spotting leaves the next window alone, and each scorecard row's window and result, whatever is logged afterward. Only a row's "As it stood on" may move.
-- That's for a day that had no bleeding, since turning bleeding into spotting is a correction. For the scorecard, it also supposes that the device's clock hasn't gone back since that day was last edited.
+- A period starts on exactly those days of bleeding that follow a clear week. A day that's paused or *Not a period* counts as clear. Each remaining day of bleeding is in just one period.
+- No period starts or ends on a day of spotting.
+- Adding spotting to a day with no bleeding leaves the next window alone. It also leaves each scorecard row's window and result alone, unless the device's clock has gone back since that day was last edited.
 
 **A cycle of about twice the usual length is queried before it affects predictions.**
 
-- An unanswered cycle of the latest stretch, with no paused day, is queried exactly when it's 1.7 times the usual length or more, and a queried one doesn't count.
-- The window has exactly the days that the table above gives, from the latest period and the latest six cycles that count. There's a window whenever that leaves any day, unless a pause has begun since that period did.
-- The usual length is the median of those six, and the first guess is the one in step 1. Several lengths may fit, and it's only tested that the search finds the one that step 2 leads to.
-- Doubled cycles of 48 days or more can't become usual by themselves. Take any length of 28 days or more: if every longer cycle is at least 1.7 times that long and unconfirmed, the usual length is no more than that.
-- It's only tested that among six or more cycles that all count and are within five days of one another, one or two short ones get none of those queried.
+- An unanswered cycle of the latest stretch, with no paused day, is queried exactly when it's 1.7 times the usual length or more. A queried cycle doesn't count.
+- The window has exactly the days that *The page's rules* give, from the latest period and the latest six cycles that count. There's a window whenever that leaves any day, unless a pause has begun since that period did.
+- The usual length is the median of those six, and the first guess is the one in step 1. Several lengths may fit, and it's only tested that the page finds the one that step 2 leads to.
+- If every cycle is either 28 days or less, or 48 or more and unconfirmed, the long ones never become usual. The same goes for any length over 28 days and 1.7 times that length. **With a cycle in between, missed entries can become usual unasked:** see *The limit* above.
+- It's only tested that one or two short cycles get nothing queried in a steady diary. That's one of six or more cycles that all count and are within five days of one another.
 
 **A pause keeps its days out of predictions, and loses nothing.**
 
-- No period starts or ends on a paused day. No cycle with a paused day, or from before a fresh start, goes into the next window or the usual length behind it. Once a pause begins, there's no window until a period starts after it.
-- A cycle is "Left out: paused" exactly when it has a paused day, and otherwise "Before a fresh start" exactly when one follows it.
-- A pause is refused exactly when the table above says so, or if the one that you're changing is gone, and the reason is true. Adding or changing one never leaves two that share a day, or one that ends before it begins, and nor does a backup. That a backup's pauses have no date that hadn't come is only tested.
-- Removing a pause gives the bleeding, periods, answers, other pauses and next window of a journal that never had it. Pauses leave your notes alone. That Symptoms then shows the same is only tested.
+- No period starts or ends on a paused day. Once a pause begins, there's no window until a period starts after it.
+- No cycle with a paused day, or from before a fresh start, goes into the next window or the usual length behind it.
+- A cycle is "Left out: paused" exactly when it has a paused day. Any other is "Before a fresh start" exactly when a fresh start follows it.
+- A pause is refused only for the reasons under *Pauses*, or because the one that you're changing is gone. It's always refused then, and the reason given is true.
+- No edit or backup leaves two pauses that share a day, or one that ends before it begins. Refusing a backup whose pause has a date that hadn't come is only tested.
+- Removing a pause leaves your bleeding, periods, answers, notes, other pauses and next window as if you'd never entered it. That Symptoms is the same too is only tested.
 
 **A day that's *Not a period* never starts a period or makes one last longer, and the switch loses nothing.**
 
-- No period starts or ends on such a day, and the periods and the next window are those that you'd get by clearing it. That Symptoms, and each scorecard row's window and result, are too is only tested.
-- Turning the switch off gives the bleeding, other switches, periods, answers, pauses and next window of a journal in which it was never on. That Symptoms then shows the same is only tested.
-- The switch changes no flow, note or other day. It can be on only for a day with bleeding, and can't be changed on one that hasn't come. A new flow leaves it as it was if that's light, medium or heavy, and otherwise turns it off. That Undo brings it back is only tested.
+- No period starts or ends on such a day. You get the periods and the next window that you'd get by clearing it. That you get the same Symptoms and scores too is only tested.
+- Turning the switch off leaves your bleeding, other switches, periods, answers, pauses and next window as if it had never been on. That Symptoms is the same too is only tested.
+- The switch changes no flow, note or other day. It can be on only for a day with bleeding, and can't be flipped on a day that hasn't come.
+- Choosing light, medium or heavy leaves the switch as it was. Spotting or clearing the day turns it off.
 
 **What you log is what's kept.** Bleeding, its switch, answers and pauses go in a journal, each with the day it was entered.
 
-- Marking a day, answering a query, or adding, changing or removing a pause makes that change and no other. Answering a cycle that has a paused day changes nothing. A day that hasn't come can't be marked with bleeding or spotting, and a backup that has one marked in advance is refused.
-- Clearing a day that hasn't come changes no other day, note or answer. One is found for the notice whenever any is marked: it's the latest, and the count of the others is right.
-- Each day, each cycle and each pause has what its latest entry gave it. Notes and symptoms leave the journal alone.
-- Writing a note, or adding or removing a symptom, makes that change and leaves every other note and symptom alone. Matching what you typed to a symptom's name is only tested.
-- A change made today leaves what was known on earlier days alone.
+- Marking a day, answering a query, or adding, changing or removing a pause makes that change and no other. Answering a cycle that has a paused day changes nothing.
+- Each day, cycle and pause has what its latest entry gave it. A change made today leaves what was known on earlier days alone.
+- A day that hasn't come can't be marked with bleeding or spotting, and a backup that has one marked in advance is refused.
+- If the device's date goes back past marked days, the latest is found for the notice, and the others are counted rightly. Clearing one changes no other day, note or answer.
+- Writing a note, or adding or removing a symptom, makes that change and no other. **It isn't proved that the symptom is the one you typed,** and Enter can pick another: see REVIEWS.md.
 
 **Each past prediction is scored using only what had been logged by then.**
 
-- Every cycle gets a row, and its window comes from the entries made by some day before its period started. Pauses and switches are entries too.
-- Nothing that's logged after a period's first day was marked goes into its window, whatever the device's clock says. Unless the clock has gone back, that leaves out nothing from an earlier day.
-- If the entries that remain ended any day with a window for that period, the row has the last of them, even if the period before it has since been corrected within the limit above. This and the proof that spotting leaves a row alone suppose that no day was marked in advance, which would take editing the browser's storage by hand.
-- "In the window", "before" and "after" are true of that window.
-- A row is "Not scored: paused" exactly when its cycle now has a paused day. Any other row with a window goes unscored exactly when you've said that you missed an entry, or its cycle was queried when it was logged and still is, and it gives the right reason. "When it was logged" is just after the first entry that gave the cycle its dates, and no later entry changes how it stood then. That it's judged by its own stretch's usual length is only tested.
-- The hits, the number scored, the average width and the furthest miss are those of the scored rows.
+- Every cycle gets a row. Its window is worked out from just the entries made by some day before its period started, pauses and switches included.
+- Nothing that's logged after a period's first day was marked is used to work that window out, whatever the device's clock says. Everything from earlier days is available to it, unless the clock has gone back.
+- If those entries ended any day with a window for that period, the row has the last one. That still holds if you've since moved the period before it, within the limit under *A corrected period*.
+- **A later correction can still change the score.** Clearing a period, or calling it *Not a period*, removes its row and can give the next row an earlier window. That can turn a miss into a hit.
+- "In the window", "before" and "after" are true of the row's window. The hits, the number scored, the average width and the furthest miss are those of the scored rows.
+- A row is "Not scored: paused" exactly when its cycle now has a paused day. Any other row with a window goes unscored, with the right reason, in just two cases: you've said that you missed an entry, or its cycle was queried when it first got its dates and still is.
+- No later entry changes whether a cycle was queried back then. That the scorecard queries the right cycles, by their own stretch's usual length, is only tested.
 
-**The other figures.** The symptoms seen before two periods or more come first, by how early they begin and then by how often they came. Each one's beginning and counts are true to your notes, and none that came in those days is left out, apart from paused days and all before a fresh start, which never count. "Usual period" is the median of the periods that began the cycles it's given. That the page gives it the latest six that count is only tested.
+The proofs that a row has its last window, and that spotting leaves it alone, suppose that nobody has edited the browser's storage by hand to mark a day in advance.
 
-**The page.** The compiler checks that its code makes no request and has no link or picture to load (package.stet), and that only Erase, Restore and the ten functions for your edits write to storage. That those ten make just their own edits is only tested. It's proved, on Stet's experimental model of a page, that Erase and Restore run only after a yes, as do clearing a day that hasn't come and removing a pause, and that each new entry outside the sample gets a date that its own tap read from the device. It's only tested that this is the local date, and that an Undo reads it again.
+**The other figures.**
 
-**Only tested:** that each control makes the change that it names, that the page passes the rules the right values and draws their answers, saving, and backups. So is opening offline: test/offline.mjs opens the built site again in Chromium after its server has stopped.
+- Symptoms that were seen before two periods or more are listed first, by how early they begin and then by how often they came.
+- Each symptom's beginning and counts are true to your notes. None is left out if it came in the days given under *When a symptom begins*, unless its day is paused or before a fresh start.
+- "Usual period" is the median length of the periods that began a list of cycles. That the list is the latest six that count is only tested.
+
+**The page.**
+
+- The compiler checks that the page's code makes no request and has no link or picture to load (package.stet).
+- It also checks that only Erase, Restore and the ten functions for your edits write to storage.
+- Erasing, restoring, removing a pause and clearing a day that hasn't come happen only after a yes.
+- Each new entry outside the sample gets a date that its own tap read from the device. It's only tested that this is the local date, and that an Undo reads it again.
+
+The last two are proved on Stet's experimental model of a page.
 
 ## What to know before you rely on it
 
 - Neither the diary nor a backup is encrypted. Other pages on the same site could read the diary, so give it a site of its own.
 - Clearing the browser's data erases it, so download a backup now and then. Restoring one replaces the diary. Older versions of the page refuse a backup in which a day was cleared before it came. They can't read a diary or a backup that has ever had a pause, or a day that's *Not a period*.
-- If a change can't be saved, the page says so, and has it only in that tab. It's lost if that tab closes or another one saves, and the warning then goes too.
-- A symptom that you type is saved when you press Enter or leave its field.
+- If a change can't be saved, the page says so, and has it only in that tab. It's lost if that tab closes or reloads. If another tab saves meanwhile, the first keeps its warning and saves nothing more.
+- A symptom that you type is saved when you press Enter or leave its field. Check it after Enter, which for now can save an earlier symptom that contains what you typed, such as "Back pain" for "Pain".
 - A saved diary that can't be read is kept until you erase everything, and *Your data* offers it for download.
 - Past windows aren't stored. They're worked out again from the journal by the rules above, so one may differ from what an older version of the page showed, or from what it showed while the device's clock was wrong.
 - A day that you clear before it comes has still been marked once. If a period later starts on that very day, its window comes only from what was logged before that mark, so it goes unscored if the period before it was logged since.
