@@ -1,5 +1,5 @@
-import test_tabs { css, open_tab }
-import ../helpers { diary_with, open_with }
+import test_tabs { BrowserTab, css, open_tab }
+import ../helpers { diary_of_cycles, diary_with, open_with, symptoms }
 
 with test_tabs
 
@@ -62,4 +62,77 @@ test "her own symptoms are offered again on other days" {
 
 test "a symptom that she types isn't offered to the browser's spelling check" {
   expect open_tab("/").attribute("Other symptoms", "spellcheck") == "false"
+}
+
+const field = "Other symptoms"
+
+// A day's label begins with its date, and goes on to say what's on it.
+fn open_day(tab: BrowserTab, date: Str) {
+  tab.click("Add notes")
+  tab.click(css(".day[aria-label^='{date},']"))
+}
+
+fn enter_on(tab: BrowserTab, date: Str, typed: Str) {
+  open_day(tab, date)
+  tab.type(field, typed)
+  tab.press("enter")
+}
+
+fn chips_on(tab: BrowserTab, date: Str) -> List<Text> {
+  open_day(tab, date)
+  tab.texts(css(".chip")).map(chip => chip.replace(" ×", ""))
+}
+
+fn open_with_two_pains() -> BrowserTab {
+  tab = open_tab("/")
+  enter_on(tab, "Feb 26", "Pain")
+  enter_on(tab, "Feb 27", "Back pain")
+  tab
+}
+
+test "Enter saves what she typed, though an earlier symptom contains it" {
+  tab = open_with_two_pains()
+  enter_on(tab, "Feb 28", "Pain")
+  enter_on(tab, "Feb 24", "Bac")
+  if each(false, true) { tab.reload() }
+  expect chips_on(tab, "Feb 28") == ["Pain"] and chips_on(tab, "Feb 24") == ["Bac"]
+}
+
+test "Enter in the empty field saves nothing" {
+  tab = open_with_two_pains()
+  open_day(tab, "Feb 25")
+  tab.click(field)
+  tab.press("enter")
+  tab.type(field, "a")
+  tab.press("backspace")
+  tab.press("enter")
+  expect chips_on(tab, "Feb 25") == []
+}
+
+test "Enter saves a suggestion that she has moved to with the arrows" {
+  tab = open_with_two_pains()
+  open_day(tab, "Feb 23")
+  tab.type(field, "Back")
+  tab.press("down")
+  tab.press("enter")
+  expect chips_on(tab, "Feb 23") == ["Back pain"]
+}
+
+test "a chip that's corrected with Enter becomes what she typed" {
+  tab = open_with_two_pains()
+  enter_on(tab, "Feb 22", "Pian")
+  tab.click(css(".chip", showing: "Pian"))
+  expect tab.value(field) == "Pian"
+  tab.type(field, "Pain")
+  tab.press("enter")
+  expect chips_on(tab, "Feb 22") == ["Pain"]
+}
+
+test "Symptoms reports what she typed, and not an earlier symptom that contains it" {
+  tab = open_with(diary_of_cycles([28; 6], latest: "2027-02-08"))
+  enter_on(tab, "Feb 20", "Leg cramps")
+  enter_on(tab, "Feb 7", "Cramps")
+  tab.click("Earlier weeks")
+  enter_on(tab, "Jan 10", "Cramps")
+  expect symptoms(tab) == ["Cramps", "1 day before", "2 of 7"]
 }
