@@ -1,5 +1,6 @@
 import test_tabs { BrowserTab, css, open_tab }
-import ../helpers { diary_of_cycles, diary_with, open_with, symptoms }
+import ../helpers { day, diary_of_cycles, diary_with, open_with, symptoms }
+import ../rules/diary { Diary }
 
 with test_tabs
 
@@ -78,9 +79,13 @@ fn enter_on(tab: BrowserTab, date: Str, typed: Str) {
   tab.press("enter")
 }
 
+fn chips(tab: BrowserTab) -> List<Text> {
+  tab.texts(css(".chip")).map(chip => chip.replace(" ×", ""))
+}
+
 fn chips_on(tab: BrowserTab, date: Str) -> List<Text> {
   open_day(tab, date)
-  tab.texts(css(".chip")).map(chip => chip.replace(" ×", ""))
+  chips(tab)
 }
 
 fn open_with_two_pains() -> BrowserTab {
@@ -135,4 +140,68 @@ test "Symptoms reports what she typed, and not an earlier symptom that contains 
   tab.click("Earlier weeks")
   enter_on(tab, "Jan 10", "Cramps")
   expect symptoms(tab) == ["Cramps", "1 day before", "2 of 7"]
+}
+
+// What she may do in the field. To point is to rest the pointer on a suggestion.
+type Gesture = type_whole | type_part | type_and_delete | down | up | point | click | enter | leave
+
+// Makes the gestures on a day with no symptoms, and expects after each that the day has just
+// those that she has typed and entered, moved to and entered, or clicked.
+fn expect_only_her_own(gestures: [Gesture]) {
+  var kept = Diary()
+  for name in ["Back pain", "Pain", "Painful hip"] {
+    kept.set_symptom(day("2027-02-01"), name, true)
+  }
+
+  tab = open_with(kept)
+
+  var meant = Set<Text>(), has_used_arrows = false
+  for gesture in gestures {
+    tab.focus(field)
+    typed = tab.value(field)
+    offered = tab.texts(css("[role=option]"))
+    moved_to = if has_used_arrows {
+      tab.texts(css("[role=option][aria-selected=true]")).first()
+    } else {
+      none
+    }
+
+    var saved: Text = ""
+    match gesture {
+      :type_whole => tab.type(field, "Pain")
+      :type_part => tab.type(field, "Pai")
+      :type_and_delete => {
+        tab.type(field, "a")
+        tab.press("backspace")
+      }
+      :down | :up => tab.press(gesture.name)
+      :point => tab.hover(css("[role=option]", text: offered.last() else continue))
+      :click => {
+        saved = offered.last() else continue
+        tab.click(css("[role=option]", text: saved))
+      }
+      :enter => {
+        saved = moved_to else typed
+        tab.press("enter")
+      }
+      :leave => {
+        saved = typed
+        tab.press("tab")
+      }
+    }
+
+    has_used_arrows = gesture is :down | :up
+    if not saved.is_empty() { _ = meant.add(saved) }
+    expect Set.of(chips(tab)) == meant
+  }
+}
+
+test "a symptom is saved only if she typed it or chose it" (gestures: [Gesture; 8]) {
+  set_time_limit(120s)
+  expect_only_her_own(gestures)
+}
+
+test "whatever she does between typing and Enter, it saves only what she typed or chose" {
+  set_time_limit(120s)
+  expect_only_her_own([:type_part, each(Gesture.all), :enter, :enter])
 }
