@@ -35,6 +35,7 @@ No clinician has reviewed these.
 | A day that hasn't come | It can't be marked. If one has bleeding or spotting, because the device's date has gone back, it still counts, and Calendar shows a notice of the latest. You can clear that one after a yes, with no Undo, and its symptoms and note stay. If it comes while you're being asked, it's kept. |
 | The open day | Coming back to the tab opens today, if the date has changed since you opened a day. A tab that stays in view keeps its day. |
 | Undo | It's for the latest tap or answer, and goes once you set a flow or an answer another way. A tap's also goes when you turn *Not a period* on or off, or open a pause's form, and an answer's when you change your pauses. |
+| Your own symptoms | Enter saves what you typed, as leaving the field does, and nothing if it's empty. A suggestion is saved only if you click it, or move to it with the arrow keys and press Enter. |
 | When a symptom begins | The median of its earliest day in the 14 before each of the latest 12 periods, or on their first day. It needs two periods, and days of the period before don't count. |
 
 ### Not a period
@@ -122,7 +123,7 @@ The proofs are mostly about the rules in site/src/rules. They say that an answer
 - Each day, cycle and pause has what its latest entry gave it. A change made today leaves what was known on earlier days alone.
 - A day that hasn't come can't be marked with bleeding or spotting, and a backup that has one marked in advance is refused.
 - If the device's date goes back past marked days, the latest is found for the notice, and the others are counted rightly. Clearing one changes no other day, note or answer.
-- Writing a note, or adding or removing a symptom, makes that change and no other. **It isn't proved that the symptom is the one you typed,** and Enter can pick another: see REVIEWS.md.
+- Writing a note, or adding or removing a symptom, makes that change and no other. It's only tested that the symptom is the one you typed or chose.
 
 **Each past prediction is scored using only what had been logged by then.**
 
@@ -156,7 +157,7 @@ The last two are proved on Stet's experimental model of a page.
 - Neither the diary nor a backup is encrypted. Other pages on the same site could read the diary, so give it a site of its own.
 - Clearing the browser's data erases it, so download a backup now and then. Restoring one replaces the diary. Older versions of the page refuse a backup in which a day was cleared before it came. They can't read a diary or a backup that has ever had a pause, or a day that's *Not a period*.
 - If a change can't be saved, the page says so, and has it only in that tab. It's lost if that tab closes or reloads. If another tab saves meanwhile, the first keeps its warning and saves nothing more.
-- A symptom that you type is saved when you press Enter or leave its field. Check it after Enter, which for now can save an earlier symptom that contains what you typed, such as "Back pain" for "Pain".
+- A symptom that you type is saved when you press Enter or leave its field, and not before.
 - A saved diary that can't be read is kept until you erase everything, and *Your data* offers it for download.
 - Past windows aren't stored. They're worked out again from the journal by the rules above, so one may differ from what an older version of the page showed, or from what it showed while the device's clock was wrong.
 - A day that you clear before it comes has still been marked once. If a period later starts on that very day, its window comes only from what was logged before that mark, so it goes unscored if the period before it was logged since.

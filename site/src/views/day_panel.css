@@ -22,3 +22,4 @@ textarea { font-weight: 400 }
 .symptoms { display: flex; flex-wrap: wrap; gap: 0.4rem }
 .symptoms button { border-radius: 2rem; font-weight: 400 }
 .symptoms button[aria-pressed="true"] { background: var(--symptom); color: var(--card) }
+:global([role="option"]):has(.as-typed) { display: none }

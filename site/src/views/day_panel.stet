@@ -100,7 +100,12 @@ view NonPeriodSwitch(day: Day) {
 
 view OwnSymptoms(day: Day, names: List<Text>) {
   var search = ""
-  live offered = store.shown.own_symptoms().filter(name => text_search.contains(name, @search))
+  live offered = store.shown.own_symptoms()
+    .filter(name => not names.has(name) and text_search.contains(name, @search))
+
+  // In a MultiSelect, Enter takes the first option unless the arrows have moved on. So her own
+  // words come first, unseen. They have no value, so that they can't be taken for a chip's.
+  live as_typed = combobox.Option { value: "", label: @search }
 
   fn choose(wanted: List<Text>) {
     for name in names {
@@ -116,10 +121,14 @@ view OwnSymptoms(day: Day, names: List<Text>) {
     spellcheck="false"
     allows_custom={true}
     chosen={names.map(as_option)}
-    options={@offered.map(as_option)}
+    options={if @offered.is_empty() { [] } else { [@as_typed] + @offered.map(as_option) }}
     on.search={@search = value}
-    on.change={choose(value.map(option => option.value))}
-  />
+    on.change={choose(value.map(option => option.label))}
+  >
+    view row(option) {
+      <span class.as-typed={option.value.is_empty()}>{option.label}</span>
+    }
+  </combobox.MultiSelect>
 }
 
 fn as_option(name: Text) -> combobox.Option { combobox.Option { value: name, label: name } }

@@ -1,3 +1,4 @@
+import random
 import test_tabs { BrowserTab, css, open_tab }
 import ../helpers { day, diary_of_cycles, diary_with, open_with, symptoms }
 import ../rules/diary { Diary }
@@ -88,8 +89,8 @@ fn chips_on(tab: BrowserTab, date: Str) -> List<Text> {
   chips(tab)
 }
 
-fn open_with_two_pains() -> BrowserTab {
-  tab = open_tab("/")
+fn open_with_two_pains(browser: Str = "tab") -> BrowserTab {
+  tab = open_tab("/", browser: browser)
   enter_on(tab, "Feb 26", "Pain")
   enter_on(tab, "Feb 27", "Back pain")
   tab
@@ -133,6 +134,21 @@ test "a chip that's corrected with Enter becomes what she typed" {
   expect chips_on(tab, "Feb 22") == ["Pain"]
 }
 
+test "Enter does just what leaving the field does, while a chip is being corrected" {
+  deleted = each(0, 1, 3)
+  results = ["enter", "tab"].map(key => {
+    tab = open_with_two_pains(browser: key)
+    enter_on(tab, "Feb 22", "Pai")
+    tab.press("backspace")
+    for _ in 0..deleted { tab.press("backspace") }
+    expect tab.value(field) == "Pai"[..3 - deleted]
+    tab.press(key)
+    chips_on(tab, "Feb 22")
+  })
+
+  expect results[0] == results[1]
+}
+
 test "Symptoms reports what she typed, and not an earlier symptom that contains it" {
   tab = open_with(diary_of_cycles([28; 6], latest: "2027-02-08"))
   enter_on(tab, "Feb 20", "Leg cramps")
@@ -155,17 +171,11 @@ fn expect_only_her_own(gestures: [Gesture]) {
 
   tab = open_with(kept)
 
-  var meant = Set<Text>(), has_used_arrows = false
+  var meant = Set<Text>(), moved_to: Text? = none
   for gesture in gestures {
     tab.focus(field)
     typed = tab.value(field)
     offered = tab.texts(css("[role=option]"))
-    moved_to = if has_used_arrows {
-      tab.texts(css("[role=option][aria-selected=true]")).first()
-    } else {
-      none
-    }
-
     var saved: Text = ""
     match gesture {
       :type_whole => tab.type(field, "Pain")
@@ -190,18 +200,28 @@ fn expect_only_her_own(gestures: [Gesture]) {
       }
     }
 
-    has_used_arrows = gesture is :down | :up
+    moved_to = match gesture {
+      :down | :up => tab.texts(css("[role=option][aria-selected=true]")).first()
+      :point => moved_to
+      else => none
+    }
+
     if not saved.is_empty() { _ = meant.add(saved) }
     expect Set.of(chips(tab)) == meant
   }
 }
 
-test "a symptom is saved only if she typed it or chose it" (gestures: [Gesture; 8]) {
+test "a symptom is saved only if she typed it or chose it" {
   set_time_limit(120s)
-  expect_only_her_own(gestures)
+  var rng = random.new(each(0..12))
+  expect_only_her_own(List.filled_by(10, _ => Gesture.all[rng.below(Gesture.all.size)]))
 }
 
 test "whatever she does between typing and Enter, it saves only what she typed or chose" {
   set_time_limit(120s)
   expect_only_her_own([:type_part, each(Gesture.all), :enter, :enter])
+}
+
+test "a suggestion that she has moved to stays chosen while the pointer passes over another" {
+  expect_only_her_own([:type_whole, :down, :point, :enter])
 }
