@@ -33,6 +33,13 @@ pub fn pause(first: Day, last: Day, sequel: Sequel = :carry_on) -> Pause {
   Pause { first, ending: Ending { last, sequel } }
 }
 
+// Seven periods, 28 days apart, up to August 10, and a pause that's been on since September 7.
+pub fn paused_since_september() -> Diary {
+  var kept = diary_of_cycles([28; 6], latest: "2026-08-10")
+  kept.set_pause(none, Pause { first: day("2026-09-07") }, day("2026-09-07"))
+  kept
+}
+
 pub fn numbered(listed: [Pause]) -> Pauses { Map.of(listed, it => (Int(it.first), it)) }
 
 pub fn open_with(kept: Diary, browser: Str = "tab") -> BrowserTab {

@@ -1,0 +1,76 @@
+import json
+import test_tabs { BoundingBox, BrowserTab, css, open_blank_tab, wait }
+import ../helpers { diary_of_cycles, paused_since_september }
+import ../rules/diary { Diary }
+
+with test_tabs
+
+// Opens the diary on a touch screen, on Friday, March 5.
+fn open_on_phone(kept: Diary, width: Int, height: Int) -> BrowserTab {
+  wait(96h)
+  tab = open_blank_tab()
+  tab.add_touch_screen()
+  tab.resize(width, height)
+  tab.visit("/")
+  tab.store(:unsent, "diary", json.encode(kept))
+  tab.reload()
+  tab
+}
+
+fn box_of(tab: BrowserTab, date: Str) -> BoundingBox {
+  tab.bounding_box(css(".day[aria-label^='{date},']"))
+}
+
+// Touches that part of the screen, whatever is there by now.
+fn touch(tab: BrowserTab, box: BoundingBox) {
+  page = tab.bounding_box(css("html"))
+  tab.finger_down(css("html"), box.x + box.width / 2.0, box.y + box.height / 2.0 - page.y)
+  tab.finger_up()
+  wait(500ms)
+}
+
+// Scrolls until the top of that day is at `y` on the screen, or as near as the page allows.
+fn scroll_day_to(tab: BrowserTab, date: Str, y: F64) {
+  tab.scroll_by(css("html"), 0.0, box_of(tab, date).y - y)
+}
+
+fn is_in_view(box: BoundingBox, height: Int) -> Bool {
+  box.y >= 0.0 and box.y + box.height <= F64(height)
+}
+
+table Phone     | width: Int | height: Int | week_at: F64? {
+  unscrolled    | 390        | 780         | none
+  small_bottom  | 360        | 640         | 595.0
+  small_top     | 360        | 640         | 0.0
+  square_bottom | 700        | 700         | 655.0
+  square_top    | 700        | 700         | 0.0
+}
+
+test "three days that she taps in a row are all marked, and Undo clears just the last" {
+  set_time_limit(120s)
+  (phone, is_paused) = (each(Phone.all), each(false, true))
+  dates = each(["Mar 3", "Mar 4", "Mar 5"], ["Mar 5", "Mar 4", "Mar 3"])
+  kept = if is_paused {
+    paused_since_september()
+  } else {
+    diary_of_cycles([28; 6], latest: "2027-02-08")
+  }
+
+  tab = open_on_phone(kept, phone.width, phone.height)
+  if phone.week_at is some(y) { scroll_day_to(tab, "Mar 3", y) }
+
+  boxes = dates.map(date => box_of(tab, date))
+  for box in boxes { touch(tab, box) }
+  in_march = css(".day.flow-medium[aria-label^=Mar] .date")
+  expect tab.texts(in_march) == ["3", "4", "5"]
+  expect dates.map(date => box_of(tab, date)) == boxes
+  if is_paused {
+    expect is_in_view(tab.bounding_box(css(".toast button", text: "End the pause")), phone.height)
+  } else {
+    expect tab.texts(css(".window")) == ["Mar 25 – Apr 1"]
+  }
+
+  expect is_in_view(tab.bounding_box("Undo"), phone.height)
+  touch(tab, tab.bounding_box("Undo"))
+  expect tab.texts(in_march) == if dates[2] == "Mar 5" { ["3", "4"] } else { ["4", "5"] }
+}
