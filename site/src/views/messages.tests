@@ -1,7 +1,8 @@
 import json
 import test_tabs { BoundingBox, BrowserTab, css, open_blank_tab, wait }
-import ../helpers { diary_of_cycles, paused_since_september }
+import ../helpers { day, diary_of_cycles, paused_since_september }
 import ../rules/diary { Diary }
+import ../rules/pauses { Pause }
 
 with test_tabs
 
@@ -73,4 +74,64 @@ test "three days that she taps in a row are all marked, and Undo clears just the
   expect is_in_view(tab.bounding_box("Undo"), phone.height)
   touch(tab, tab.bounding_box("Undo"))
   expect tab.texts(in_march) == if dates[2] == "Mar 5" { ["3", "4"] } else { ["4", "5"] }
+}
+
+// A query can be answered in it, and marking a day also brings up the offer to end a pause.
+fn diary_with_every_message() -> Diary {
+  var kept = diary_of_cycles([28, 28, 56], latest: "2026-08-10")
+  kept.set_pause(none, Pause { first: day("2026-09-07") }, day("2026-09-07"))
+  kept
+}
+
+// Expects every message to be in view, and none over that day's week or the two beside it.
+fn expect_clear_of(tab: BrowserTab, date: Str, messages: Int, height: Int) {
+  (tapped, weeks) = (box_of(tab, date), tab.bounding_box(css(".weeks")))
+  nearby = BoundingBox { ..weeks, y: tapped.y - tapped.height, height: 3.0 * tapped.height }
+  expect tab.count(css(".toast")) == messages
+  for box in tab.bounding_boxes(css(".toasts, .toast")) {
+    expect is_in_view(box, height) and not box.overlaps(nearby)
+  }
+}
+
+// From the screen's top to its bottom, and closely around its middle, where there's least room.
+fn places_for_a_week(height: Int) -> List<F64> {
+  middle = height / 2 - 22
+  [0, height / 4, middle - 3, middle + 3, height - 200, height - 45].map(y => F64(y))
+}
+
+// The widths are those on each side of where the page's layout changes.
+const screens: List<(Int, Int)> = [
+  (360, 640), (412, 915), (735, 640), (736, 640), (1087, 640), (1088, 640),
+]
+
+test "wherever she taps, by finger or key, no message covers that week or the two beside it" {
+  set_time_limit(120s)
+  (width, height) = each(screens)
+  tab = open_on_phone(diary_with_every_message(), width, height)
+  for y in places_for_a_week(height) {
+    scroll_day_to(tab, "Mar 3", y)
+    box = box_of(tab, "Mar 3")
+    touch(tab, box)
+    expect_clear_of(tab, "Mar 3", 2, height)
+    wait(10s)
+
+    tab.press("enter")
+    expect tab.is_visible("Cleared Mar 3") and box_of(tab, "Mar 3") == box
+    expect_clear_of(tab, "Mar 3", 1, height)
+    wait(10s)
+  }
+}
+
+test "the messages keep clear of the tapped week if she scrolls, even three at once" {
+  set_time_limit(120s)
+  (width, height) = each(screens)
+  tab = open_on_phone(diary_with_every_message(), width, height)
+  tab.click("It’s right: count it")
+  scroll_day_to(tab, "Mar 3", 0.0)
+  touch(tab, box_of(tab, "Mar 3"))
+  for y in places_for_a_week(height) + [0.0] {
+    scroll_day_to(tab, "Mar 3", y)
+    wait(100ms)
+    expect_clear_of(tab, "Mar 3", 3, height)
+  }
 }
