@@ -35,6 +35,7 @@ No clinician has reviewed these.
 | A day that hasn't come | It can't be marked. If one has bleeding or spotting, because the device's date has gone back, it still counts, and Calendar shows a notice of the latest. You can clear that one after a yes, with no Undo, and its symptoms and note stay. If it comes while you're being asked, it's kept. |
 | The open day | Coming back to the tab opens today, if the date has changed since you opened a day. A tab that stays in view keeps its day. |
 | Undo | It's for the latest tap or answer, and goes once you set a flow or an answer another way. A tap's also goes when you turn *Not a period* on or off, or open a pause's form, and an answer's when you change your pauses. |
+| A tap's messages | In a wide window they're beside the calendar. In a narrow one they go to the top or the bottom, whichever is further from the day that you tapped, and follow as you scroll. From 360 by 640 up, they cover neither its week nor the weeks just above and below it. |
 | Your own symptoms | Enter saves what you typed, as leaving the field does, and nothing if it's empty. A suggestion is saved only if you click it, or move to it with the arrow keys and press Enter. |
 | When a symptom begins | The median of its earliest day in the 14 before each of the latest 12 periods, or on their first day. It needs two periods, and days of the period before don't count. |
 
@@ -85,7 +86,7 @@ For 45, 48, 50, 49, 48, 50, 28, the list is 45 and 28, so the guess is 45. By th
 
 The proofs are mostly about the rules in site/src/rules. They say that an answer is right if one is given. It's proved that the search for the usual length and the scoring always end, but not that nothing panics: indexes and sums are checked as the page runs.
 
-**For every rule below, it's only tested** that each control makes the change that it names, and that the page passes the rules the right values and draws their answers. Undo, saving, making and restoring backups, and opening offline are only tested too.
+**For every rule below, it's only tested** that each control makes the change that it names, and that the page passes the rules the right values and draws their answers. Undo, where messages go, saving, making and restoring backups, and opening offline are only tested too.
 
 **Spotting alone never starts a new cycle.**
 

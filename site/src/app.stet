@@ -1,7 +1,6 @@
 import site
 import widgets/dialog
 import widgets/tabs
-import widgets/toasts
 import ./rules/diary { Diary }
 import ./rules/journal { Journal }
 import ./rules/sample
@@ -13,6 +12,7 @@ import ./views/calendar { Calendar }
 import ./views/day_panel { DayPanel }
 import ./views/future_days { FutureDaysNotice }
 import ./views/history { History }
+import ./views/messages { Messages }
 import ./views/outlook { Outlook }
 import ./views/pause_form { PauseDialog }
 import ./views/pauses { PauseList }
@@ -90,7 +90,7 @@ view Page() {
     </footer>
     <PauseDialog/>
     <dialog.ConfirmDialog/>
-    <toasts.ToastList/>
+    <Messages/>
   </div>
 }
 

@@ -7,6 +7,7 @@ import ../rules/periods { Flow }
 import ../state/clock
 import ../state/cursor
 import ../state/store
+import ./messages
 import ./pause_form
 import ./words { full_date, short_date }
 
@@ -49,9 +50,11 @@ pub view Calendar() {
     if @mode == :notes {
       Window.scroll_into_view("day-panel")
     } else if store.facts.flow_on(day) == :dry {
+      messages.keep_clear_of(day)
       store.mark_with_undo(day, :medium)
       pause_form.offer_to_end(day)
     } else if was_picked {
+      messages.keep_clear_of(day)
       store.mark_with_undo(day, :dry)
     }
   }

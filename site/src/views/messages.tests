@@ -8,13 +8,14 @@ with test_tabs
 
 // Opens the diary on a touch screen, on Friday, March 5.
 fn open_on_phone(kept: Diary, width: Int, height: Int) -> BrowserTab {
-  wait(96h)
   tab = open_blank_tab()
   tab.add_touch_screen()
+  wait(96h)
   tab.resize(width, height)
   tab.visit("/")
   tab.store(:unsent, "diary", json.encode(kept))
   tab.reload()
+  expect tab.texts(css("[aria-current=date] .date")) == ["5"]
   tab
 }
 

@@ -1,0 +1,1 @@
+.at-top { --toasts-inset: 0.5rem 1rem auto auto }
