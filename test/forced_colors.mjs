@@ -7,6 +7,8 @@ import { tmpdir } from "node:os";
 import { join } from "node:path";
 import { click, find, serveSite, visit } from "./support/chromium.mjs";
 
+const size = { width: 1100, height: 900 };
+
 const day = (date) => Date.parse(date) / 86_400_000;
 const today = day("2027-03-01");
 const cell = (date) => `#day-${day(date)}`;
@@ -27,13 +29,15 @@ function diary(...laterChanges) {
   return { journal: { entries }, notes: [[day("2027-02-07"), note], [day("2027-01-10"), note]] };
 }
 
-const ending = { last: day("2027-02-22"), sequel: "carry_on" };
-const pause = { pause: [0, { first: day("2027-02-20"), ending }] };
+const pause = (first, last) => ({
+  pause: [day(first), { first: day(first), ending: { last: day(last), sequel: "carry_on" } }],
+});
 
 // Calls a function in the page, and returns its result.
 async function inPage(tab, code, ...values) {
   const expression = `(${code})(...${JSON.stringify(values)})`;
-  const reply = await tab.send("Runtime.evaluate", { expression, awaitPromise: true, returnByValue: true });
+  const question = { expression, awaitPromise: true, returnByValue: true };
+  const reply = await tab.send("Runtime.evaluate", question);
   assert(!reply.exceptionDetails, reply.result.description);
   return reply.result.value;
 }
@@ -96,7 +100,10 @@ async function expectAllDifferent(tab, selectors) {
   const seen = new Map();
   for (const selector of selectors) {
     const mark = await markOf(tab, selector);
-    for (const [other, its] of seen) assert(differ(mark, its), `${selector} looks like ${other ?? "nothing"}`);
+    for (const [other, its] of seen) {
+      assert(differ(mark, its), `${selector} looks like ${other ?? "nothing"}`);
+    }
+
     seen.set(selector, mark);
   }
 }
@@ -113,15 +120,7 @@ async function checkMarks(tab) {
   const days = dates.map((date) => cell(`2027-${date}`));
   await expectAllDifferent(tab, days);
   await expectAllDifferent(tab, [null, ...children(".legend li", 8)]);
-
-  const name = await inPage(tab, () => {
-    const range = new Range();
-    range.selectNode([...document.querySelector(".flows [aria-pressed=true]").childNodes].findLast((it) => it.data));
-    return range.getBoundingClientRect().toJSON();
-  });
-
-  const pixels = await picture(tab, name);
-  assert(contrast(Math.min(...pixels), Math.max(...pixels)) >= 4.5, "the chosen flow can't be read");
+  await expectWordsToBeReadable(tab);
 
   await tab.until(click("Cycles"), find(".bar"));
   await expectAllDifferent(tab, [null, ".bar .bled", ".bar :not(.bled)"]);
@@ -130,8 +129,104 @@ async function checkMarks(tab) {
   await tab.until(click("Symptoms"), find(".strip"));
   await expectAllDifferent(tab, ["1 day", "2 days"].map((lead) => `[aria-label^='${lead} before']`));
 
-  await restore(tab, diary(pause));
+  await restore(tab, diary(pause("2027-02-20", "2027-02-22")));
   await expectAllDifferent(tab, [cell("2027-02-21"), ...days.slice(0, -1)]);
+
+  // A period runs across these two clear days, and the second is paused.
+  const gap = ["2027-02-09", "2027-02-10"];
+  const cleared = gap.map((date) => ({ flow: [day(date), "dry"] }));
+  await restore(tab, diary(...cleared, pause(gap[1], gap[1])));
+  await expectAllDifferent(tab, [null, ...gap.map(cell)]);
+}
+
+// Finds one of each kind of shape: an element or a ::before that has a fill and no words.
+function findShapes() {
+  const kinds = new Map();
+  for (const [at, element] of [...document.querySelectorAll("main *")].entries()) {
+    element.dataset.at = at;
+    for (const part of ["", "::before"]) {
+      const style = getComputedStyle(element, part);
+      const fill = style.backgroundColor + style.backgroundImage;
+      const isField = element.matches("input, textarea");
+      const isWordless = part ? style.content === `""` : !isField && !element.textContent;
+      if (!isWordless || fill === "rgba(0, 0, 0, 0)none" || !element.checkVisibility()) continue;
+
+      // Of shades that differ only in strength, this keeps the strongest.
+      const kind = `${element.localName}.${element.classList[0] ?? ""}${part} in ${fill}`;
+      const strength = Number(style.opacity);
+      if (kinds.get(kind)?.strength >= strength) continue;
+      kinds.set(kind, { kind, strength, selector: `[data-at="${at}"]`, part });
+    }
+  }
+
+  return [...kinds.values()];
+}
+
+// Finds the first line of each text that's in view.
+function findWords() {
+  const [found, texts] = [[], document.createTreeWalker(document.body, NodeFilter.SHOW_TEXT)];
+  while (texts.nextNode()) {
+    const range = new Range();
+    range.selectNode(texts.currentNode);
+    const [box] = range.getClientRects();
+    const isShown = box?.bottom < innerHeight && !texts.currentNode.parentElement.closest(".sr-only");
+    if (isShown && /\w/.test(range)) found.push({ words: String(range), box: box.toJSON() });
+  }
+
+  return found;
+}
+
+async function expectShapeToShow(tab, { kind, selector, part }) {
+  const box = await inPage(tab, (selector) => {
+    const { x, y, width, height } = document.querySelector(selector).getBoundingClientRect();
+    return { x: x - 10, y: y - 10, width: Math.min(width, 100) + 20, height: height + 20 };
+  }, selector);
+
+  const shown = await picture(tab, box);
+  await inPage(tab, (hidden) => {
+    document.adoptedStyleSheets = [new CSSStyleSheet()];
+    document.adoptedStyleSheets[0].replaceSync(`${hidden} { opacity: 0 !important }`);
+  }, selector + part);
+
+  assert(differ(shown, await picture(tab, box)), `${kind} doesn't show`);
+  await inPage(tab, () => void (document.adoptedStyleSheets = []));
+}
+
+async function expectWordsToBeReadable(tab) {
+  const pixels = await picture(tab, { x: 0, y: 0, ...size });
+  for (const { words, box } of await inPage(tab, findWords)) {
+    const under = [];
+    for (let y = Math.ceil(box.top); y < Math.floor(box.bottom); y++) {
+      under.push(...pixels.slice(y * size.width + box.left, y * size.width + box.right));
+    }
+
+    assert(contrast(Math.min(...under), Math.max(...under)) >= 4.5, `"${words}" can't be read`);
+  }
+}
+
+// Whatever a screen draws in the ordinary look has to show, and all its words have to be readable.
+async function checkEveryScreen(tab, scheme) {
+  const screens = await inPage(tab, () =>
+    [...document.querySelectorAll("[role=tab]")].map((it) => it.textContent));
+
+  for (const screen of screens) {
+    await tab.until(click(screen), find("[role=tab][aria-selected=true]", screen));
+    await setColors(tab, scheme, "none");
+    const shapes = await inPage(tab, findShapes);
+    await setColors(tab, scheme, "active");
+    for (const shape of shapes) await expectShapeToShow(tab, shape);
+    await expectWordsToBeReadable(tab);
+  }
+}
+
+async function setColors(tab, scheme, forced) {
+  const features = [
+    { name: "forced-colors", value: forced },
+    { name: "prefers-color-scheme", value: scheme },
+  ];
+
+  await tab.send("Emulation.setEmulatedMedia", { features });
+  await inPage(tab, () => document.getAnimations().forEach((it) => it.finish()));
 }
 
 const { server, address } = await serveSite();
@@ -139,17 +234,15 @@ const profiles = mkdtempSync(join(tmpdir(), "forced-colors-"));
 try {
   for (const scheme of ["light", "dark"]) {
     await visit("about:blank", join(profiles, scheme), async (tab) => {
-      const features = [
-        { name: "forced-colors", value: "active" },
-        { name: "prefers-color-scheme", value: scheme },
-      ];
-
       const source = "Date.now = () => Number(new Date(2027, 2, 1, 12))";
       await tab.send("Page.enable");
       await tab.send("Page.addScriptToEvaluateOnNewDocument", { source });
-      await tab.send("Emulation.setEmulatedMedia", { features });
-      await tab.send("Emulation.setDeviceMetricsOverride", { width: 1280, height: 1400, deviceScaleFactor: 1, mobile: false });
+      await setColors(tab, scheme, "active");
+      await tab.send("Emulation.setDeviceMetricsOverride", { ...size, deviceScaleFactor: 1, mobile: false });
       await tab.send("Page.navigate", { url: address });
+      await tab.until(click("Explore a sample diary"), click("Cramps"));
+      await checkEveryScreen(tab, scheme);
+      await tab.until(click("Back to my diary"));
       await checkMarks(tab);
     });
   }
