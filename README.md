@@ -8,11 +8,11 @@ A menstrual diary that stays in your browser. It groups the days you bled into p
 - **Scorecard** sets each past window beside the day that the period started.
 - **Your data** backs up, restores and erases the diary. *Explore a sample diary* shows a made-up year.
 
-It's written in Stet, whose pages are experimental, and has been tried only in Chromium.
+It's written in Stet, whose pages are experimental, and has been tried only in Chromium, which also stood in for a phone and a high-contrast theme.
 
     stet run --watch    # serves it at http://127.0.0.1:8080, with Node 22.15 or later
     stet test           # some tests need Chromium
-    stet test --scripts # also opens the built site offline
+    stet test --scripts # also opens the built site offline, and with forced colors
     stet prove
     stet release        # writes a static site to site/dist, which works in any folder
 
@@ -36,6 +36,7 @@ No clinician has reviewed these.
 | The open day | Coming back to the tab opens today, if the date has changed since you opened a day. A tab that stays in view keeps its day. |
 | Undo | It's for the latest tap or answer, and goes once you set a flow or an answer another way. A tap's also goes when you turn *Not a period* on or off, or open a pause's form, and an answer's when you change your pauses. |
 | A tap's messages | In a wide window they're beside the calendar. In a narrow one they go to the top or the bottom, whichever is further from the day that you tapped, and follow as you scroll. From 360 by 640 up, they cover neither its week nor the weeks just above and below it. |
+| A high-contrast theme | Marks differ by shape. Spotting is a dotted ring, light a thin one, medium a thick one and heavy a full disc. The window is dashed, paused days are hatched, and the open day has a frame. So does each square in Symptoms that has any shade. |
 | Your own symptoms | Enter saves what you typed, as leaving the field does, and nothing if it's empty. A suggestion is saved only if you click it, or move to it with the arrow keys and press Enter. |
 | When a symptom begins | The median of its earliest day in the 14 before each of the latest 12 periods, or on their first day. It needs two periods, and days of the period before don't count. |
 
@@ -86,7 +87,7 @@ For 45, 48, 50, 49, 48, 50, 28, the list is 45 and 28, so the guess is 45. By th
 
 The proofs are mostly about the rules in site/src/rules. They say that an answer is right if one is given. It's proved that the search for the usual length and the scoring always end, but not that nothing panics: indexes and sums are checked as the page runs.
 
-**For every rule below, it's only tested** that each control makes the change that it names, and that the page passes the rules the right values and draws their answers. Undo, where messages go, saving, making and restoring backups, and opening offline are only tested too.
+**For every rule below, it's only tested** that each control makes the change that it names, and that the page passes the rules the right values and draws their answers. Undo, where messages go, the high-contrast look, saving, making and restoring backups, and opening offline are only tested too.
 
 **Spotting alone never starts a new cycle.**
 

@@ -90,3 +90,8 @@ h1, h2 { font-family: var(--font-heading); font-weight: 600; letter-spacing: 0 }
   .report td.drawing { display: block; grid-column: 1 / -1; padding-inline: 0 }
   .report td.drawing::before { content: none }
 }
+
+@media (forced-colors: active) {
+  :root { --paused-stripe: CanvasText }
+  .banner { border: 1px solid }
+}

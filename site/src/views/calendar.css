@@ -79,3 +79,29 @@ h2 { flex: 1; font-size: 1.15rem }
 .legend .disc { width: 0.85rem; height: 0.85rem }
 .swatch { width: 1.6rem; height: 0.85rem; border-radius: 1rem }
 .swatch.hatched { border-radius: 0.15rem; box-shadow: inset 0 0 0 1px var(--paused-stripe) }
+
+/* A high-contrast theme drops fills and shadows. So each mark has its own shape, and more flow has more ink. */
+@media (forced-colors: active) {
+  .calendar { --period-band: transparent; --window-band: transparent }
+  .day::before, :is(.flow-medium, .flow-heavy) .disc, .swatch, .noted, .non-period { forced-color-adjust: none }
+
+  .flow-light .disc { border: 2px solid CanvasText }
+  .flow-medium .disc { background: radial-gradient(closest-side, Canvas 64%, CanvasText 68%); color: CanvasText }
+  .flow-medium small { background: Canvas }
+  .flow-heavy .disc { background: CanvasText; color: Canvas }
+  .paused.flow-spotting .disc, .paused.flow-dry .date { background: Canvas }
+  .paused.flow-dry .date { padding: 0.1rem 0.25rem }
+  .legend .disc { width: 1.4rem; height: 1.4rem }
+
+  .day.in-period::before { border-block: 1px solid CanvasText }
+  .day.in-window::before, .swatch:not(.hatched) { border: 2px dashed Highlight }
+  .day.in-window:not(.band-start)::before { border-left: none }
+  .day.in-window:not(.band-end)::before { border-right: none }
+
+  .day.open { outline: 2px solid Highlight; z-index: 1 }
+  .day.open .disc { box-shadow: none }
+  .day:focus-visible .disc { outline-color: CanvasText }
+  .noted { background: Highlight }
+  .disc .noted { box-shadow: 0 0 0 2px Canvas }
+  .non-period { background: Canvas; color: CanvasText }
+}

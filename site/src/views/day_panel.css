@@ -23,3 +23,14 @@ textarea { font-weight: 400 }
 .symptoms button { border-radius: 2rem; font-weight: 400 }
 .symptoms button[aria-pressed="true"] { background: var(--symptom); color: var(--card) }
 :global([role="option"]):has(.as-typed) { display: none }
+
+@media (forced-colors: active) {
+  :is(.flows > button, .symptoms button)[aria-pressed="true"] { background: Highlight; color: HighlightText }
+  .flows > button[aria-pressed="true"] { box-shadow: none }
+  .drop { background: none; border-color: currentColor }
+  .drop-dry { border-width: 1px }
+  .drop-light { border: 3px solid }
+  .drop-medium { border: 6px solid }
+  .drop-heavy { background: ButtonText }
+  [aria-pressed="true"] .drop-heavy { background: HighlightText }
+}

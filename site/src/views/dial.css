@@ -13,3 +13,11 @@ path { fill: none; stroke-width: 17; stroke-linecap: round }
 text { text-anchor: middle }
 .caption { font-size: 15px; fill: var(--muted-foreground) }
 .count { font: 600 54px var(--font-heading); font-variant-numeric: lining-nums; fill: var(--foreground) }
+
+/* A high-contrast theme leaves an SVG's colors alone, and these would be too faint in it. */
+@media (forced-colors: active) {
+  .track { stroke: CanvasText; stroke-width: 1 }
+  .dot:not(.on-color) { fill: Canvas; stroke: CanvasText; r: 3px }
+  .dot.past:not(.on-color), .caption, .count { fill: CanvasText }
+  .now { fill: Canvas; stroke: CanvasText }
+}

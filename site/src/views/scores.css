@@ -7,3 +7,9 @@
 .target span { position: absolute; top: 50%; translate: -50% -50%; border-radius: 1rem }
 .band { left: 50%; height: 100%; background: var(--window-band) }
 .start { width: 0.7rem; height: 0.7rem; background: var(--flow-medium) }
+
+@media (forced-colors: active) {
+  .target { forced-color-adjust: none; --track: CanvasText }
+  .band { background: Canvas; border: 2px dashed Highlight }
+  .start { background: CanvasText }
+}

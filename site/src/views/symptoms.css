@@ -14,3 +14,11 @@
 .shade { position: absolute; inset: 0; background: var(--symptom) }
 .strip small { position: relative; font-size: 0.68rem; color: var(--foreground) }
 .strong small { color: var(--card) }
+
+/* A faint shade would be lost in a high-contrast theme, so any square that has one is framed too. */
+@media (forced-colors: active) {
+  .order li::before, .order li:last-child::before, .shade { background: CanvasText }
+  .order li:last-child { border-color: Canvas }
+  .strip > .logged { border: 2px solid CanvasText }
+  .strip > :last-child { border-bottom: 4px solid Highlight }
+}

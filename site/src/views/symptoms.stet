@@ -88,6 +88,7 @@ view Strip(counts: List<Int>, compared: Int) {
         role="img"
         aria-label={reading}
         data-tip={reading}
+        class.logged={counts[lead] > 0}
         class.strong={share > 60}
         tabindex={if position == @tab_stop { 0 } else { -1 }}
         on.focus={@tab_stop = position}
