@@ -1,7 +1,7 @@
 import test_tabs { BrowserTab, css, open_tab, wait }
 import ../helpers {
   add_pause, bleed, choose_backup, day, diary_of_cycles, fill_in, hits, open_with, outlook, pause,
-  read_on, scores, standings, symptoms,
+  paused_since_september, read_on, scores, standings, symptoms,
 }
 import ../rules/cycles { Cycle }
 import ../rules/diary { Diary }
@@ -313,4 +313,59 @@ test "on a small phone, a pause can be ended straight after a tap" {
   tab.click("Save")
   expect listed(tab) == ["Sep 7, 2026 to Mar 1, 2027 Carry on"]
   expect not tab.overflows_horizontally(css("html"))
+}
+
+const at_the_top = ".outlook button"
+const under_pauses = "#begin-or-end"
+const in_the_panel = ".starts-none button"
+
+// Returns the last day that the button's form starts with, and leaves the form open.
+fn suggested_by(tab: BrowserTab, button: Str) -> Text {
+  tab.click(css(button))
+  tab.value(css("dialog label:nth-of-type(2) > [type=date]"))
+}
+
+fn paused_with_bleeding(first: Str, length: Int) -> Diary {
+  var kept = paused_since_september()
+  bleed(edit kept, day(first), length: length)
+  kept
+}
+
+test "whichever button ends a pause, the bleeding that ended it becomes a period" {
+  tab = open_with(paused_with_bleeding("2027-02-27", 3))
+  expect suggested_by(tab, each(at_the_top, under_pauses, in_the_panel)) == "2027-02-26"
+  tab.click("Save")
+  expect outlook(tab) == ["3", "Mar 26 – Mar 28"]
+}
+
+test "bleeding that stopped six days ago still ends a pause, and the form says why" {
+  tab = open_with(paused_with_bleeding("2027-02-20", 4))
+  expect suggested_by(tab, each(at_the_top, under_pauses)) == "2027-02-19"
+  expect tab.has_text(css("dialog"), "Your latest bleeding began on Feb 20, 2027")
+  tab.click("Save")
+  expect outlook(tab) == ["10", "Mar 19 – Mar 21"]
+}
+
+type NoSign = a_week_ago | spotting | not_a_period | from_the_first_day
+
+test "without recent bleeding that began after its first day, a pause ends today" {
+  today = day("2027-03-01")
+  var kept = paused_since_september()
+  match each(NoSign.all) {
+    :a_week_ago => bleed(edit kept, day("2027-02-19"))
+    :spotting => kept.set_flow(today - 1, :spotting, today - 1)
+    :not_a_period => kept.mark(today - 1, :medium, true, today - 1)
+    :from_the_first_day => {
+      kept = diary_of_cycles([28; 6], latest: "2027-02-08")
+      kept.set_pause(none, Pause { first: today - 2 }, today - 2)
+      bleed(edit kept, today - 2, length: 3)
+    }
+  }
+
+  tab = open_with(kept)
+  for button in [at_the_top, under_pauses] {
+    expect suggested_by(tab, button) == "2027-03-01"
+    expect not tab.has_text(css("dialog"), "Your latest bleeding")
+    tab.click("Cancel")
+  }
 }
