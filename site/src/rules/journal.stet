@@ -4,7 +4,9 @@ import json { Json }
 import ./cycles { Answer, Answers, Cycle }
 import ./days { Day, Span }
 import ./pauses { Pause, Pauses }
-import ./periods { Bleeding, Flow, Flows, NonPeriods, find_periods }
+import ./periods {
+  Bleeding, Flow, Flows, NonPeriods, bled_on, find_periods, is_passed_over, starts_period,
+}
 
 part proofs/journal
 
@@ -105,6 +107,34 @@ pub fn Facts.day_before_bleeding(self, day: Day, pause: Pause) -> Day {
   passed_over = if @non_periods.has(day) { NonPeriods() } else { @non_periods }
   began = find_periods(@flows, passed_over, Map()).last_where(it => it.has(day))?.first else day
   max(began - 1, pause.first)
+}
+
+// Whether her latest bleeding, as it would be grouped without `pause`, began on this day, after the
+// pause's first, and has a day among the last seven.
+spec fn ends_pause(began: Int, facts: Facts, pause: Pause, today: Day) -> Bool {
+  others = facts.pauses.filter((_, other) => other != pause)
+  began > pause.first
+    and starts_period(facts.flows, facts.non_periods, others, began)
+    and (every later: Int {
+      later <= began or not starts_period(facts.flows, facts.non_periods, others, later)
+    })
+    and any day in max(began, today - 6)..=today {
+      bled_on(facts.flows, day) and not is_passed_over(day, facts.non_periods, others)
+    }
+}
+
+// The last day to suggest for `pause` when she hasn't picked out any bleeding.
+pub fn Facts.likely_last_day(self, pause: Pause, today: Day) -> Day {
+  claim every began: Int {
+    if ends_pause(began, self, pause, today) { result == began - 1 }
+  }
+
+  claim result == today or ends_pause(result + 1, self, pause, today)
+
+  // So a pause that has begun is never given a day that would be refused.
+  claim min(pause.first, today) <= result <= today
+
+  today
 }
 
 // The days that have bleeding or spotting but haven't come, since the device's date has gone back.

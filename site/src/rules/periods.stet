@@ -20,7 +20,7 @@ pub type Flows = Map<Day, Flow>
 // The days of bleeding that she has said are not a period.
 pub type NonPeriods = Set<Day>
 
-spec fn bled_on(flows: Flows, day: Int) -> Bool {
+pub spec fn bled_on(flows: Flows, day: Int) -> Bool {
   any logged, flow in flows { logged == day and flow is :light | :medium | :heavy }
 }
 
@@ -28,7 +28,7 @@ pub spec fn is_passed_over(day: Int, non_periods: NonPeriods, pauses: Pauses) ->
   non_periods.has(day) or is_paused_on(day, pauses)
 }
 
-spec fn starts_period(flows: Flows, non_periods: NonPeriods, pauses: Pauses, day: Int) -> Bool {
+pub spec fn starts_period(flows: Flows, non_periods: NonPeriods, pauses: Pauses, day: Int) -> Bool {
   bled_on(flows, day)
     and not is_passed_over(day, non_periods, pauses)
     and every other, flow in flows {

@@ -23,8 +23,12 @@ pub fn ask_to_begin(today: Day) { open(Request { title: "Begin a pause", first: 
 
 pub fn ask_to_add() { open(Request { title: "Add a past pause" }) }
 
-pub fn ask_to_end(was: Pause, last: Day) {
-  open(Request { title: "End the pause", was, first: was.first, last })
+fn request_to_end(was: Pause, last: Day) -> Request {
+  Request { title: "End the pause", was, first: was.first, last }
+}
+
+pub fn ask_to_end(was: Pause, today: Day) {
+  open(request_to_end(was, store.facts.likely_last_day(was, today)))
 }
 
 // Returns the pause that's still on, if `day` is in it.
@@ -35,7 +39,7 @@ pub fn running_on(day: Day) -> Pause? {
 
 pub fn ask_to_end_before(bleeding: Day) {
   pause = running_on(bleeding) else return
-  ask_to_end(pause, store.facts.day_before_bleeding(bleeding, pause))
+  open(request_to_end(pause, store.facts.day_before_bleeding(bleeding, pause)))
 }
 
 // The day panel says this too, but on a phone it's out of sight of the calendar.
