@@ -49,7 +49,7 @@ No clinician has reviewed these.
 | Changing the flow | Light, medium and heavy leave it on. Clearing the day, or making it spotting, turns it off. The Undo of a tap that cleared the day brings back the flow and the switch together. |
 | Turning it off | You get the periods, answers and next window that you'd have had without it. |
 | On the scorecard | Turning it on or off is a correction, like clearing or marking the day, and is dated like one. So it improves the next window, but never an earlier one. **It takes your word:** if the day alone was a period, its row goes, even a miss, and the next period is scored by the last window given for the one before. |
-| On a paused day | It stays when the pause is changed or removed. You're still offered to end a pause that's on. The last day that's suggested passes over earlier days that are *Not a period*, unless the open day is one too. |
+| On a paused day | It stays when the pause is changed or removed. You're still offered to end a pause that's on. The last day that's suggested for that day passes over earlier days that are *Not a period*, unless the open day is one too. |
 
 ### Pauses
 
@@ -62,6 +62,7 @@ No clinician has reviewed these.
 | A cycle with a paused day | It's "Left out: paused", is never queried, and plays no part in the usual length. Its answer is kept, but can't be changed meanwhile. |
 | The window and the cycle day | Once a pause begins, there's neither until a period starts after it. |
 | Bleeding while a pause is on | You're told that it starts no period, and offered to end the pause. The last day that's suggested is the one before that bleeding began. |
+| *End the pause*, at the top or under *Pauses* | These take your latest bleeding, grouped as a period would be without this pause, and passing over days that are *Not a period*. If it began after the pause's first day, and has a day among the last seven (today included), they suggest the day before it began, and the form says why. Otherwise they suggest today. **It's a guess,** and you can change it. |
 | *Carry on* | Earlier cycles count as before. |
 | *Start afresh* | A new stretch begins after the pause's last day. The usual length, the window, the figures in Cycles, Symptoms and Calendar's queries use only the latest stretch. A period belongs to the stretch that it starts in. Earlier cycles with no paused day are "Before a fresh start", and can still be answered. |
 | Past windows | Each uses the pauses as they had been entered by then. One that's entered from memory improves the next window, but never an earlier one. |
@@ -110,6 +111,7 @@ The proofs are mostly about the rules in site/src/rules. They say that an answer
 - A cycle is "Left out: paused" exactly when it has a paused day. Any other is "Before a fresh start" exactly when a fresh start follows it.
 - A pause is refused only for the reasons under *Pauses*, or because the one that you're changing is gone. It's always refused then, and the reason given is true.
 - No edit or backup leaves two pauses that share a day, or one that ends before it begins. Refusing a backup whose pause has a date that hadn't come is only tested.
+- The last day that's suggested at the top and under *Pauses* is exactly the one that their rule gives. For a pause that has begun, it's never before its first day or after today. The one that's suggested for a day that you've tapped or opened is only tested.
 - Removing a pause leaves your bleeding, periods, answers, notes, other pauses and next window as if you'd never entered it. That Symptoms is the same too is only tested.
 
 **A day that's *Not a period* never starts a period or makes one last longer, and the switch loses nothing.**

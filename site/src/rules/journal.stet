@@ -3,7 +3,7 @@
 import json { Json }
 import ./cycles { Answer, Answers, Cycle }
 import ./days { Day, Span }
-import ./pauses { Pause, Pauses }
+import ./pauses { Pause, Pauses, apart_from }
 import ./periods {
   Bleeding, Flow, Flows, NonPeriods, bled_on, find_periods, is_passed_over, starts_period,
 }
@@ -112,15 +112,19 @@ pub fn Facts.day_before_bleeding(self, day: Day, pause: Pause) -> Day {
 // Whether her latest bleeding, as it would be grouped without `pause`, began on this day, after the
 // pause's first, and has a day among the last seven.
 spec fn ends_pause(began: Int, facts: Facts, pause: Pause, today: Day) -> Bool {
-  others = facts.pauses.filter((_, other) => other != pause)
+  others = apart_from(pause, facts.pauses)
   began > pause.first
     and starts_period(facts.flows, facts.non_periods, others, began)
     and (every later: Int {
       later <= began or not starts_period(facts.flows, facts.non_periods, others, later)
     })
-    and any day in max(began, today - 6)..=today {
-      bled_on(facts.flows, day) and not is_passed_over(day, facts.non_periods, others)
-    }
+    and has_bleeding(facts, others, max(began, today - 6), today)
+}
+
+spec fn has_bleeding(facts: Facts, pauses: Pauses, from: Int, to: Int) -> Bool {
+  any day in from..=to {
+    bled_on(facts.flows, day) and not is_passed_over(day, facts.non_periods, pauses)
+  }
 }
 
 // The last day to suggest for `pause` when she hasn't picked out any bleeding.
@@ -134,7 +138,11 @@ pub fn Facts.likely_last_day(self, pause: Pause, today: Day) -> Day {
   // So a pause that has begun is never given a day that would be refused.
   claim min(pause.first, today) <= result <= today
 
-  today
+  latest = find_periods(@flows, @non_periods, apart_from(pause, @pauses)).last() else return today
+  is_recent = latest.overlaps(Span { first: today - 6, last: today })
+  if not is_recent or latest.first <= pause.first { return today }
+  proof period_has_no_clear_week(self, apart_from(pause, @pauses), latest.first, latest.last, today)
+  latest.first - 1
 }
 
 // The days that have bleeding or spotting but haven't come, since the device's date has gone back.

@@ -179,6 +179,14 @@ pub fn number_of(wanted: Pause, pauses: Pauses) -> Int? {
   none
 }
 
+pub fn apart_from(left_out: Pause, pauses: Pauses) -> Pauses {
+  claim every number: Int {
+    result.get(number) == if pauses.get(number) == left_out { none } else { pauses.get(number) }
+  }
+
+  pauses.filter((_, pause) => pause != left_out)
+}
+
 pub fn unused_number(pauses: Pauses, from: Int) -> Int {
   claim not pauses.has(result)
 

@@ -8,7 +8,14 @@ import ../state/store
 import ./words { full_date, pause_dates }
 
 // `was` is the pause that's being changed, and `first` and `last` are what the fields start with.
-data Request { title: Text, was: Pause? = none, first: Day? = none, last: Day? = none }
+// `why` explains a last day that's a guess.
+data Request {
+  title: Text,
+  was: Pause? = none,
+  first: Day? = none,
+  last: Day? = none,
+  why: Text? = none,
+}
 
 var request: Request? = none
 
@@ -28,7 +35,13 @@ fn request_to_end(was: Pause, last: Day) -> Request {
 }
 
 pub fn ask_to_end(was: Pause, today: Day) {
-  open(request_to_end(was, store.facts.likely_last_day(was, today)))
+  last = store.facts.likely_last_day(was, today)
+  var wanted = request_to_end(was, last)
+  if last != today {
+    wanted.why = "Your latest bleeding began on {full_date(last + 1)}. Ending the pause the day before lets it start a period. Change the last day if that’s wrong."
+  }
+
+  open(wanted)
 }
 
 // Returns the pause that's still on, if `day` is in it.
@@ -104,12 +117,14 @@ view PauseForm(asked: Request, on.close) {
 
   <form on.submit={submit()} on.input={@problem = none}>
     <h2>{asked.title}</h2>
+    if asked.why is some(why) { <p id="why-last-day">{why}</p> }
     <label>"First day" <input type="date" value={edit @first}/></label>
     <label>
       "Last day"
       <input
         type="date"
         value={edit @last}
+        aria-describedby={if asked.why is not none { "why-last-day" }}
         autofocus={asked.was is not none and asked.was?.ending is none}
       />
       <small>"This day is paused too. Leave it empty if the pause is still on."</small>

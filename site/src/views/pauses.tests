@@ -311,7 +311,7 @@ test "on a small phone, a pause can be ended straight after a tap" {
   tab.click(css(".outlook button"))
   expect tab.count(css(".toast")) == 0 and not tab.overflows_horizontally(css("dialog"))
   tab.click("Save")
-  expect listed(tab) == ["Sep 7, 2026 to Mar 1, 2027 Carry on"]
+  expect listed(tab) == ["Sep 7, 2026 to Feb 25, 2027 Carry on"]
   expect not tab.overflows_horizontally(css("html"))
 }
 
@@ -368,4 +368,11 @@ test "without recent bleeding that began after its first day, a pause ends today
     expect not tab.has_text(css("dialog"), "Your latest bleeding")
     tab.click("Cancel")
   }
+}
+
+test "the suggested last day is a guess that she can change" {
+  tab = open_with(paused_with_bleeding("2027-02-27", 3))
+  tab.click(css(at_the_top))
+  fill_in(tab, "2026-09-07", "2027-03-01")
+  expect outlook(tab) == ["Waiting for a period"]
 }
