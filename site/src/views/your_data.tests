@@ -1,5 +1,5 @@
 import test_tabs { BrowserTab, TabStorageArea, css, open_tab }
-import ../helpers { choose_backup, diary_with, open_with }
+import ../helpers { choose_backup, day, diary_of_cycles, diary_with, open_with }
 import ../rules/backup
 
 with test_tabs
@@ -164,4 +164,36 @@ test "her own diary is out of reach while the sample shows, and intact afterward
   expect not tab.is_visible("Erase everything")
   tab.click("Back to my diary")
   expect tab.is_visible("Your diary has 3 periods and 0 days of notes.")
+}
+
+test "bleeding that's all Not a period is counted before it's erased or replaced" {
+  usual = diary_of_cycles([28; 6], latest: "2027-02-08")
+  var kept = copy usual
+  for bled, _ in usual.facts().flows { kept.set_non_period(bled, true, day("2027-03-01")) }
+  here = "0 periods, 28 days of bleeding or spotting and 0 days of notes"
+
+  tab = open_with(kept)
+  tab.click("Your data")
+  expect tab.texts(css(".contents")) == ["Your diary has {here}."]
+  tab.click("Erase everything")
+  expect tab.has_text(css("dialog"), "This removes {here} from this browser")
+  tab.click("Cancel")
+  choose_backup(tab, backup.write_backup(usual))
+  expect tab.has_text(
+    css("dialog"),
+    "The backup has 7 periods, 28 days of bleeding or spotting and 0 days of notes. It replaces the {here} that",
+  )
+}
+
+test "a day of spotting is counted until it's cleared" {
+  tab = open_tab("/")
+  for (flow, expected) in [
+    ("Spotting", "0 periods, 1 day of bleeding or spotting and 0 days of notes"),
+    ("None", "0 periods and 0 days of notes"),
+  ] {
+    tab.click("Calendar")
+    tab.click(flow)
+    tab.click("Your data")
+    expect tab.texts(css(".contents")) == ["Your diary has {expected}."]
+  }
 }
