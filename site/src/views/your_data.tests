@@ -1,6 +1,8 @@
 import test_tabs { BrowserTab, TabStorageArea, css, open_tab }
 import ../helpers { choose_backup, day, diary_of_cycles, diary_with, open_with }
 import ../rules/backup
+import ../rules/pauses { Pause }
+import ../rules/periods { Flow }
 
 with test_tabs
 
@@ -196,4 +198,29 @@ test "a day of spotting is counted until it's cleared" {
     tab.click("Your data")
     expect tab.texts(css(".contents")) == ["Your diary has {expected}."]
   }
+}
+
+// A flow is given to one of a few days, so that they're often changed or cleared again.
+type Marks = List<(u8, Flow, Bool)>
+
+test "any diary is described with all its days of bleeding or spotting" (
+  marks: Marks,
+  is_paused: Bool,
+) {
+  var kept = Diary(), has_flow = [false; 12]
+  if is_paused { kept.set_pause(none, Pause { first: 0 }, 0) }
+  for (number, flow, is_non_period) in marks {
+    kept.mark(number % 12, flow, is_non_period, 12)
+    has_flow[number % 12] = flow != :dry
+  }
+
+  periods = kept.facts().periods().size.with_noun("period", "periods")
+  marked = match has_flow.count(it => it) {
+    0 => ""
+    1 => ", 1 day of bleeding or spotting"
+    count => ", {count} days of bleeding or spotting"
+  }
+
+  expect contents(kept)
+    == "{periods}{marked}{if is_paused { ", 1 pause" } else { "" }} and 0 days of notes"
 }
