@@ -36,6 +36,7 @@ No clinician has reviewed these.
 | The open day | Coming back to the tab opens today, if the date has changed since you opened a day. A tab that stays in view keeps its day. |
 | Undo | It's for the latest tap or answer, and goes once you set a flow or an answer another way. A tap's also goes when you turn *Not a period* on or off, or open a pause's form, and an answer's when you change your pauses. |
 | A tap's messages | In a wide window they're beside the calendar. In a narrow one they go to the top or the bottom, whichever is further from the day that you tapped, and follow as you scroll. From 360 by 640 up, they cover neither its week nor the weeks just above and below it. |
+| What a diary has | *Your data*, Restore and Erase give its periods, its days of bleeding or spotting (in a period or not), its pauses and its days of notes. The middle two are left out when there are none. |
 | A high-contrast theme | Marks differ by shape. Spotting is a dotted ring, light a thin one, medium a thick one and heavy a full disc. The window is dashed, paused days are hatched, and the open day has a frame. So does each square in Symptoms that has any shade. |
 | Your own symptoms | Enter saves what you typed, as leaving the field does, and nothing if it's empty. A suggestion is saved only if you click it, or move to it with the arrow keys and press Enter. |
 | When a symptom begins | The median of its earliest day in the 14 before each of the latest 12 periods, or on their first day. It needs two periods, and days of the period before don't count. |
@@ -146,6 +147,7 @@ The proofs that a row has its last window, and that spotting leaves it alone, su
 - Symptoms that were seen before two periods or more are listed first, by how early they begin and then by how often they came.
 - Each symptom's beginning and counts are true to your notes. None is left out if it came in the days given under *When a symptom begins*, unless its day is paused or before a fresh start.
 - "Usual period" is the median length of the periods that began a list of cycles. That the list is the latest six that count is only tested.
+- The count of days of bleeding or spotting in *Your data* is above zero exactly when there are any. That it's the right number is only tested.
 
 **The page.**
 

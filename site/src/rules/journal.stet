@@ -99,6 +99,13 @@ pub data Facts {
 
 pub fn Facts.flow_on(self, day: Day) -> Flow { @flows.get(day) else :dry }
 
+// Counts the days of bleeding or spotting, in a period or not.
+pub fn Facts.marked_days(self) -> Int {
+  claim (result > 0) == any day: Day { @flow_on(day) != :dry }
+
+  @flows.count((_, flow) => flow != :dry)
+}
+
 pub fn Facts.periods(self) -> List<Span> { find_periods(@flows, @non_periods, @pauses) }
 
 // The last day to suggest for `pause`, so that the bleeding on `day` starts a period when it began.

@@ -232,7 +232,10 @@ test "a pause withdraws an answer's Undo, stays out of the sample, and is erased
 
   tab.click("Your data")
   tab.click("Erase everything")
-  expect tab.has_text(css("dialog"), "This removes 3 periods, 1 pause and 0 days of notes")
+  expect tab.has_text(
+    css("dialog"),
+    "This removes 3 periods, 12 days of bleeding or spotting, 1 pause and 0 days of notes",
+  )
   tab.click("Erase it")
   expect listed(tab) == [] and tab.stored_keys(:unsent).is_empty()
 }

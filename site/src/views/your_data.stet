@@ -10,10 +10,13 @@ import ../rules/diary { Diary }
 import ../state/clock
 import ../state/cursor
 import ../state/store
+import ./words { in_days }
 
 fn contents(kept: Diary) -> Text {
   facts = kept.facts()
   var counts = facts.periods().size.with_noun("period", "periods")
+  marked = facts.marked_days()
+  if marked > 0 { counts += ", {in_days(marked)} of bleeding or spotting" }
   if not facts.pauses.is_empty() {
     counts += ", {facts.pauses.size.with_noun("pause", "pauses")}"
   }

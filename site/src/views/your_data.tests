@@ -23,7 +23,10 @@ test "a backup carries the notes and the scorecard to another device" {
   phone = open_tab("/", browser: "phone")
   phone.click("Your data")
   choose_backup(phone, laptop.downloads()[0].text())
-  expect phone.has_text(css("dialog"), "The backup has 3 periods and 1 day of notes.")
+  expect phone.has_text(
+    css("dialog"),
+    "The backup has 3 periods, 12 days of bleeding or spotting and 1 day of notes.",
+  )
   phone.click("Replace my diary")
   phone.reload()
   expect phone.value("Note") == "Café at noon"
@@ -40,7 +43,9 @@ test "a wrong file, or a change of mind, leaves the diary alone" {
   tab.click("Cancel")
   tab.click("Erase everything")
   tab.press("escape")
-  expect tab.is_visible("Your diary has 3 periods and 0 days of notes.")
+  expect tab.is_visible(
+    "Your diary has 3 periods, 12 days of bleeding or spotting and 0 days of notes."
+  )
 }
 
 test "erasing leaves nothing stored, nothing to undo and nothing in another tab" {
@@ -155,7 +160,9 @@ test "she's told if a change couldn't be saved" {
   tab.click("Heavy")
   expect tab.has_text(css(".banner"), "couldn’t be saved")
   tab.click("Your data")
-  expect tab.is_visible("Your diary has 1 period and 0 days of notes.")
+  expect tab.is_visible(
+    "Your diary has 1 period, 1 day of bleeding or spotting and 0 days of notes."
+  )
 }
 
 test "her own diary is out of reach while the sample shows, and intact afterward" {
@@ -165,7 +172,9 @@ test "her own diary is out of reach while the sample shows, and intact afterward
   tab.click("Your data")
   expect not tab.is_visible("Erase everything")
   tab.click("Back to my diary")
-  expect tab.is_visible("Your diary has 3 periods and 0 days of notes.")
+  expect tab.is_visible(
+    "Your diary has 3 periods, 12 days of bleeding or spotting and 0 days of notes."
+  )
 }
 
 test "bleeding that's all Not a period is counted before it's erased or replaced" {
