@@ -162,8 +162,13 @@ The last two are proved on Stet's experimental model of a page.
 
 - Neither the diary nor a backup is encrypted. Other pages on the same site could read the diary, so give it a site of its own.
 - Clearing the browser's data erases it, so download a backup now and then. Restoring one replaces the diary. Older versions of the page refuse a backup in which a day was cleared before it came. They can't read a diary or a backup that has ever had a pause, or a day that's *Not a period*.
+- A backup keeps pauses that you've removed and days that you've cleared, with their dates, though *Your data* doesn't count them. Only one that's made after erasing everything is free of them.
+- Erase leaves the page with nothing, but can leave traces in the browser's own files, where someone who searches the device could read them.
+- A tab that's still on an older version of the page can set a newer diary aside, and save its own stale copy in its place. The newer one is then under *Your data* as a damaged diary, which you can download and restore.
 - If a change can't be saved, the page says so, and has it only in that tab. It's lost if that tab closes or reloads. If another tab saves meanwhile, the first keeps its warning and saves nothing more.
-- A symptom that you type is saved when you press Enter or leave its field, and not before.
+- Printing needs *Background graphics* turned on, or the days of bleeding aren't marked.
+- A symptom that you type is saved when you press Enter or leave its field. A comma or a semicolon splits it, so "Temp 37,5" becomes "Temp 37" and "5".
+- A pause that you ended while the device's clock was ahead can leave later periods unscored. Until the date that the clock showed, the scorecard takes that pause as still on, so their rows say "Not scored: no window then".
 - A saved diary that can't be read is kept until you erase everything, and *Your data* offers it for download.
 - Past windows aren't stored. They're worked out again from the journal by the rules above, so one may differ from what an older version of the page showed, or from what it showed while the device's clock was wrong.
 - A day that you clear before it comes has still been marked once. If a period later starts on that very day, its window comes only from what was logged before that mark, so it goes unscored if the period before it was logged since.
