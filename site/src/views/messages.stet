@@ -21,6 +21,7 @@ pub view Messages() {
     run while @is_showing_a_tap
     restart on @tapped_day
 
+    @is_at_top = false
     day = @tapped_day else return
     while not Window.matches_media(narrow) { await Window.wait_for(["resize"]) }
     await page.watch_rect("#day-{day}", found => {

@@ -136,3 +136,13 @@ test "the messages keep clear of the tapped week if she scrolls, even three at o
     expect_clear_of(tab, "Mar 3", 3, height)
   }
 }
+
+test "in a wide window the messages stay at the bottom, even if it was narrow before" {
+  tab = open_on_phone(Diary(), 390, 780)
+  for (width, date, is_at_top) in [(390, "Mar 3", true), (1280, "Mar 4", false)] {
+    tab.resize(width, 780)
+    scroll_day_to(tab, date, 700.0)
+    touch(tab, box_of(tab, date))
+    expect (tab.bounding_box("Undo").y < 390.0) == is_at_top
+  }
+}
