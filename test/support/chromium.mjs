@@ -58,7 +58,7 @@ export async function visit(address, profile, use) {
   const flags = ["--headless", "--remote-debugging-pipe", `--user-data-dir=${profile}`];
   if (process.getuid() === 0) flags.push("--no-sandbox");
   const stdio = ["ignore", "ignore", "ignore", "pipe", "pipe"];
-  const browser = spawn(chromium, flags, { stdio, timeout: 50_000 });
+  const browser = spawn(chromium, flags, { stdio, timeout: 120_000 });
   const exited = once(browser, "exit");
   const request = connect(browser);
   const ask = (...command) =>
