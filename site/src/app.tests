@@ -1,5 +1,5 @@
 import test_tabs { css, open_tab }
-import ./helpers { day, diary_with, open_with }
+import ./helpers { bleed, day, diary_with, hits, open_with }
 
 with test_tabs
 
@@ -70,12 +70,11 @@ test "thirty years of periods can still be added to and scored" {
   var kept = Diary()
   for cycles_ago in reverse 1..=390 {
     start = day("2027-03-01") - 28 * cycles_ago
-    for bled in start..start + 4 { kept.set_flow(bled, :medium, bled) }
+    bleed(edit kept, start)
     for noted in start - 6..start { kept.set_text(noted, "A line or so about the day") }
   }
 
   tab = open_with(kept)
   tab.click("Heavy")
-  tab.click("Scorecard")
-  expect tab.texts(css(".stats dd")).first() == "390 of 390"
+  expect hits(tab) == "390 of 390"
 }

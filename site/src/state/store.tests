@@ -1,6 +1,6 @@
 import json
-import test_tabs { css, wait }
-import ../helpers { day, diary_with, open_with }
+import test_tabs { wait }
+import ../helpers { day, diary_with, open_with, standings }
 
 test "a change to the past is dated today, even just after midnight" with test_tabs {
   tab = open_with(diary_with(["2026-11-16", "2026-12-15", "2027-02-10"]))
@@ -52,7 +52,7 @@ test "Undo doesn't take back an answer that she gave afterward" with test_tabs {
   tab.click("Options for the cycle from Dec 15, 2026")
   tab.click("It was a one-off: leave it out")
   if tab.is_visible("Undo") { tab.click("Undo") }
-  expect tab.texts(css(".badge"))[..2] == ["Latest period", "Left out: one-off"]
+  expect standings(tab)[..2] == ["Latest period", "Left out: one-off"]
 }
 
 test "Undo is on offer until she changes the same thing another way" with test_tabs {

@@ -1,6 +1,6 @@
 import random
 import test_tabs { BrowserTab, css, open_tab }
-import ../helpers { day, diary_of_cycles, diary_with, open_with, symptoms }
+import ../helpers { day, day_button, diary_with, open_with, seven_periods, symptoms }
 import ../rules/diary { Diary }
 
 with test_tabs
@@ -68,10 +68,9 @@ test "a symptom that she types isn't offered to the browser's spelling check" {
 
 const field = "Other symptoms"
 
-// A day's label begins with its date, and goes on to say what's on it.
 fn open_day(tab: BrowserTab, date: Str) {
   tab.click("Add notes")
-  tab.click(css(".day[aria-label^='{date},']"))
+  tab.click(day_button(date))
 }
 
 fn enter_on(tab: BrowserTab, date: Str, typed: Str) {
@@ -150,7 +149,7 @@ test "Enter does just what leaving the field does, while a chip is being correct
 }
 
 test "Symptoms reports what she typed, and not an earlier symptom that contains it" {
-  tab = open_with(diary_of_cycles([28; 6], latest: "2027-02-08"))
+  tab = open_with(seven_periods())
   enter_on(tab, "Feb 20", "Leg cramps")
   enter_on(tab, "Feb 7", "Cramps")
   tab.click("Earlier weeks")

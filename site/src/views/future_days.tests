@@ -1,5 +1,5 @@
 import test_tabs { BrowserTab, css, open_tab, wait }
-import ../helpers { choose_backup, day, diary_of_cycles, open_with }
+import ../helpers { day, diary_of_cycles, hits, open_with, restore_on_phone, scores }
 import ../rules/backup { read_backup }
 import ../rules/diary { Diary }
 import ../rules/journal { Entry }
@@ -50,21 +50,14 @@ test "a cleared day has no Undo, and stays clear after a reload and in a backup"
   tab = open_with(marked_ahead([("2028-02-20", :medium)]))
   clear_in(tab, "Feb 20, 2028")
   expect not tab.is_visible("Undo")
-  tab.click("Your data")
-  tab.click("Download a backup")
-
-  phone = open_tab("/", browser: "phone")
-  phone.click("Your data")
-  choose_backup(phone, tab.downloads()[0].text())
-  phone.click("Replace my diary")
+  phone = restore_on_phone(tab)
 
   if each(false, true) { tab.reload() }
   for either in [tab, phone] {
     either.click("Calendar")
     expect either.texts(css(".window")) == ["Mar 9 – Mar 11"]
     expect either.count(css(".future-days, .query")) == 0
-    either.click("Scorecard")
-    expect either.count(css("tbody tr")) == 6 and either.texts(css(".stats dd")).first() == "6 of 6"
+    expect scores(either).size == 6 and hits(either) == "6 of 6"
   }
 }
 
@@ -85,9 +78,7 @@ test "her next period is scored as usual, and the cleared day is still clear whe
   in_march = open_tab("/")
   in_march.click("Mar 10, 2027, likely start")
   expect in_march.texts(css(".window")) == ["Apr 6 – Apr 8"]
-  in_march.click("Scorecard")
-  expect in_march.texts(css("tbody tr")).first()
-    == "Mar 10, 2027 Mar 9 – Mar 11 Mar 1 In the window"
+  expect scores(in_march).first() == "Mar 10, 2027 Mar 9 – Mar 11 Mar 1 In the window"
   in_march.close()
 
   wait(24h * 347)

@@ -1,5 +1,5 @@
 import test_tabs { BrowserTab, css, open_tab }
-import ../helpers { day, diary_with, open_with }
+import ../helpers { bleed, day, diary_with, figures, open_with, standings }
 
 with test_tabs
 
@@ -37,7 +37,7 @@ test "every cycle is listed, but a queried one is left out of the figures" {
     "Oct 19, 2026 28 days 4 days Counts",
     "Sep 18, 2026 31 days 4 days Counts",
   ]
-  expect tab.texts(css(".stats dd")) == ["29 days", "28 to 31 days", "4 days"]
+  expect figures(tab, "Cycles") == ["29 days", "28 to 31 days", "4 days"]
   expect tab.count(css(".bar span")) == 149 and tab.count(css(".bar .bled")) == 22
   expect tab.count(css(".bar.left-out span")) == 57
   expect tab.attribute(css("tbody tr:last-child .bar"), "style") == "width: 54%;"
@@ -47,8 +47,7 @@ test "the usual period leaves out the latest, which may not be over" {
   var kept = diary_with(["2027-02-01"])
   kept.set_flow(day("2027-03-01"), :light, day("2027-03-01"))
   tab = open_with(kept)
-  tab.click("Cycles")
-  expect tab.texts(css(".stats dd")) == ["28 days", "28 days", "4 days"]
+  expect figures(tab, "Cycles") == ["28 days", "28 days", "4 days"]
 }
 
 test "the figures come from the latest six cycles that count, and from their periods" {
@@ -57,24 +56,22 @@ test "the figures come from the latest six cycles that count, and from their per
   history = [(33, 8), (26, 1), (28, 3), (57, 8), (29, 11), (30, 2), (27, 6), (31, 13), (0, 8)]
   var kept = diary_with([])
   for i, (_, bleeding) in history {
-    start = day("2027-02-10") - history[i..].sum(it => it.0)
-    for bled in start..start + bleeding { kept.set_flow(bled, :medium, bled) }
+    bleed(edit kept, day("2027-02-10") - history[i..].sum(it => it.0), length: bleeding)
   }
 
   tab = open_with(kept)
-  tab.click("Cycles")
-  expect tab.texts(css(".stats dd")) == ["28 days", "26 to 31 days", "3 days"]
+  expect figures(tab, "Cycles") == ["28 days", "26 to 31 days", "3 days"]
 }
 
 test "any cycle can be left out, and put back" {
   tab = open_history()
   tab.click("Options for the cycle from Sep 18, 2026")
   tab.click("It was a one-off: leave it out")
-  expect tab.texts(css(".stats dd")) == ["28 days", "28 to 29 days", "4 days"]
-  expect tab.texts(css(".badge")).last() == "Left out: one-off"
+  expect figures(tab, "Cycles") == ["28 days", "28 to 29 days", "4 days"]
+  expect standings(tab).last() == "Left out: one-off"
   tab.click("Options for the cycle from Sep 18, 2026")
   tab.click("Let the diary judge it")
-  expect tab.texts(css(".badge")).last() == "Counts"
+  expect standings(tab).last() == "Counts"
 }
 
 test "a cycle can be opened in the calendar" {

@@ -1,8 +1,6 @@
-import json
 import test_tabs { BoundingBox, BrowserTab, css, open_blank_tab, wait }
-import ../helpers { day, diary_of_cycles, paused_since_september }
+import ../helpers { day_button, paused_since_september, reload_with, seven_periods }
 import ../rules/diary { Diary }
-import ../rules/pauses { Pause }
 
 with test_tabs
 
@@ -13,15 +11,12 @@ fn open_on_phone(kept: Diary, width: Int, height: Int) -> BrowserTab {
   wait(96h)
   tab.resize(width, height)
   tab.visit("/")
-  tab.store(:unsent, "diary", json.encode(kept))
-  tab.reload()
+  reload_with(tab, kept)
   expect tab.texts(css("[aria-current=date] .date")) == ["5"]
   tab
 }
 
-fn box_of(tab: BrowserTab, date: Str) -> BoundingBox {
-  tab.bounding_box(css(".day[aria-label^='{date},']"))
-}
+fn box_of(tab: BrowserTab, date: Str) -> BoundingBox { tab.bounding_box(day_button(date)) }
 
 // Touches that part of the screen, whatever is there by now.
 fn touch(tab: BrowserTab, box: BoundingBox) {
@@ -52,12 +47,7 @@ test "three days that she taps in a row are all marked, and Undo clears just the
   set_time_limit(120s)
   (phone, is_paused) = (each(Phone.all), each(false, true))
   dates = each(["Mar 3", "Mar 4", "Mar 5"], ["Mar 5", "Mar 4", "Mar 3"])
-  kept = if is_paused {
-    paused_since_september()
-  } else {
-    diary_of_cycles([28; 6], latest: "2027-02-08")
-  }
-
+  kept = if is_paused { paused_since_september() } else { seven_periods() }
   tab = open_on_phone(kept, phone.width, phone.height)
   if phone.week_at is some(y) { scroll_day_to(tab, "Mar 3", y) }
 
@@ -78,11 +68,7 @@ test "three days that she taps in a row are all marked, and Undo clears just the
 }
 
 // A query can be answered in it, and marking a day also brings up the offer to end a pause.
-fn diary_with_every_message() -> Diary {
-  var kept = diary_of_cycles([28, 28, 56], latest: "2026-08-10")
-  kept.set_pause(none, Pause { first: day("2026-09-07") }, day("2026-09-07"))
-  kept
-}
+fn diary_with_every_message() -> Diary { paused_since_september(lengths: [28, 28, 56]) }
 
 // Expects every message to be in view, and none over that day's week or the two beside it.
 fn expect_clear_of(tab: BrowserTab, date: Str, messages: Int, height: Int) {

@@ -1,7 +1,7 @@
 import test_tabs { BrowserTab, css, open_tab }
 import ../helpers {
   add_pause, bleed, choose_backup, day, diary_of_cycles, fill_in, open_with, outlook, read_on,
-  standings, symptoms,
+  restore_on_phone, seven_periods, standings, symptoms,
 }
 import ../rules/diary { Diary }
 import ../rules/pauses { Pause }
@@ -10,7 +10,7 @@ with test_tabs
 
 // Seven periods, 28 days apart, and then light bleeding on these dates.
 fn diary_with_light(dates: [Str]) -> Diary {
-  var kept = diary_of_cycles([28; 6], latest: "2027-02-08")
+  var kept = seven_periods()
   for date in dates { kept.set_flow(day(date), :light, day(date)) }
   kept
 }
@@ -30,12 +30,7 @@ test "the switch puts the window back, outlasts a reload and a backup, and can b
   flip(tab, "Feb 21, 2027, light")
   expect tab.texts(css("#day-panel hgroup p")) == ["8 days ago · Cycle day 14"]
 
-  tab.click("Your data")
-  tab.click("Download a backup")
-  phone = open_tab("/", browser: "phone")
-  phone.click("Your data")
-  choose_backup(phone, tab.downloads()[0].text())
-  phone.click("Replace my diary")
+  phone = restore_on_phone(tab)
 
   if each(false, true) { tab.reload() }
   for either in [tab, phone] {

@@ -1,7 +1,7 @@
 import test_tabs { BrowserTab, css, open_tab, wait }
 import ../helpers {
-  add_pause, bleed, choose_backup, day, diary_of_cycles, fill_in, hits, open_with, outlook, pause,
-  paused_since_september, read_on, scores, standings, symptoms,
+  add_pause, bleed, day, diary_of_cycles, fill_in, hits, last_day_field, open_with, outlook, pause,
+  paused_since_september, read_on, restore_on_phone, scores, seven_periods, standings, symptoms,
 }
 import ../rules/cycles { Cycle }
 import ../rules/diary { Diary }
@@ -272,12 +272,7 @@ test "ending a pause before that bleeding makes it a period, which outlasts a re
   tab.click("Change the pause for Sep 7, 2026 to Feb 26, 2027")
   fill_in(tab, "2026-09-07", "2027-02-25")
 
-  tab.click("Your data")
-  tab.click("Download a backup")
-  phone = open_tab("/", browser: "phone")
-  phone.click("Your data")
-  choose_backup(phone, tab.downloads()[0].text())
-  phone.click("Replace my diary")
+  phone = restore_on_phone(tab)
 
   if each(false, true) { tab.reload() }
   for either in [tab, phone] {
@@ -325,7 +320,7 @@ const in_the_panel = ".starts-none button"
 // Returns the last day that the button's form starts with, and leaves the form open.
 fn suggested_by(tab: BrowserTab, button: Str) -> Text {
   tab.click(css(button))
-  tab.value(css("dialog label:nth-of-type(2) > [type=date]"))
+  tab.value(last_day_field())
 }
 
 fn paused_with_bleeding(first: Str, length: Int) -> Diary {
@@ -359,7 +354,7 @@ test "without recent bleeding that began after its first day, a pause ends today
     :spotting => kept.set_flow(today - 1, :spotting, today - 1)
     :not_a_period => kept.mark(today - 1, :medium, true, today - 1)
     :from_the_first_day => {
-      kept = diary_of_cycles([28; 6], latest: "2027-02-08")
+      kept = seven_periods()
       kept.set_pause(none, Pause { first: today - 2 }, today - 2)
       bleed(edit kept, today - 2, length: 3)
     }

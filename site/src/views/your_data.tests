@@ -1,5 +1,7 @@
 import test_tabs { BrowserTab, TabStorageArea, css, open_tab }
-import ../helpers { choose_backup, day, diary_of_cycles, diary_with, open_with }
+import ../helpers {
+  choose_backup, day, diary_with, hits, open_with, seven_periods, take_backup_to_phone,
+}
 import ../rules/backup
 import ../rules/pauses { Pause }
 import ../rules/periods { Flow }
@@ -17,12 +19,7 @@ fn erase_in(tab: BrowserTab) {
 test "a backup carries the notes and the scorecard to another device" {
   laptop = open_with(diary_with(starts))
   laptop.type("Note", "Café at noon")
-  laptop.click("Your data")
-  laptop.click("Download a backup")
-
-  phone = open_tab("/", browser: "phone")
-  phone.click("Your data")
-  choose_backup(phone, laptop.downloads()[0].text())
+  phone = take_backup_to_phone(laptop)
   expect phone.has_text(
     css("dialog"),
     "The backup has 3 periods, 12 days of bleeding or spotting and 1 day of notes.",
@@ -30,8 +27,7 @@ test "a backup carries the notes and the scorecard to another device" {
   phone.click("Replace my diary")
   phone.reload()
   expect phone.value("Note") == "Café at noon"
-  phone.click("Scorecard")
-  expect phone.texts(css(".stats dd")).first() == "2 of 2"
+  expect hits(phone) == "2 of 2"
 }
 
 test "a wrong file, or a change of mind, leaves the diary alone" {
@@ -178,7 +174,7 @@ test "her own diary is out of reach while the sample shows, and intact afterward
 }
 
 test "bleeding that's all Not a period is counted before it's erased or replaced" {
-  usual = diary_of_cycles([28; 6], latest: "2027-02-08")
+  usual = seven_periods()
   var kept = copy usual
   for bled, _ in usual.facts().flows { kept.set_non_period(bled, true, day("2027-03-01")) }
   here = "0 periods, 28 days of bleeding or spotting and 0 days of notes"
