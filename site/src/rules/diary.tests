@@ -1,7 +1,5 @@
 import ../helpers { pause }
-import ./cycles { cycles_between }
-import ./forecast { Forecast, predict }
-import ./patterns { Pattern, line_up }
+import ./drawn_steps { Action, Steps, act, copy_answer, outlook_of, period_length }
 import ./scorecard { score_all }
 
 test "a day that hasn't come, or that's already so, adds no entry" {
@@ -110,47 +108,19 @@ test "a cycle's answer is kept while it has a paused day, and can't be changed" 
   expect kept.facts().answers.get(cycle) == :one_off
 }
 
-// Each action is for one of the latest weeks. On so few days, it often meets an earlier one.
-type Action = bleed | flow(Flow) | switch(Bool) | cramps | answer(Answer) | pause | remove_pause
-data Step { weeks_later: u8, weeks_back: u8, action: Action }
-type Steps = List<Step> where it.size <= 40
-
-fn act(edit kept: Diary, action: Action, day: Day, today: Day) {
-  match action {
-    :bleed => kept.set_flow(day, :light, today)
-    :flow(flow) => kept.set_flow(day, flow, today)
-    :switch(is_on) => kept.set_non_period(day, is_on, today)
-    :cramps => kept.set_symptom(day, "Cramps", true)
-    :answer(answer) => for cycle in cycles_between(kept.facts().periods()).last_items(1) {
-      kept.set_answer(cycle, answer, today)
-    }
-    :pause => kept.set_pause(none, pause(day, day), today)
-    :remove_pause => for gone in kept.facts().pauses.values().last_items(1) {
-      kept.remove_pause(gone, today)
-    }
-  }
-}
-
-// She begins with a period every four weeks. A switch is always tried on a day that has bleeding.
+// She begins with a period every four weeks. Each action is for one of the latest weeks, so it
+// often meets an earlier one. A switch is always tried on a day that has bleeding.
 fn schedule(steps: Steps) -> List<(Action, Day, Day)> {
   var planned = List<(Action, Day, Day)>(), today: Day = 84
   for start in [0, 28, 56, 84] { planned.push((:bleed, start, start)) }
   for step in steps {
-    today += 7 * Int(step.weeks_later % 3)
-    day: Day = today - 7 * Int(step.weeks_back % 10)
+    today += 7 * Int(step.later % 3)
+    day: Day = today - 7 * Int(step.back % 10)
     if step.action == :switch(true) { planned.push((:bleed, day, today)) }
     planned.push((step.action, day, today))
   }
 
   planned
-}
-
-fn outlook_of(kept: Diary) -> (Forecast?, List<Pattern>) {
-  facts = kept.facts()
-  (
-    predict(facts.periods(), facts.answers, facts.pauses),
-    line_up(kept, facts.periods(), facts.pauses),
-  )
 }
 
 test "a day that's not a period gives the periods, window, symptoms and scores of a clear one" (
@@ -165,8 +135,11 @@ test "a day that's not a period gives the periods, window, symptoms and scores o
       else => {}
     }
 
-    if action is :bleed | :flow(_) | :switch(_) {
-      cleared.set_flow(day, if switched.has(day) { :dry } else { kept.facts().flow_on(day) }, today)
+    if action is :bleed | :period | :flow(_) | :switch(_) {
+      for marked in day..day + period_length {
+        flow = if switched.has(marked) { Flow.dry } else { kept.facts().flow_on(marked) }
+        cleared.set_flow(marked, flow, today)
+      }
     } else {
       act(edit cleared, action, day, today)
     }
@@ -186,9 +159,7 @@ test "turning her switches off gives what she'd have had without them" (steps: S
     count = kept.journal.entries.size
     act(edit kept, action, day, today)
     if action is not :switch(_) | :answer(_) { act(edit plain, action, day, today) }
-    if kept.journal.entries.get(count)?.change is some(:answer(cycle, answer)) {
-      plain.set_answer(cycle, answer, today)
-    }
+    copy_answer(kept, count, edit plain)
   }
 
   for day in kept.facts().non_periods { kept.set_non_period(day, false, 1000) }

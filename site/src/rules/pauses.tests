@@ -1,8 +1,6 @@
 import ../helpers { bleed, numbered, pause }
-import ./cycles { Answer, cycles_between }
 import ./diary { Diary }
-import ./forecast { Forecast, predict }
-import ./patterns { Pattern, line_up }
+import ./drawn_steps { Step, Steps, act, copy_answer, outlook_of }
 import ./periods { Flow }
 import ./scorecard { score_all }
 
@@ -38,26 +36,8 @@ test "after the date goes back, a pause can be changed, but not given a new date
 }
 
 // Each action is for a day that's some way back.
-type Action = period | cramps | answer(Answer) | begin | end(Sequel) | add(u8, Sequel) | remove
-data Step { days_later: u8, days_back: u8, action: Action }
-type Steps = List<Step> where it.size <= 30
-
-fn act(edit kept: Diary, step: Step, today: Day) {
-  day: Day = today - 3 - step.days_back % 40
-  facts = kept.facts()
-  newest = facts.pauses.values().max_by(it => it.first)
-  match (step.action, newest) {
-    (:period, _) => for bled in day..day + 3 { kept.set_flow(bled, :medium, today) }
-    (:cramps, _) => kept.set_symptom(day, "Cramps", true)
-    (:answer(answer), _) => for cycle in cycles_between(facts.periods()).last_items(1) {
-      kept.set_answer(cycle, answer, today)
-    }
-    (:begin, _) => kept.set_pause(none, Pause { first: day }, today)
-    (:add(more, sequel), _) => kept.set_pause(none, pause(day - more % 40, day, sequel), today)
-    (:end(sequel), some(was)) => kept.set_pause(was, pause(was.first, day, sequel), today)
-    (:remove, some(was)) => kept.remove_pause(was, today)
-    else => {}
-  }
+fn take_step(edit kept: Diary, step: Step, today: Day) {
+  act(edit kept, step.action, today - 3 - step.back % 40, today)
 }
 
 // Three periods come first, so that there's always a window for the steps to change.
@@ -67,24 +47,17 @@ fn with_history() -> Diary {
   kept
 }
 
-fn outlook_of(kept: Diary) -> (Forecast?, List<Pattern>) {
-  facts = kept.facts()
-  (
-    predict(facts.periods(), facts.answers, facts.pauses),
-    line_up(kept, facts.periods(), facts.pauses),
-  )
-}
-
 test "removing her pauses gives what she'd have had without them" (steps: Steps) {
   var kept = with_history(), plain = with_history(), today = 70
   for step in steps {
-    today += step.days_later % 30
+    today += step.later % 30
     count = kept.journal.entries.size
-    act(edit kept, step, today)
-    if step.action is :period | :cramps { act(edit plain, step, today) }
-    if kept.journal.entries.get(count)?.change is some(:answer(cycle, answer)) {
-      plain.set_answer(cycle, answer, today)
+    take_step(edit kept, step, today)
+    if step.action is :bleed | :period | :flow(_) | :switch(_) | :cramps {
+      take_step(edit plain, step, today)
     }
+
+    copy_answer(kept, count, edit plain)
   }
 
   for _, gone in kept.facts().pauses { kept.remove_pause(gone, today) }
@@ -98,8 +71,8 @@ test "after a fresh start, the window and the symptoms are those of a new diary"
 ) {
   var kept = with_history(), fresh = Diary(), today = 70
   for step in before {
-    today += step.days_later % 30
-    act(edit kept, step, today)
+    today += step.later % 30
+    take_step(edit kept, step, today)
   }
 
   for _, running in kept.facts().pauses {
@@ -114,9 +87,9 @@ test "after a fresh start, the window and the symptoms are those of a new diary"
     bleed(edit diary, today)
     var later = today + 90
     for step in after {
-      if step.action is not :period | :cramps | :begin | :add(_, _) { continue }
-      later += step.days_later % 30
-      act(edit diary, step, later)
+      if step.action is :answer(_) | :end_pause(_) | :remove_pause(_) { continue }
+      later += step.later % 30
+      take_step(edit diary, step, later)
     }
   }
 
@@ -129,8 +102,8 @@ test "each row has a window that was showing before its period, whatever she did
   var kept = with_history(), today = 70
   var showing = Map<Int, Span?>()
   for step in steps {
-    today += step.days_later % 30
-    act(edit kept, step, today)
+    today += step.later % 30
+    take_step(edit kept, step, today)
     showing[today] = outlook_of(kept).0?.window
   }
 
