@@ -1,5 +1,5 @@
 import test_tabs { BrowserTab, css, open_blank_tab, open_tab, wait }
-import ../helpers { diary_with, open_with }
+import ../helpers { diary_with, open_with, seven_periods }
 
 with test_tabs
 
@@ -133,6 +133,29 @@ test "the weeks scroll, and Today brings them back" {
   expect tab.texts(css(".calendar h2")) == ["Jan 3 – Mar 13, 2027"]
   tab.click("Today")
   expect tab.texts(css(".calendar h2")) == ["Jan 31 – Apr 10, 2027"]
+}
+
+test "Later weeks leaves today open, and the Page keys move four weeks without marking a day" {
+  tab = open_with(seven_periods())
+  before = tab.stored(:unsent, "diary")
+  tab.click("Later weeks")
+  expect tab.texts(css(".calendar h2")) == ["Feb 28 – May 8, 2027"]
+  expect tab.name_of(css(".day.open")) == "Mar 1, 2027"
+
+  for label in ["Today", "Add notes", "Feb 28, 2027"] { tab.click(label) }
+  expect tab.texts(css("#day-panel hgroup p")) == ["Yesterday · Cycle day 21"]
+  for (key, opened, weeks) in [
+    ("pageup", "Jan 31, 2027", "Jan 31 – Apr 10, 2027"),
+    ("pageup", "Jan 3, 2027", "Dec 6 – Feb 13, 2027"),
+    ("pagedown", "Jan 31, 2027", "Dec 6 – Feb 13, 2027"),
+    ("pagedown", "Feb 28, 2027", "Jan 31 – Apr 10, 2027"),
+    ("pagedown", "Mar 1, 2027", "Jan 31 – Apr 10, 2027"),
+  ] {
+    tab.press(key)
+    expect tab.name_of(css(".day.open")) == opened and tab.texts(css(".calendar h2")) == [weeks]
+  }
+
+  expect tab.stored(:unsent, "diary") == before
 }
 
 test "two tabs add to the same diary" {

@@ -157,6 +157,15 @@ test "Symptoms reports what she typed, and not an earlier symptom that contains 
   expect symptoms(tab) == ["Cramps", "1 day before", "2 of 7"]
 }
 
+test "a semicolon splits what she types, and Symptoms joins two spellings of one" {
+  tab = open_with(seven_periods())
+  enter_on(tab, "Feb 8", "Nausea; dizzy")
+  tab.click("Earlier weeks")
+  enter_on(tab, "Jan 11", "NAUSEA")
+  expect symptoms(tab)
+    == ["Nausea", "On the first day", "2 of 7", "dizzy", "Too few to say", "1 of 7"]
+}
+
 // What she may do in the field. To point is to rest the pointer on a suggestion.
 type Gesture = type_whole | type_part | type_and_delete | down | up | point | click | enter | leave
 

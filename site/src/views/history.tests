@@ -1,5 +1,7 @@
 import test_tabs { BrowserTab, css, open_tab }
-import ../helpers { bleed, day, diary_with, figures, open_with, standings }
+import ../helpers {
+  bleed, day, diary_with, figures, open_with, outlook, read_on, scores, seven_periods, standings,
+}
 
 with test_tabs
 
@@ -72,6 +74,20 @@ test "any cycle can be left out, and put back" {
   tab.click("Options for the cycle from Sep 18, 2026")
   tab.click("Let the diary judge it")
   expect standings(tab).last() == "Counts"
+}
+
+test "a very short cycle that she counts widens the next window, but not its own" {
+  var kept = seven_periods()
+  kept.set_flow(day("2027-02-21"), :light, day("2027-02-21"))
+  tab = open_with(kept)
+  expect outlook(tab) == ["9", "Mar 20 – Mar 22"]
+  expect read_on(tab, "Cycles", "tbody tr")[1] == "Feb 8, 2027 13 days 4 days Left out: very short"
+
+  tab.click("Options for the cycle from Feb 8, 2027")
+  tab.click("It’s right: count it")
+  expect figures(tab, "Cycles")[1] == "13 to 28 days"
+  expect outlook(tab) == ["9", "Mar 5 – Mar 22"]
+  expect scores(tab)[0] == "Feb 21, 2027 Mar 7 – Mar 9 Feb 11 14 days before"
 }
 
 test "a cycle can be opened in the calendar" {

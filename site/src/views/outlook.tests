@@ -1,5 +1,6 @@
 import test_tabs { css, open_tab, wait }
-import ../helpers { diary_with, open_with }
+import ../helpers { bleed, day, diary_with, open_with }
+import ../rules/diary { Diary }
 
 with test_tabs
 
@@ -52,6 +53,21 @@ test "a window that has passed stays where it was" {
 test "bleeding that runs into the window leaves none" {
   tab = open_with(diary_with(["2027-01-28", "2027-02-06", "2027-02-15", "2027-02-24"]))
   expect tab.is_visible("No window for now") and tab.count(css(".in-window")) == 0
+}
+
+test "long bleeding trims the window to one day, and a day more leaves none" {
+  var kept = Diary()
+  bleed(edit kept, day("2027-01-31"), length: 28)
+  tab = open_with(kept)
+  expect tab.texts(css(".window, .timing")) == ["Mar 7", "In 6 days"]
+  tab.click("Feb 28, 2027")
+  expect tab.texts(css(".outlook h2, .timing")) == ["No window for now"]
+}
+
+test "the dial has a dot for each day up to seventy, and then none" {
+  (start, cycle_day, dots) = each(("2026-12-22", "70", 70), ("2026-12-21", "71", 0))
+  tab = open_with(diary_with([start]))
+  expect tab.texts(css(".dial .count")) == [cycle_day] and tab.count(css(".dial .dot")) == dots
 }
 
 test "the page still opens if the device's date has gone back" {

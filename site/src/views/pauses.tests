@@ -1,7 +1,8 @@
 import test_tabs { BrowserTab, css, open_tab, wait }
 import ../helpers {
-  add_pause, bleed, day, diary_of_cycles, fill_in, hits, last_day_field, open_with, outlook, pause,
-  paused_since_september, read_on, restore_on_phone, scores, seven_periods, standings, symptoms,
+  add_pause, bleed, day, day_button, diary_of_cycles, fill_in, hits, last_day_field, open_with,
+  outlook, pause, paused_since_september, read_on, restore_on_phone, scores, seven_periods,
+  standings, symptoms,
 }
 import ../rules/cycles { Cycle }
 import ../rules/diary { Diary }
@@ -373,4 +374,20 @@ test "the suggested last day is a guess that she can change" {
   tab.click(css(at_the_top))
   fill_in(tab, "2026-09-07", "2027-03-01")
   expect outlook(tab) == ["Waiting for a period"]
+}
+
+test "the day panel ends a pause before its own bleeding, however long ago that was" {
+  tab = open_with(paused_with_bleeding("2027-02-10", 4))
+  tab.click(day_button("Feb 12"))
+  for (button, last) in [
+    (at_the_top, "2027-03-01"),
+    (under_pauses, "2027-03-01"),
+    (in_the_panel, "2027-02-09"),
+  ] {
+    expect suggested_by(tab, button) == last
+    expect not tab.has_text(css("dialog"), "Your latest bleeding")
+    tab.click(if button == in_the_panel { "Save" } else { "Cancel" })
+  }
+
+  expect outlook(tab) == ["20", "Mar 9 – Mar 11"]
 }

@@ -1,5 +1,5 @@
-import test_tabs { BrowserTab, css }
-import ../helpers { day, diary_of_cycles, diary_with, open_with }
+import test_tabs { BrowserTab, css, wait }
+import ../helpers { day, diary_of_cycles, diary_with, open_with, outlook }
 
 with test_tabs
 
@@ -16,6 +16,40 @@ test "a doubled cycle moves the window only once it's confirmed" {
   expect tab.texts(css(".window")) == ["Mar 9 – Apr 9"] and tab.count(css(".query")) == 0
   tab.click("Undo")
   expect tab.texts(css(".window")) == ["Mar 8 – Mar 13"] and tab.count(css(".query")) == 1
+}
+
+test "an answer and a tap each have an Undo, and the answer's leaves the tap alone" {
+  tab = open_with_a_gap()
+  expect tab.has_text(css(".basis"), "A long cycle is queried below.")
+  tab.click("It’s right: count it")
+  expect tab.is_visible("The 57-day cycle now counts toward predictions")
+  expect not tab.has_text(css(".basis"), "A long cycle is queried below.")
+  tab.click("Feb 14, 2027")
+  expect tab.count(css(".toast button", text: "Undo")) == 2
+
+  tab.click(css(".toast:last-child button", text: "Undo"))  // The newest message is first.
+  expect outlook(tab) == ["20", "Mar 8 – Mar 13", "Did you miss an entry?"]
+  expect tab.is_visible("Feb 14, 2027, medium") and tab.is_visible("Marked bleeding on Feb 14")
+  tab.click("Undo")
+  expect tab.is_visible("Feb 14, 2027")
+}
+
+test "a tap's Undo is there after five seconds and gone after seven, and the day stays marked" {
+  tab = open_with_a_gap()
+  tab.click("Feb 14, 2027")
+  wait(5s)
+  expect tab.is_visible("Undo")
+  wait(2s)
+  expect not tab.is_visible("Undo") and tab.is_visible("Feb 14, 2027, medium")
+}
+
+test "she's told that a one-off is left out, and has ten seconds to undo it" {
+  tab = open_with_a_gap()
+  tab.click("It was a one-off: leave it out")
+  wait(9s)
+  expect tab.is_visible("The 57-day cycle is left out of predictions") and tab.is_visible("Undo")
+  wait(2s)
+  expect not tab.is_visible("Undo") and tab.count(css(".query")) == 0
 }
 
 test "a cycle that's left out isn't asked about again" {
