@@ -5,7 +5,7 @@ import ./cycles { Answer, Answers, Cycle }
 import ./days { Day, Span }
 import ./pauses { Pause, Pauses, apart_from }
 import ./periods {
-  Bleeding, Flow, Flows, NonPeriods, bled_on, find_periods, is_passed_over, starts_period,
+  Bleeding, Flow, Flows, NonPeriods, find_periods, is_bleeding_on, is_passed_over, starts_period,
 }
 
 part proofs/journal
@@ -130,7 +130,7 @@ spec fn ends_pause(began: Int, facts: Facts, pause: Pause, today: Day) -> Bool {
 
 spec fn has_bleeding(facts: Facts, pauses: Pauses, from: Int, to: Int) -> Bool {
   any day in from..=to {
-    bled_on(facts.flows, day) and not is_passed_over(day, facts.non_periods, pauses)
+    is_bleeding_on(facts.flows, day) and not is_passed_over(day, facts.non_periods, pauses)
   }
 }
 

@@ -20,7 +20,7 @@ pub type Flows = Map<Day, Flow>
 // The days of bleeding that she has said are not a period.
 pub type NonPeriods = Set<Day>
 
-pub spec fn bled_on(flows: Flows, day: Int) -> Bool {
+pub spec fn is_bleeding_on(flows: Flows, day: Int) -> Bool {
   any logged, flow in flows { logged == day and flow is :light | :medium | :heavy }
 }
 
@@ -29,7 +29,7 @@ pub spec fn is_passed_over(day: Int, non_periods: NonPeriods, pauses: Pauses) ->
 }
 
 pub spec fn starts_period(flows: Flows, non_periods: NonPeriods, pauses: Pauses, day: Int) -> Bool {
-  bled_on(flows, day)
+  is_bleeding_on(flows, day)
     and not is_passed_over(day, non_periods, pauses)
     and every other, flow in flows {
       not (flow.is_bleeding and day - clear_days <= other < day)
@@ -56,7 +56,7 @@ pub fn find_periods(flows: Flows, non_periods: NonPeriods, pauses: Pauses) -> Li
   }
 
   claim are_apart(result)
-  claim every period in result { bled_on(flows, period.last) }
+  claim every period in result { is_bleeding_on(flows, period.last) }
 
   // Spotting never starts a period, or makes one last longer.
   claim every day, flow in flows {

@@ -10,8 +10,11 @@ import ./journal {
   made_by, marks_bleeding, pause_leaves_the_answers, pause_leaves_the_days, replay,
   switch_leaves_answers_and_pauses, switch_leaves_the_days, without_pause,
 }
-import ./pauses { covers, is_paused_on }
-import ./periods { are_apart, clear_days, is_passed_over }
+import ./meaning {
+  bled_on, bleeding_has_an_entry, can_be_grouped, has_cycle, paused_on, periods_follow_the_entries,
+  same_days_give_same_periods, starts_on,
+}
+import ./periods { clear_days }
 
 part removal
 part spotting
@@ -159,31 +162,6 @@ pub proof fn hindsight_changes_nothing(
   }
 
   prove identical(longer.logged_by(start - 1), shorter.logged_by(start - 1))
-}
-
-spec fn bled_on(entries: [Entry], day: Int) -> Bool {
-  last_flow(entries, day) is :light | :medium | :heavy
-}
-
-spec fn paused_on(entries: [Entry], day: Int) -> Bool {
-  any number: Int {
-    last_pause(entries, number) is some(pause) and covers(pause, day)
-  }
-}
-
-spec fn is_period_day(entries: [Entry], day: Int) -> Bool {
-  bled_on(entries, day) and not is_non_period(entries, day) and not paused_on(entries, day)
-}
-
-spec fn starts_on(entries: [Entry], day: Int) -> Bool {
-  is_period_day(entries, day) and every other in day - 7..day { not is_period_day(entries, other) }
-}
-
-spec fn has_cycle(entries: [Entry], cycle: Cycle) -> Bool {
-  cycle.start < cycle.next_start
-    and starts_on(entries, cycle.start)
-    and starts_on(entries, cycle.next_start)
-    and every day in cycle.start + 1..cycle.next_start { not starts_on(entries, day) }
 }
 
 // This overlooks the cycle's own paused days. So if she takes a pause off it, how it stood when it

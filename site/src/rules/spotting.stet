@@ -41,10 +41,6 @@ spec fn can_be_predicted(log: Journal, start: Int) -> Bool {
   }
 }
 
-spec fn can_be_grouped(entries: [Entry]) -> Bool {
-  replay(entries) returns _ and replay(entries).periods() returns _
-}
-
 spec fn can_be_judged(entries: [Entry], cycle: Cycle) -> Bool {
   standing_when_logged(entries, cycle) returns _
     and every count in 0..=entries.size { standing_from(entries[..count], cycle) returns _ }

@@ -12,13 +12,6 @@ proof fn same_bleeding(plain: [Entry], spotted: [Entry], at: Int) {
   }
 }
 
-proof fn periods_are_unique(entries: [Entry], a: [Span], b: [Span]) {
-  require are_periods_of(entries, a) and are_periods_of(entries, b)
-  claim identical(a, b)
-
-  same_members_sorted(a, b, (x, y) => x.first < y.first)
-}
-
 proof fn same_periods_and_answers(plain: [Entry], spotted: [Entry], at: Int) {
   require adds_spotting(plain, spotted, at)
   require can_be_grouped(plain) and can_be_grouped(spotted)
