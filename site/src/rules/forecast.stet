@@ -4,6 +4,7 @@ import ./cycles {
   recent_counted, still_current, usual_length, was_paused,
 }
 import ./days { Span }
+import ./journal { Entry, last_flow, replay }
 import ./pauses { Pauses, is_paused_on, pause_since, starts_afresh_after }
 import ./periods { clear_days }
 
@@ -103,6 +104,16 @@ pub fn predict(periods: [Span], answers: Answers, pauses: Pauses) -> Forecast? {
   measured = current_cycles(cycles_between(periods), pauses)
   basis = recent_counted(measured, answers, usual_length(measured, answers))
   Forecast { after, window: try window_after(after, basis), basis }
+}
+
+// Returns what the page predicts when it has just these entries.
+pub fn forecast_from(entries: [Entry]) -> Forecast? {
+  claim result
+    == predict(replay(entries).periods(), replay(entries).answers, replay(entries).pauses)
+  claim if result is some(shown) { last_flow(entries, shown.after.last).is_bleeding }
+
+  facts = replay(entries)
+  predict(facts.periods(), facts.answers, facts.pauses)
 }
 
 pub proof fn order_of_pauses_is_ignored(periods: [Span], answers: Answers, a: Pauses, b: Pauses) {

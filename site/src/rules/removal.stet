@@ -1,6 +1,11 @@
 // A pause loses nothing. This compares a journal that has had one removed with the same journal
 // as it would be if that pause had never been entered, changed or removed.
-part of scorecard
+import ./days { Day }
+import ./forecast { forecast_from, order_of_pauses_is_ignored }
+import ./journal {
+  Entry, last_pause, pause_leaves_the_answers, pause_leaves_the_days, replay, without_pause,
+}
+import ./meaning { can_be_grouped, paused_on, same_days_give_same_periods }
 
 pub proof fn removed_pause_leaves_no_trace(entries: [Entry], plain: [Entry], number: Int) {
   require identical(plain, without_pause(entries, number)) and last_pause(entries, number) is none
@@ -9,7 +14,7 @@ pub proof fn removed_pause_leaves_no_trace(entries: [Entry], plain: [Entry], num
 
   spec a = replay(entries)
   spec b = replay(plain)
-  claim every day: days.Day {
+  claim every day: Day {
     a.flow_on(day) == b.flow_on(day) and a.non_periods.has(day) == b.non_periods.has(day)
   }
 

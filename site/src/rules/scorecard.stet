@@ -3,22 +3,19 @@ import ./cycles {
   Cycle, Standing, cycles_around, cycles_between, standing_of, usual_length, was_paused,
 }
 import ./days { Span }
-import ./forecast { Forecast, order_of_pauses_is_ignored, predict }
+import ./forecast { forecast_from }
 import ./journal {
   Entry, Facts, Journal, adds_a_flow, flows_leave_the_answers, flows_leave_the_pauses,
-  has_none_in_advance, is_non_period, is_without_switch, last_answer, last_flow, last_pause,
-  made_by, marks_bleeding, pause_leaves_the_answers, pause_leaves_the_days, replay,
-  switch_leaves_answers_and_pauses, switch_leaves_the_days, without_pause,
+  has_none_in_advance, is_non_period, last_answer, last_flow, last_pause, made_by, marks_bleeding,
+  replay,
 }
 import ./meaning {
-  bled_on, bleeding_has_an_entry, can_be_grouped, has_cycle, paused_on, periods_follow_the_entries,
+  bled_on, bleeding_has_an_entry, can_be_grouped, has_cycle, periods_follow_the_entries,
   same_days_give_same_periods, starts_on,
 }
 import ./periods { clear_days }
 
-part removal
 part spotting
-part switching
 part proofs/scorecard
 part proofs/spotting
 
@@ -37,15 +34,6 @@ pub type Outcome =
 pub fn Outcome.is_scored(self) -> Bool { self is :inside | :early(_) | :late(_) }
 
 pub data Score { cycle: Cycle, prediction: Prediction?, outcome: Outcome }
-
-fn forecast_from(entries: [Entry]) -> Forecast? {
-  claim result
-    == predict(replay(entries).periods(), replay(entries).answers, replay(entries).pauses)
-  claim if result is some(shown) { last_flow(entries, shown.after.last).is_bleeding }
-
-  facts = replay(entries)
-  predict(facts.periods(), facts.answers, facts.pauses)
-}
 
 // She may have corrected a period since a window was given. It's still the same one if the two
 // overlap, or have fewer than seven clear days between them.

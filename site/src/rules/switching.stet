@@ -1,8 +1,14 @@
 // What the switch "Not a period" does while it's on, and that it leaves no trace once it's off.
-part of scorecard
+import ./days { Day }
+import ./forecast { forecast_from }
+import ./journal {
+  Entry, adds_a_flow, flows_leave_the_answers, flows_leave_the_pauses, is_non_period,
+  is_without_switch, replay, switch_leaves_answers_and_pauses, switch_leaves_the_days,
+}
+import ./meaning { can_be_grouped, same_days_give_same_periods }
 
 // While it's on, she has the periods and the next window that she'd get by clearing the day.
-pub proof fn non_period_counts_as_clear(entries: [Entry], cleared: [Entry], day: days.Day) {
+pub proof fn non_period_counts_as_clear(entries: [Entry], cleared: [Entry], day: Day) {
   require is_non_period(entries, day) and adds_a_flow(entries, cleared, entries.size)
   require cleared[entries.size].change == :flow(day, :dry)
   require can_be_grouped(entries) and can_be_grouped(cleared)
@@ -18,14 +24,14 @@ pub proof fn non_period_counts_as_clear(entries: [Entry], cleared: [Entry], day:
 }
 
 // `plain` is the journal as it would be if this day's switch had never been turned on.
-pub proof fn switch_leaves_no_trace(entries: [Entry], plain: [Entry], day: days.Day) {
+pub proof fn switch_leaves_no_trace(entries: [Entry], plain: [Entry], day: Day) {
   require is_without_switch(entries, plain, day) and not is_non_period(entries, day)
   require can_be_grouped(entries) and can_be_grouped(plain)
   require forecast_from(entries) returns _ and forecast_from(plain) returns _
 
   spec a = replay(entries)
   spec b = replay(plain)
-  claim every other: days.Day {
+  claim every other: Day {
     a.flow_on(other) == b.flow_on(other) and a.non_periods.has(other) == b.non_periods.has(other)
   }
 
