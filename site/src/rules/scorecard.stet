@@ -13,6 +13,7 @@ import ./meaning {
   bled_on, bleeding_has_an_entry, can_be_grouped, has_cycle, periods_follow_the_entries,
   same_days_give_same_periods, starts_on,
 }
+import ./pauses { Pauses }
 import ./periods { clear_days }
 
 part spotting
@@ -224,14 +225,31 @@ pub proof fn first_standing_lasts(before: [Entry], after: [Entry], cycle: Cycle)
   logging_lasts(after, before.size, cycle)
 }
 
-fn judge(start: Int, prediction: Prediction?, standing: Standing) -> Outcome {
+// Gives the first reason that there is to leave a cycle unscored, or else sets its end beside the
+// window. `standing` is how the cycle stands now, in its own stretch.
+fn judge(
+  cycle: Cycle,
+  prediction: Prediction?,
+  standing: Standing,
+  entries: [Entry],
+  pauses: Pauses,
+) -> Outcome {
   claim result.is_scored()
-    == (prediction is not none and standing is not :queried | :missed_entry | :paused)
+    == (prediction is not none
+      and not was_paused(cycle, pauses)
+      and standing != :missed_entry
+      and not (standing == :queried and standing_when_logged(entries, cycle) == :queried))
 
-  if standing == :paused { return :paused }
+  claim if prediction is some(given) { is_truthful(result, given.window, cycle.next_start) }
+
+  if cycle.is_paused(pauses) { return :paused }
   window = prediction?.window else return :no_window
-  if standing == :queried { return :queried }
   if standing == :missed_entry { return :missed_entry }
+
+  // A query that only hindsight raised doesn't take a score away.
+  if standing == :queried and standing_when_logged(entries, cycle) == :queried { return :queried }
+
+  start = cycle.next_start
   if start < window.first { return :early(window.first - start) }
   if start > window.last { return :late(start - window.last) }
   :inside
@@ -302,16 +320,8 @@ pub fn score_all(log: Journal) -> List<Score> {
   var scores = List<Score>()
   for i, cycle in measured {
     prediction = prediction_for(log, found[i], cycle.next_start)
-
-    var standing = standing_in_stretch(cycle, measured, facts)
-    if cycle.is_paused(facts.pauses) { standing = :paused }
-
-    // A query that only hindsight raised doesn't take a score away.
-    if standing == :queried and standing_when_logged(log.entries, cycle) != :queried {
-      standing = :counted
-    }
-
-    outcome = judge(cycle.next_start, prediction, standing)
+    standing = standing_in_stretch(cycle, measured, facts)
+    outcome = judge(cycle, prediction, standing, log.entries, facts.pauses)
     scores.push(Score { cycle, prediction, outcome })
   }
 
