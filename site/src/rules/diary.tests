@@ -1,5 +1,6 @@
 import ../helpers { pause }
 import ./drawn_steps { Action, Steps, act, copy_answer, outlook_of, period_length }
+import ./future_days { find_future_days }
 import ./scorecard { score_all }
 
 test "a day that hasn't come, or that's already so, adds no entry" {
@@ -50,7 +51,7 @@ test "the switch adds no entry on a day that has no bleeding, hasn't come or is 
 test "a day that's not a period is noticed if it hasn't come, and clearing it turns the switch off" {
   var kept = Diary()
   kept.mark(11, :light, true, 11)
-  expect kept.facts().future_days(10)?.latest == 11
+  expect find_future_days(kept.facts(), 10)?.latest == 11
   kept.clear_future_day(11, 10)
   kept.set_flow(11, :light, 11)
   expect kept.facts().non_periods.is_empty()

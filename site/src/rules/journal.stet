@@ -152,25 +152,6 @@ pub fn Facts.likely_last_day(self, pause: Pause, today: Day) -> Day {
   latest.first - 1
 }
 
-// The days that have bleeding or spotting but haven't come, since the device's date has gone back.
-pub data FutureDays { latest: Day, others: Int }
-
-pub fn Facts.future_days(self, today: Day) -> FutureDays? {
-  claim (result is none) == every day: Day { day <= today or @flow_on(day) == :dry }
-  claim if result is some(found) {
-    found.latest > today
-      and @flow_on(found.latest) != :dry
-      and every day: Day { day <= found.latest or @flow_on(day) == :dry }
-  }
-
-  claim if result is some(found) {
-    found.others + 1 == @flows.keys().count(day => day > today and @flow_on(day) != :dry)
-  }
-
-  marked = @flows.keys().filter(day => day > today and @flows[day] != :dry)
-  FutureDays { latest: try marked.max(), others: marked.size - 1 }
-}
-
 // A day has the flow that its latest entry gave it.
 pub spec fn last_flow(entries: [Entry], day: Int) -> Flow {
   newest = entries.last() else return :dry

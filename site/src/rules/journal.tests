@@ -23,17 +23,6 @@ test "an entry made while the clock was far ahead doesn't hide the ones after it
   expect replay(journal.logged_by(11)).flow_on(11) == :light
 }
 
-test "the days that haven't come include spotting, but not today or a day that was cleared" {
-  var journal = Journal()
-  for (day, flow) in [(30, Flow.spotting), (40, :heavy), (20, :light), (10, :light), (40, :dry)] {
-    journal.record(:flow(day, flow), 40)
-  }
-
-  facts = replay(journal.entries)
-  expect facts.future_days(10) == FutureDays { latest: 30, others: 1 }
-  expect facts.future_days(30) is none
-}
-
 test "a day is not a period from the entry that says so until the next for that day" {
   var journal = Journal()
   journal.record(:flow(10, :light), 10)

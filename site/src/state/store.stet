@@ -9,6 +9,7 @@ import ../rules/cycles {
 import ../rules/days { Day, date_of }
 import ../rules/diary { Diary }
 import ../rules/forecast { predict }
+import ../rules/future_days { find_future_days }
 import ../rules/pauses { Pause, Refusal, number_of, pause_since, refusal_of }
 import ../rules/periods { Flow }
 import ../rules/sample { sample_diary }
@@ -37,7 +38,7 @@ pub live is_unreadable = @saved.is_unreadable
 pub live is_sample = @trial is not none
 pub live shown = @trial else @saved.value
 pub live facts = @shown.facts()
-pub live future_days = @facts.future_days(clock.today)
+pub live future_days = find_future_days(@facts, clock.today)
 pub live all_periods = @facts.periods()
 pub live all_cycles = cycles_between(@all_periods)
 pub live current = current_cycles(@all_cycles, @facts.pauses)
