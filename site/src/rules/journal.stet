@@ -3,10 +3,8 @@
 import json { Json }
 import ./cycles { Answer, Answers, Cycle }
 import ./days { Day, Span }
-import ./pauses { Pause, Pauses, apart_from }
-import ./periods {
-  Bleeding, Flow, Flows, NonPeriods, find_periods, is_bleeding_on, is_passed_over, starts_period,
-}
+import ./pauses { Pause, Pauses }
+import ./periods { Bleeding, Flow, Flows, NonPeriods, find_periods }
 
 part proofs/journal
 
@@ -107,50 +105,6 @@ pub fn Facts.marked_days(self) -> Int {
 }
 
 pub fn Facts.periods(self) -> List<Span> { find_periods(@flows, @non_periods, @pauses) }
-
-// The last day to suggest for `pause`, so that the bleeding on `day` starts a period when it began.
-// If that bleeding is itself not a period, it may have begun on any day that had some.
-pub fn Facts.day_before_bleeding(self, day: Day, pause: Pause) -> Day {
-  passed_over = if @non_periods.has(day) { NonPeriods() } else { @non_periods }
-  began = find_periods(@flows, passed_over, Map()).last_where(it => it.has(day))?.first else day
-  max(began - 1, pause.first)
-}
-
-// Whether her latest bleeding, as it would be grouped without `pause`, began on this day, after the
-// pause's first, and has a day among the last seven.
-spec fn ends_pause(began: Int, facts: Facts, pause: Pause, today: Day) -> Bool {
-  others = apart_from(pause, facts.pauses)
-  began > pause.first
-    and starts_period(facts.flows, facts.non_periods, others, began)
-    and (every later: Int {
-      later <= began or not starts_period(facts.flows, facts.non_periods, others, later)
-    })
-    and has_bleeding(facts, others, max(began, today - 6), today)
-}
-
-spec fn has_bleeding(facts: Facts, pauses: Pauses, from: Int, to: Int) -> Bool {
-  any day in from..=to {
-    is_bleeding_on(facts.flows, day) and not is_passed_over(day, facts.non_periods, pauses)
-  }
-}
-
-// The last day to suggest for `pause` when she hasn't picked out any bleeding.
-pub fn Facts.likely_last_day(self, pause: Pause, today: Day) -> Day {
-  claim every began: Int {
-    if ends_pause(began, self, pause, today) { result == began - 1 }
-  }
-
-  claim result == today or ends_pause(result + 1, self, pause, today)
-
-  // So a pause that has begun is never given a day that would be refused.
-  claim min(pause.first, today) <= result <= today
-
-  latest = find_periods(@flows, @non_periods, apart_from(pause, @pauses)).last() else return today
-  is_recent = latest.overlaps(Span { first: today - 6, last: today })
-  if not is_recent or latest.first <= pause.first { return today }
-  proof period_has_no_clear_week(self, apart_from(pause, @pauses), latest.first, latest.last, today)
-  latest.first - 1
-}
 
 // A day has the flow that its latest entry gave it.
 pub spec fn last_flow(entries: [Entry], day: Int) -> Flow {

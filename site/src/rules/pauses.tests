@@ -1,7 +1,6 @@
 import ../helpers { bleed, numbered, pause }
 import ./diary { Diary }
 import ./drawn_steps { Step, Steps, act, copy_answer, outlook_of }
-import ./periods { Flow }
 import ./scorecard { score_all }
 
 // Today is day 30, and there's a pause over days 10 to 20.
@@ -111,45 +110,5 @@ test "each row has a window that was showing before its period, whatever she did
     given = score.prediction else continue
     expect given.as_of < score.cycle.next_start
     if given.as_of >= 70 { expect showing[given.as_of] == given.window }
-  }
-}
-
-test "bleeding in an earlier pause doesn't hide the period that ends this one" {
-  var kept = Diary()
-  running = Pause { first: 21 }
-  for entered in [pause(10, 20), running] { kept.set_pause(none, entered, 21) }
-  for start in [19, 25] { bleed(edit kept, start, length: 2) }
-  expect kept.facts().likely_last_day(running, 30) == 24
-}
-
-test "bleeding that hasn't come is still her latest, so today is suggested" {
-  var kept = Diary()
-  running = Pause { first: 10 }
-  kept.set_pause(none, running, 10)
-  for start in [28, 400] { bleed(edit kept, start, length: 2) }
-  expect kept.facts().likely_last_day(running, 30) == 30
-}
-
-test "ending a pause as suggested loses no period that's under way" (
-  marks: List<(u8, Flow, Bool)>,
-  paused_for: u8,
-) {
-  today: Day = 100
-  running = Pause { first: today - paused_for % 40 }
-  var never_paused = Diary()
-  for (days_back, flow, is_non_period) in marks {
-    never_paused.mark(today - days_back % 40, flow, is_non_period, today)
-  }
-
-  var kept = copy never_paused
-  kept.set_pause(none, running, today)
-  last = kept.facts().likely_last_day(running, today)
-  kept.set_pause(running, pause(running.first, last), today)
-  expect kept.facts().pauses.values() == [pause(running.first, last)]
-
-  for period in never_paused.facts().periods() {
-    if period.first > running.first and today - period.last < 7 {
-      expect kept.facts().periods().last() == period
-    }
   }
 }

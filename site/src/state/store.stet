@@ -50,6 +50,12 @@ pub live next = predict(@all_periods, @facts.answers, @facts.pauses)
 pub live latest_pause = pause_since(@all_periods.last()?.first else Int.min_value(), @facts.pauses)
 pub live running_pause = @facts.pauses.values().first_where(pause => pause.ending is none)
 
+// Returns the pause that's still on, if `day` is in it.
+pub fn running_pause_on(day: Day) -> Pause? {
+  pause = try @running_pause
+  if pause.first <= day { pause } else { none }
+}
+
 pub fn standing(cycle: Cycle) -> Standing {
   current_standing(cycle, @facts.answers, @facts.pauses, @usual)
 }

@@ -4,11 +4,12 @@ import text_search
 import widgets/combobox
 import ../rules/days { Day, Span, date_of }
 import ../rules/diary { common_symptoms }
+import ../rules/pause_ending { suggest_for_day_button }
 import ../rules/pauses { has_paused_day, is_paused }
 import ../rules/periods { Flow }
 import ../state/clock
 import ../state/store
-import ./pause_form { ask_to_end_before, running_on }
+import ./pause_form { ask_to_end }
 import ./words { in_days }
 
 pub view DayPanel(day: Day) {
@@ -73,8 +74,13 @@ view FlowPicker(day: Day) {
     if @chosen.is_bleeding and is_paused(day, store.facts.pauses) {
       <p class="starts-none" role="status">
         "Bleeding on a paused day is kept, but it starts no period."
-        if running_on(day) is not none {
-          <button class="small" on.click={ask_to_end_before(day)}>"End the pause"</button>
+        if store.running_pause_on(day) is some(pause) {
+          <button
+            class="small"
+            on.click={ask_to_end(pause, suggest_for_day_button(store.facts, pause, day))}
+          >
+            "End the pause"
+          </button>
         }
       </p>
     }

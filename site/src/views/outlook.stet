@@ -3,6 +3,7 @@ import icons { Icon }
 import ../rules/cycles { Cycle, typical_longest, typical_shortest }
 import ../rules/days { Span }
 import ../rules/forecast { margin }
+import ../rules/pause_ending { suggest_for_pause_button }
 import ../rules/pauses { Pause }
 import ../state/clock
 import ../state/store
@@ -29,7 +30,15 @@ view Paused(pause: Pause) {
       if pause.ending is none {
         <h2>"Paused since {full_date(pause.first)}"</h2>
         <p>"You can log days as usual. There’s no window until a period starts after the pause."</p>
-        <button class="small" on.click={ask_to_end(pause, clock.refresh())}>"End the pause"</button>
+        <button
+          class="small"
+          on.click={ask_to_end(
+            pause,
+            suggest_for_pause_button(store.facts, pause, clock.refresh()),
+          )}
+        >
+          "End the pause"
+        </button>
       } else {
         <h2>"Waiting for a period"</h2>
         <p>

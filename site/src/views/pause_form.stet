@@ -3,6 +3,7 @@ import time { Date }
 import widgets/dialog
 import widgets/toasts
 import ../rules/days { Day, date_of, day_of }
+import ../rules/pause_ending { Suggestion, suggest_for_day_button }
 import ../rules/pauses { Ending, Pause, Refusal, Sequel }
 import ../state/store
 import ./words { full_date, pause_dates }
@@ -30,38 +31,23 @@ pub fn ask_to_begin(today: Day) { open(Request { title: "Begin a pause", first: 
 
 pub fn ask_to_add() { open(Request { title: "Add a past pause" }) }
 
-fn request_to_end(was: Pause, last: Day) -> Request {
-  Request { title: "End the pause", was, first: was.first, last }
-}
+pub fn ask_to_end(was: Pause, suggested: Suggestion) {
+  why = suggested.latest_began.map(
+    began => "Your latest bleeding began on {full_date(began)}. Ending the pause the day before lets it start a period. Change the last day if that’s wrong."
+  )
 
-pub fn ask_to_end(was: Pause, today: Day) {
-  last = store.facts.likely_last_day(was, today)
-  var wanted = request_to_end(was, last)
-  if last != today {
-    wanted.why = "Your latest bleeding began on {full_date(last + 1)}. Ending the pause the day before lets it start a period. Change the last day if that’s wrong."
-  }
-
-  open(wanted)
-}
-
-// Returns the pause that's still on, if `day` is in it.
-pub fn running_on(day: Day) -> Pause? {
-  pause = try store.running_pause
-  if pause.first <= day { pause } else { none }
-}
-
-pub fn ask_to_end_before(bleeding: Day) {
-  pause = running_on(bleeding) else return
-  open(request_to_end(pause, store.facts.day_before_bleeding(bleeding, pause)))
+  open(Request { title: "End the pause", was, first: was.first, last: suggested.last, why })
 }
 
 // The day panel says this too, but on a phone it's out of sight of the calendar.
 pub action offer_to_end(bleeding: Day) {
   restart if running
 
-  if running_on(bleeding) is none { return }
+  if store.running_pause_on(bleeding) is none { return }
   if await toasts.show_with_button("Bleeding during a pause starts no period", "End the pause") {
-    ask_to_end_before(bleeding)
+    // She may have ended or removed it meanwhile.
+    pause = store.running_pause_on(bleeding) else return
+    ask_to_end(pause, suggest_for_day_button(store.facts, pause, bleeding))
   }
 }
 

@@ -1,6 +1,7 @@
 // Lists her pauses, newest first, with the buttons that make and change them.
 import widgets/dialog
 import widgets/toasts
+import ../rules/pause_ending { suggest_for_pause_button }
 import ../rules/pauses { Pause }
 import ../state/clock
 import ../state/store
@@ -27,7 +28,11 @@ pub view PauseList() {
 
   fn begin_or_end() {
     today = clock.refresh()
-    if store.running_pause is some(pause) { ask_to_end(pause, today) } else { ask_to_begin(today) }
+    if store.running_pause is some(pause) {
+      ask_to_end(pause, suggest_for_pause_button(store.facts, pause, today))
+    } else {
+      ask_to_begin(today)
+    }
   }
 
   <section class="card pauses" aria-label="Pauses">

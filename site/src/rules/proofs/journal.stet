@@ -112,20 +112,3 @@ proof fn switch_leaves_them_after(count: Size, entries: [Entry], plain: [Entry],
 
   if count > 0 { switch_leaves_them_after(count - 1, entries, plain, day) }
 }
-
-// If the device's date has gone back, a period may go on past today. It still has a day among the
-// last seven, since a clear week would have ended it.
-proof fn period_has_no_clear_week(facts: Facts, pauses: Pauses, first: Int, last: Int, today: Day) {
-  require first <= today and has_bleeding(facts, pauses, first, first)
-  require has_bleeding(facts, pauses, max(first, today - 6), last)
-  require every later: Int {
-    later <= first or not starts_period(facts.flows, facts.non_periods, pauses, later)
-  }
-
-  claim has_bleeding(facts, pauses, max(first, today - 6), today)
-  decreases max(last - today, 0)
-
-  if last > today {
-    period_has_no_clear_week(facts, pauses, first, last - 1, today)
-  }
-}
