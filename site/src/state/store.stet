@@ -31,20 +31,22 @@ pub var damaged = find_damaged()
 live other_tabs = storage.watch(slot_key, on.outside_change: @damaged = find_damaged())
 
 // While the sample is on show, changes go to it, and nothing is saved.
-var trial: Diary? = none
+var sample: Diary? = none
 
 pub live has_save_failed = @saved.has_failed
 pub live is_unreadable = @saved.is_unreadable
-pub live is_sample = @trial is not none
-pub live shown = @trial else @saved.value
+pub live is_sample = @sample is not none
+pub live shown = @sample else @saved.value
 pub live facts = @shown.facts()
 pub live future_days = find_future_days(@facts, clock.today)
 pub live all_periods = @facts.periods()
 pub live all_cycles = cycles_between(@all_periods)
-pub live current = current_cycles(@all_cycles, @facts.pauses)
-pub live usual = usual_length(@current, @facts.answers)
+
+// The cycles that the usual length and the window may go by: the latest stretch's, unless paused.
+pub live eligible_cycles = current_cycles(@all_cycles, @facts.pauses)
+pub live usual = usual_length(@eligible_cycles, @facts.answers)
 pub live queried = @all_cycles.filter(cycle => standing(cycle) == :queried)
-pub live next = predict(@all_periods, @facts.answers, @facts.pauses)
+pub live forecast = predict(@all_periods, @facts.answers, @facts.pauses)
 
 // The pause that's on, or the last one if no period has started since.
 pub live latest_pause = pause_since(@all_periods.last()?.first else Int.min_value(), @facts.pauses)
@@ -61,7 +63,7 @@ pub fn standing(cycle: Cycle) -> Standing {
 }
 
 fn change(make_change: pure fn(edit Diary)) {
-  if edit @trial is some(made_up) { make_change(edit made_up) } else { @saved.change(make_change) }
+  if edit @sample is some(made_up) { make_change(edit made_up) } else { @saved.change(make_change) }
 }
 
 // An Undo that's still on offer mustn't be applied to a diary that has since been replaced.
@@ -72,7 +74,7 @@ fn withdraw_undo() {
 
 pub fn show_sample(is_shown: Bool) {
   withdraw_undo()
-  @trial = if is_shown { sample_diary(clock.refresh()) } else { none }
+  @sample = if is_shown { sample_diary(clock.refresh()) } else { none }
 }
 
 // This, `set_non_period` and `set_answer` withdraw an earlier Undo, which could take back the new

@@ -111,7 +111,12 @@ view DayButton(day: Day, on.tap) {
   live date = date_of(day)
   live flow = store.facts.flow_on(day)
   live period = store.all_periods.last_where(it => it.has(day))
-  live window = if store.next?.window is some(likely) and likely.has(day) { likely } else { none }
+  live window = if store.forecast?.window is some(likely) and likely.has(day) {
+    likely
+  } else {
+    none
+  }
+
   live band = @period else @window
 
   <button

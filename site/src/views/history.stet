@@ -93,7 +93,7 @@ pub view History() {
 }
 
 view Figures() {
-  live recent = recent_counted(store.current, store.facts.answers, store.usual)
+  live recent = recent_counted(store.eligible_cycles, store.facts.answers, store.usual)
   live lengths = @recent.map(cycle => cycle.length())
 
   (some(shortest), some(longest)) = (@lengths.min(), @lengths.max()) else return

@@ -24,21 +24,17 @@ pub view Outlook() {
 }
 
 view Paused(pause: Pause) {
+  fn end() {
+    ask_to_end(pause, suggest_for_pause_button(store.facts, pause, clock.refresh()))
+  }
+
   <div class="on-hold">
     <span class="emblem"><Icon name={icons.pause}/></span>
     <hgroup>
       if pause.ending is none {
         <h2>"Paused since {full_date(pause.first)}"</h2>
         <p>"You can log days as usual. There’s no window until a period starts after the pause."</p>
-        <button
-          class="small"
-          on.click={ask_to_end(
-            pause,
-            suggest_for_pause_button(store.facts, pause, clock.refresh()),
-          )}
-        >
-          "End the pause"
-        </button>
+        <button class="small" on.click={end()}>"End the pause"</button>
       } else {
         <h2>"Waiting for a period"</h2>
         <p>
@@ -53,28 +49,28 @@ view Prospect(latest: Span) {
   <div class="prospect">
     // The latest period is in the future only if the device's date has gone back.
     if latest.last <= clock.today {
-      <Dial period={latest} window={store.next?.window} today={clock.today}/>
+      <Dial period={latest} window={store.forecast?.window} today={clock.today}/>
     }
     <hgroup>
-      if store.next is some(next) {
+      if store.forecast is some(forecast) {
         <p>
-          if next.window.last < clock.today {
+          if forecast.window.last < clock.today {
             "Next period was expected"
           } else {
             "Next period likely to start"
           }
         </p>
-        <h2 class="window">{date_range(next.window)}</h2>
-        <p class="timing">{timing(next.window, clock.today)}</p>
+        <h2 class="window">{date_range(forecast.window)}</h2>
+        <p class="timing">{timing(forecast.window, clock.today)}</p>
       } else {
         <h2>"No window for now"</h2>
         <p>"This bleeding has run too close to when the next period would be due."</p>
       }
     </hgroup>
   </div>
-  if store.next is some(next) {
+  if store.forecast is some(forecast) {
     <p class="basis">
-      {explain(next.basis)}
+      {explain(forecast.basis)}
       if not store.queried.is_empty() { " A long cycle is queried below." }
     </p>
   }
