@@ -6,6 +6,7 @@ import ./rules/journal { Journal }
 import ./rules/sample
 import ./state/clock
 import ./state/cursor { Screen }
+import ./state/edits
 import ./state/store
 import ./views/banners { Banners }
 import ./views/calendar { Calendar }
@@ -28,22 +29,22 @@ const config = site.Config {
 }
 
 // The diary is never erased or replaced without a yes, and nothing else writes to it but her edits.
-claim before store.erase() { dialog.confirm returned true }
-claim before store.restore(_) { dialog.confirm returned true }
+claim before edits.erase() { dialog.confirm returned true }
+claim before edits.restore(_) { dialog.confirm returned true }
 
 claim never uses Storage.set except [
-  store.erase,
-  store.restore,
-  store.set_flow,
-  store.set_non_period,
-  store.mark_with_undo,
-  store.clear_future_day,
-  store.set_answer,
-  store.answer_with_undo,
-  store.set_pause,
-  store.remove_pause,
-  store.set_symptom,
-  store.set_text,
+  edits.erase,
+  edits.restore,
+  edits.set_flow,
+  edits.set_non_period,
+  edits.mark_with_undo,
+  edits.clear_future_day,
+  edits.set_answer,
+  edits.answer_with_undo,
+  edits.set_pause,
+  edits.remove_pause,
+  edits.set_symptom,
+  edits.set_text,
 ]
 
 // A day that hasn't come may be real, so it's only cleared after a yes.

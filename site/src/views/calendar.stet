@@ -6,6 +6,7 @@ import ../rules/pauses { is_paused }
 import ../rules/periods { Flow }
 import ../state/clock
 import ../state/cursor
+import ../state/edits
 import ../state/store
 import ./messages
 import ./pause_form
@@ -51,11 +52,11 @@ pub view Calendar() {
       Window.scroll_into_view("day-panel")
     } else if store.facts.flow_on(day) == :dry {
       messages.keep_clear_of(day)
-      store.mark_with_undo(day, :medium)
+      edits.mark_with_undo(day, :medium)
       pause_form.offer_to_end(day)
     } else if was_picked {
       messages.keep_clear_of(day)
-      store.mark_with_undo(day, :dry)
+      edits.mark_with_undo(day, :dry)
     }
   }
 

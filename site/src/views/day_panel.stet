@@ -8,6 +8,7 @@ import ../rules/pause_ending { suggest_for_day_button }
 import ../rules/pauses { has_paused_day, is_paused }
 import ../rules/periods { Flow }
 import ../state/clock
+import ../state/edits
 import ../state/store
 import ./pause_form { ask_to_end }
 import ./words { in_days }
@@ -25,7 +26,7 @@ pub view DayPanel(day: Day) {
       <h3>"Symptoms"</h3>
       for name in common_symptoms {
         is_present = @note.symptoms.has(name)
-        <button aria-pressed={is_present} on.click={store.set_symptom(day, name, not is_present)}>
+        <button aria-pressed={is_present} on.click={edits.set_symptom(day, name, not is_present)}>
           {name}
         </button>
       }
@@ -38,7 +39,7 @@ pub view DayPanel(day: Day) {
         rows="3"
         spellcheck="false"
         value={@note.text}
-        on.input={store.set_text(day, value)}
+        on.input={edits.set_text(day, value)}
       ></textarea>
     </label>
   </section>
@@ -64,7 +65,7 @@ view FlowPicker(day: Day) {
   <div class="flows" role="group" aria-label="Bleeding">
     <h3>"Bleeding"</h3>
     for flow in Flow.all {
-      <button class="plain" aria-pressed={flow == @chosen} on.click={store.set_flow(day, flow)}>
+      <button class="plain" aria-pressed={flow == @chosen} on.click={edits.set_flow(day, flow)}>
         <span class="drop drop-{flow.name}"></span>
         {flow.label}
       </button>
@@ -96,7 +97,7 @@ view NonPeriodSwitch(day: Day) {
         aria-describedby="non-period-hint"
         checked={store.facts.non_periods.has(day)}
         disabled={day > clock.today}
-        on.change={store.set_non_period(day, checked)}
+        on.change={edits.set_non_period(day, checked)}
       />
       "Not a period"
     </label>
@@ -115,10 +116,10 @@ view OwnSymptoms(day: Day, names: List<Text>) {
 
   fn choose(wanted: List<Text>) {
     for name in names {
-      if not wanted.has(name) { store.set_symptom(day, name, false) }
+      if not wanted.has(name) { edits.set_symptom(day, name, false) }
     }
 
-    for name in wanted { store.set_symptom(day, name, true) }
+    for name in wanted { edits.set_symptom(day, name, true) }
   }
 
   <combobox.MultiSelect

@@ -3,6 +3,7 @@ import widgets/dialog
 import widgets/toasts
 import ../rules/days { Day }
 import ../state/clock
+import ../state/edits
 import ../state/store
 import ./words { full_date }
 
@@ -22,7 +23,7 @@ action ask_to_clear(day: Day) {
     accept: "Clear it",
     is_destructive: true,
   ) {
-    store.clear_future_day(day)
+    edits.clear_future_day(day)
     if day <= clock.today {
       toasts.show("{full_date(day)} has now come, so it wasn’t cleared.")
     }

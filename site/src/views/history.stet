@@ -7,6 +7,7 @@ import extra/data_table
 import widgets/menus
 import ../rules/cycles { Answer, Cycle, Standing, recent_counted, usual_period }
 import ../rules/days { date_of }
+import ../state/edits
 import ../state/store
 import ./calendar { focus_day }
 import ./queries { answer_label }
@@ -135,7 +136,7 @@ view AnswerItems(cycle: Cycle) {
   <menus.RadioItem
     checked={@given is none}
     disabled={@is_held}
-    on.click={store.set_answer(cycle, none)}
+    on.click={edits.set_answer(cycle, none)}
   >
     "Let the diary judge it"
   </menus.RadioItem>
@@ -143,7 +144,7 @@ view AnswerItems(cycle: Cycle) {
     <menus.RadioItem
       checked={@given == answer}
       disabled={@is_held}
-      on.click={store.set_answer(cycle, answer)}
+      on.click={edits.set_answer(cycle, answer)}
     >
       {answer_label(answer)}
     </menus.RadioItem>

@@ -2,7 +2,7 @@
 import page
 import widgets/toasts
 import ../rules/days { Day }
-import ../state/store
+import ../state/edits
 import ./pause_form
 
 // In a wider window they're beside the calendar, and cover none of it.
@@ -14,7 +14,7 @@ pub fn keep_clear_of(day: Day) { @tapped_day = day }
 
 pub view Messages() {
   var is_at_top = false
-  live is_showing_a_tap = store.mark_with_undo.running or pause_form.offer_to_end.running
+  live is_showing_a_tap = edits.mark_with_undo.running or pause_form.offer_to_end.running
 
   // They take the half of the window that the day isn't in, even if she scrolls meanwhile.
   task follow_the_day {

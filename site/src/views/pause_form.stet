@@ -5,6 +5,7 @@ import widgets/toasts
 import ../rules/days { Day, date_of, day_of }
 import ../rules/pause_ending { Suggestion, suggest_for_day_button }
 import ../rules/pauses { Ending, Pause, Refusal, Sequel }
+import ../state/edits
 import ../state/store
 import ./words { full_date, pause_dates }
 
@@ -23,7 +24,7 @@ var request: Request? = none
 // A toast stays in front of a dialog, where on a phone it would cover Save.
 fn open(wanted: Request) {
   offer_to_end.stop()
-  store.mark_with_undo.stop()
+  edits.mark_with_undo.stop()
   @request = wanted
 }
 
@@ -93,7 +94,7 @@ view PauseForm(asked: Request, on.close) {
       wanted.ending = Ending { last: day_of(last_date) else return out_of_range, sequel: @sequel }
     }
 
-    store.set_pause(asked.was, wanted).map(reason_for)
+    edits.set_pause(asked.was, wanted).map(reason_for)
   }
 
   fn submit() {

@@ -4,6 +4,7 @@ import widgets/toasts
 import ../rules/pause_ending { suggest_for_pause_button }
 import ../rules/pauses { Pause }
 import ../state/clock
+import ../state/edits
 import ../state/store
 import ./pause_form { ask_to_add, ask_to_begin, ask_to_change, ask_to_end, reason_for }
 import ./words { pause_dates }
@@ -17,7 +18,7 @@ action ask_to_remove(pause: Pause) {
     accept: "Remove it",
     is_destructive: true,
   ) {
-    if not store.remove_pause(pause) { toasts.show(reason_for(:gone), kind: :error) }
+    if not edits.remove_pause(pause) { toasts.show(reason_for(:gone), kind: :error) }
     Window.focus("begin-or-end")
   }
 }

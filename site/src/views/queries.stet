@@ -1,5 +1,6 @@
 // Asks about a cycle that's long enough to hide a period that wasn't logged.
 import ../rules/cycles { Answer, Cycle }
+import ../state/edits
 import ../state/store
 import ./calendar { focus_day }
 import ./words { from_and_to }
@@ -24,7 +25,7 @@ view Query(cycle: Cycle, others: Int) {
       "It won’t affect predictions until you say, unless your usual length grows."
     </p>
     for answer in Answer.all {
-      <button on.click={store.answer_with_undo(cycle, answer)}>{answer_label(answer)}</button>
+      <button on.click={edits.answer_with_undo(cycle, answer)}>{answer_label(answer)}</button>
     }
     <button class="link" on.click={focus_day(cycle.start + store.usual)}>
       "Go to the gap to fill it in"

@@ -9,6 +9,8 @@ import ../rules/days { date_of }
 import ../rules/diary { Diary }
 import ../state/clock
 import ../state/cursor
+import ../state/damaged
+import ../state/edits
 import ../state/store
 import ./words { in_days }
 
@@ -44,7 +46,7 @@ action restore(file: File) {
     accept: "Replace my diary",
     is_destructive: true,
   ) {
-    store.restore(restored)
+    edits.restore(restored)
   }
 }
 
@@ -52,8 +54,8 @@ action erase() {
   skip if running
 
   var detail = "This removes {contents(store.shown)} from this browser, and can’t be undone."
-  if not store.damaged.is_empty() {
-    count = store.damaged.size.with_noun("diary", "diaries")
+  if not damaged.texts.is_empty() {
+    count = damaged.texts.size.with_noun("diary", "diaries")
     detail += " It also removes {count} that couldn’t be read."
   }
 
@@ -63,7 +65,7 @@ action erase() {
     accept: "Erase it",
     is_destructive: true,
   ) {
-    store.erase()
+    edits.erase()
   }
 }
 
@@ -111,7 +113,7 @@ view Choices() {
         <Icon name={icons.folder_open}/>"Restore a backup"
       </uploads.FileButton>
     </Choice>
-    if not store.damaged.is_empty() { <DamagedDiaries/> }
+    if not damaged.texts.is_empty() { <DamagedDiaries/> }
     <Choice
       title="Show someone how it works"
       detail="The sample is a made-up year, with none of your entries."
@@ -135,7 +137,7 @@ view DamagedDiaries() {
     detail="A saved diary that couldn’t be read is kept here until you erase everything. It may be possible to repair the file and restore it."
   >
     <div class="damaged">
-      for i, text in store.damaged key i {
+      for i, text in damaged.texts key i {
         <button on.click={Files.download(File([text], "calendar-damaged-{i + 1}.json"))}>
           <Icon name={icons.download}/>"Download damaged diary {i + 1}"
         </button>
