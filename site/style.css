@@ -59,6 +59,7 @@ h1, h2 { font-family: var(--font-heading); font-weight: 600; letter-spacing: 0 }
 /* A query never appears above the calendar, where it would move the days from under a finger. */
 .diary { display: grid; grid-template-columns: minmax(0, 1fr); gap: 1rem }
 
+/* `narrow` in src/views/messages.stet has to match this 46rem, below which messages can cover days. */
 @media (46rem <= width < 68rem) {
   .diary { grid-template-columns: minmax(0, 1fr) 20rem; grid-auto-flow: dense }
   .diary > :is(.outlook, .query) { grid-column: 1 / -1 }

@@ -37,10 +37,9 @@ claim never uses Storage.set except [
   edits.restore,
   edits.set_flow,
   edits.set_non_period,
-  edits.mark_with_undo,
+  edits.put_back,
   edits.clear_future_day,
   edits.set_answer,
-  edits.answer_with_undo,
   edits.set_pause,
   edits.remove_pause,
   edits.set_symptom,

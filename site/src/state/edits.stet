@@ -1,85 +1,51 @@
-// Every change to the diary goes through this file.
-import locale
-import widgets/toasts
+// Every change to the diary goes through this file, which dates it and withdraws any offer that it
+// makes stale.
 import ../rules/cycles { Answer, Cycle }
-import ../rules/days { Day, date_of }
+import ../rules/days { Day }
 import ../rules/diary { Diary }
 import ../rules/pauses { Pause, Refusal, number_of, refusal_of }
 import ../rules/periods { Flow }
 import ./clock
 import ./damaged
+import ./offers { withdraw_after }
 import ./saved
 import ./store
 
-// An Undo that's still on offer mustn't be applied to a diary that has since been replaced.
-internal fn withdraw_undo() {
-  mark_with_undo.stop()
-  answer_with_undo.stop()
-}
-
-// This, `set_non_period` and `set_answer` withdraw an earlier Undo, which could take back the new
-// choice too.
 pub fn set_flow(day: Day, flow: Flow) {
-  mark_with_undo.stop()
-  record_flow(day, flow)
-}
-
-fn record_flow(day: Day, flow: Flow) {
+  withdraw_after(:day_changed)
   today = clock.refresh()
   store.change(it => it.set_flow(day, flow, today))
 }
 
 pub fn set_non_period(day: Day, is_on: Bool) {
-  mark_with_undo.stop()
+  withdraw_after(:day_changed)
   today = clock.refresh()
   store.change(it => it.set_non_period(day, is_on, today))
 }
 
-// A tap on the calendar is easy to make by accident, so the latest one can be undone.
-pub action mark_with_undo(day: Day, flow: Flow) {
-  restart if running
-
-  (before, was_non_period) = (store.facts.flow_on(day), store.facts.non_periods.has(day))
-  record_flow(day, flow)
-  date = locale.date(date_of(day), :month_and_day)
-  news = if flow == :dry { "Cleared {date}" } else { "Marked bleeding on {date}" }
-  wants_undo = await toasts.show_with_button(news, "Undo", duration: 6s)
-  if not wants_undo { return }
+// Gives a day back its flow and its switch together.
+pub fn put_back(day: Day, flow: Flow, is_non_period: Bool) {
+  withdraw_after(:day_changed)
   today = clock.refresh()
-  store.change(it => it.mark(day, before, was_non_period, today))
+  store.change(it => it.mark(day, flow, is_non_period, today))
 }
 
-// This has no Undo, and withdraws a tap's, which she might take for one.
 pub fn clear_future_day(day: Day) {
-  mark_with_undo.stop()
+  withdraw_after(:day_changed)
   today = clock.refresh()
   store.change(it => it.clear_future_day(day, today))
 }
 
 pub fn set_answer(cycle: Cycle, answer: Answer?) {
-  answer_with_undo.stop()
-  record_answer(cycle, answer)
-}
-
-fn record_answer(cycle: Cycle, answer: Answer?) {
+  withdraw_after(:answer_changed)
   today = clock.refresh()
   store.change(it => it.set_answer(cycle, answer, today))
 }
 
-pub action answer_with_undo(cycle: Cycle, answer: Answer) {
-  restart if running
-
-  record_answer(cycle, answer)
-  effect = if answer == :real { "now counts toward" } else { "is left out of" }
-  news = "The {cycle.length()}-day cycle {effect} predictions"
-  if await toasts.show_with_button(news, "Undo") { record_answer(cycle, none) }
-}
-
-// This and `remove_pause` withdraw an answer's Undo, since its cycle may now be paused or gone.
 pub fn set_pause(was: Pause?, wanted: Pause) -> Refusal? {
   today = clock.refresh()
   if refusal_of(store.facts.pauses, was, wanted, today) is some(refusal) { return refusal }
-  answer_with_undo.stop()
+  withdraw_after(:pauses_changed)
   store.change(it => it.set_pause(was, wanted, today))
   none
 }
@@ -87,7 +53,7 @@ pub fn set_pause(was: Pause?, wanted: Pause) -> Refusal? {
 // Returns false if another tab has changed or removed it.
 pub fn remove_pause(pause: Pause) -> Bool {
   if number_of(pause, store.facts.pauses) is none { return false }
-  answer_with_undo.stop()
+  withdraw_after(:pauses_changed)
   today = clock.refresh()
   store.change(it => it.remove_pause(pause, today))
   true
@@ -100,12 +66,12 @@ pub fn set_symptom(day: Day, name: Str, is_present: Bool) {
 pub fn set_text(day: Day, text: Str) { store.change(it => it.set_text(day, text)) }
 
 pub fn restore(backup: Diary) {
-  withdraw_undo()
+  withdraw_after(:diary_replaced)
   saved.replace_with(backup)
 }
 
 pub fn erase() {
-  withdraw_undo()
+  withdraw_after(:diary_replaced)
   saved.erase()
   damaged.look_again()
 }

@@ -1,7 +1,7 @@
 // Her own diary, as the browser keeps it.
 import storage
 import ../rules/diary { Diary }
-import ./edits
+import ./offers
 
 internal const slot_key = "diary"
 
@@ -11,7 +11,7 @@ live slot = storage.slot(
   Diary(),
   area: :unsent,
   shows_notice: false,
-  on.outside_change: edits.withdraw_undo(),
+  on.outside_change: offers.withdraw_after(:diary_replaced),
 )
 
 pub live diary = @slot.value

@@ -9,7 +9,7 @@ import ../rules/future_days { find_future_days }
 import ../rules/pauses { Pause, pause_since }
 import ../rules/sample { sample_diary }
 import ./clock
-import ./edits
+import ./offers
 import ./saved
 
 // While the sample is on show, changes go to it, and nothing is saved.
@@ -47,6 +47,6 @@ internal fn change(make_change: pure fn(edit Diary)) {
 }
 
 pub fn show_sample(is_shown: Bool) {
-  edits.withdraw_undo()
+  offers.withdraw_after(:diary_replaced)
   @sample = if is_shown { sample_diary(clock.refresh()) } else { none }
 }

@@ -6,10 +6,8 @@ import ../rules/pauses { is_paused }
 import ../rules/periods { Flow }
 import ../state/clock
 import ../state/cursor
-import ../state/edits
 import ../state/store
-import ./messages
-import ./pause_form
+import ./messages { mark_by_tap }
 import ./words { full_date, short_date }
 
 table TapMode | label: Str      | hint: Str {
@@ -51,12 +49,9 @@ pub view Calendar() {
     if @mode == :notes {
       Window.scroll_into_view("day-panel")
     } else if store.facts.flow_on(day) == :dry {
-      messages.keep_clear_of(day)
-      edits.mark_with_undo(day, :medium)
-      pause_form.offer_to_end(day)
+      mark_by_tap(day, :medium)
     } else if was_picked {
-      messages.keep_clear_of(day)
-      edits.mark_with_undo(day, :dry)
+      mark_by_tap(day, :dry)
     }
   }
 

@@ -1,12 +1,11 @@
 // The one form for beginning, ending, adding and changing a pause.
 import time { Date }
 import widgets/dialog
-import widgets/toasts
 import ../rules/days { Day, date_of, day_of }
-import ../rules/pause_ending { Suggestion, suggest_for_day_button }
+import ../rules/pause_ending { Suggestion }
 import ../rules/pauses { Ending, Pause, Refusal, Sequel }
 import ../state/edits
-import ../state/store
+import ../state/offers
 import ./words { full_date, pause_dates }
 
 // `was` is the pause that's being changed, and `first` and `last` are what the fields start with.
@@ -21,10 +20,8 @@ data Request {
 
 var request: Request? = none
 
-// A toast stays in front of a dialog, where on a phone it would cover Save.
 fn open(wanted: Request) {
-  offer_to_end.stop()
-  edits.mark_with_undo.stop()
+  offers.withdraw_after(:form_opened)
   @request = wanted
 }
 
@@ -38,18 +35,6 @@ pub fn ask_to_end(was: Pause, suggested: Suggestion) {
   )
 
   open(Request { title: "End the pause", was, first: was.first, last: suggested.last, why })
-}
-
-// The day panel says this too, but on a phone it's out of sight of the calendar.
-pub action offer_to_end(bleeding: Day) {
-  restart if running
-
-  if store.running_pause_on(bleeding) is none { return }
-  if await toasts.show_with_button("Bleeding during a pause starts no period", "End the pause") {
-    // She may have ended or removed it meanwhile.
-    pause = store.running_pause_on(bleeding) else return
-    ask_to_end(pause, suggest_for_day_button(store.facts, pause, bleeding))
-  }
 }
 
 pub fn ask_to_change(was: Pause) {

@@ -1,8 +1,8 @@
 // Asks about a cycle that's long enough to hide a period that wasn't logged.
 import ../rules/cycles { Answer, Cycle }
-import ../state/edits
 import ../state/store
 import ./calendar { focus_day }
+import ./messages
 import ./words { from_and_to }
 
 pub table answer_label(answer: Answer) -> Str {
@@ -25,7 +25,7 @@ view Query(cycle: Cycle, others: Int) {
       "It won’t affect predictions until you say, unless your usual length grows."
     </p>
     for answer in Answer.all {
-      <button on.click={edits.answer_with_undo(cycle, answer)}>{answer_label(answer)}</button>
+      <button on.click={messages.answer_with_undo(cycle, answer)}>{answer_label(answer)}</button>
     }
     <button class="link" on.click={focus_day(cycle.start + store.usual)}>
       "Go to the gap to fill it in"
