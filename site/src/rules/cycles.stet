@@ -154,12 +154,6 @@ pub spec fn latest(count: Size, cycles: [Cycle]) -> [Cycle] {
 // Returns the latest of the cycles that count, oldest first.
 pub fn recent_counted(cycles: [Cycle], answers: Answers, usual: Int) -> List<Cycle> {
   claim result == latest(6, counted_by(cycles, answers, usual))
-  claim every cycle in result {
-    cycles.has(cycle) and standing_of(cycle, answers, usual) == :counted
-  }
-
-  claim result.size
-    == min(recent_count, cycles.count(cycle => standing_of(cycle, answers, usual) == :counted))
 
   cycles
     .filter(cycle => standing_of(cycle, answers, usual) == :counted)

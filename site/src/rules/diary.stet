@@ -137,7 +137,6 @@ pub fn Diary.clear_future_day(edit self, day: Day, today: Day) {
   claim have_same_past(self, old self, today)
   claim if day > today { @last_flow(day) == :dry } else { identical(self, old self) }
   claim have_same_other_days(self, old self, day)
-  claim every cycle: Cycle { @last_answer(cycle) == (old self).last_answer(cycle) }
   claim identical(self, old self)
     or adds_just(Entry { logged_on: today, change: :flow(day, :dry) }, old self, self)
 

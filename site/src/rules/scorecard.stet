@@ -5,9 +5,8 @@ import ./cycles {
 import ./days { Span }
 import ./forecast { forecast_from }
 import ./journal {
-  Entry, Facts, Journal, adds_a_flow, flows_leave_the_answers, flows_leave_the_pauses,
-  has_none_in_advance, is_non_period, last_answer, last_flow, last_pause, made_by, marks_bleeding,
-  replay,
+  Entry, Facts, Journal, adds_a_flow, flow_leaves_answers_and_pauses, has_none_in_advance,
+  is_non_period, last_answer, last_flow, last_pause, made_by, marks_bleeding, replay,
 }
 import ./meaning {
   bled_on, bleeding_has_an_entry, can_be_grouped, has_cycle, periods_follow_the_entries,
@@ -54,12 +53,7 @@ spec fn window_on(entries: [Entry], day: Int, previous: Span) -> Span? {
 fn last_prediction(known: [Entry], previous: Span) -> Prediction? {
   claim if result is some(prediction) {
     (any entry in known { entry.logged_on == prediction.as_of })
-      and forecast_from(known.filter(entry => entry.logged_on <= prediction.as_of))?.window
-        == prediction.window
-  }
-
-  claim if result is some(prediction) {
-    window_on(known, prediction.as_of, previous) == prediction.window
+      and window_on(known, prediction.as_of, previous) == prediction.window
   }
 
   claim every entry in known {

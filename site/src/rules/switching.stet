@@ -2,8 +2,8 @@
 import ./days { Day }
 import ./forecast { forecast_from }
 import ./journal {
-  Entry, adds_a_flow, flows_leave_the_answers, flows_leave_the_pauses, is_non_period,
-  is_without_switch, replay, switch_leaves_answers_and_pauses, switch_leaves_the_days,
+  Entry, adds_a_flow, flow_leaves_answers_and_pauses, is_non_period, is_without_switch, replay,
+  switch_leaves_answers_and_pauses, switch_leaves_the_days,
 }
 import ./meaning { can_be_grouped, same_days_give_same_periods }
 
@@ -17,8 +17,7 @@ pub proof fn non_period_counts_as_clear(entries: [Entry], cleared: [Entry], day:
   claim identical(replay(entries).periods(), replay(cleared).periods())
   claim forecast_from(entries) == forecast_from(cleared)
 
-  flows_leave_the_answers(entries, cleared, entries.size)
-  flows_leave_the_pauses(entries, cleared, entries.size)
+  flow_leaves_answers_and_pauses(entries, cleared, entries.size)
   same_days_give_same_periods(entries, cleared)
   unfold forecast_from
 }

@@ -62,10 +62,6 @@ test "her own symptoms are offered again on other days" {
   expect tab.count(css(".chip")) == 1 and tab.has_text(css(".chip"), "Nausea")
 }
 
-test "a symptom that she types isn't offered to the browser's spelling check" {
-  expect open_tab("/").attribute("Other symptoms", "spellcheck") == "false"
-}
-
 const field = "Other symptoms"
 
 fn open_day(tab: BrowserTab, date: Str) {

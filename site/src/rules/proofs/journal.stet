@@ -1,44 +1,24 @@
 // Lemmas for the journal, mostly for why an entry of one kind leaves the other kinds' facts alone.
 part of journal
 
-pub proof fn flows_leave_the_answers(entries: [Entry], longer: [Entry], at: Int) {
+pub proof fn flow_leaves_answers_and_pauses(entries: [Entry], longer: [Entry], at: Int) {
   require adds_a_flow(entries, longer, at)
   require replay(entries) returns _ and replay(longer) returns _
   claim identical(replay(entries).answers, replay(longer).answers)
-
-  prove every count in 0..at + 1 {
-    identical(
-      replay.given(entries).after(count).facts.answers,
-      replay.given(longer).after(count).facts.answers,
-    )
-  }
-
-  prove every count in at..entries.size + 1 {
-    identical(
-      replay.given(entries).after(count).facts.answers,
-      replay.given(longer).after(count + 1).facts.answers,
-    )
-  }
-}
-
-pub proof fn flows_leave_the_pauses(entries: [Entry], longer: [Entry], at: Int) {
-  require adds_a_flow(entries, longer, at)
-  require replay(entries) returns _ and replay(longer) returns _
   claim identical(replay(entries).pauses, replay(longer).pauses)
 
-  prove every count in 0..at + 1 {
-    identical(
-      replay.given(entries).after(count).facts.pauses,
-      replay.given(longer).after(count).facts.pauses,
-    )
-  }
+  flow_leaves_them_after(longer.size, entries, longer, at)
+}
 
-  prove every count in at..entries.size + 1 {
-    identical(
-      replay.given(entries).after(count).facts.pauses,
-      replay.given(longer).after(count + 1).facts.pauses,
-    )
-  }
+proof fn flow_leaves_them_after(count: Size, entries: [Entry], longer: [Entry], at: Int) {
+  require count <= longer.size and adds_a_flow(entries, longer, at)
+  require replay(entries) returns _ and replay(longer) returns _
+
+  spec a = replay.given(entries).after(if count > at { count - 1 } else { count }).facts
+  spec b = replay.given(longer).after(count).facts
+  claim identical(a.answers, b.answers) and identical(a.pauses, b.pauses)
+
+  if count > 0 { flow_leaves_them_after(count - 1, entries, longer, at) }
 }
 
 pub proof fn pause_leaves_the_days(entries: [Entry], number: Int) {

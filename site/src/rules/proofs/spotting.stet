@@ -21,8 +21,7 @@ proof fn same_periods_and_answers(plain: [Entry], spotted: [Entry], at: Int) {
   claim identical(a.answers, b.answers) and identical(a.pauses, b.pauses)
   claim identical(a.periods(), b.periods())
 
-  flows_leave_the_answers(plain, spotted, at)
-  flows_leave_the_pauses(plain, spotted, at)
+  flow_leaves_answers_and_pauses(plain, spotted, at)
   same_bleeding(plain, spotted, at)
   same_days_give_same_periods(plain, spotted)
 }
