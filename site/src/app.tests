@@ -1,4 +1,4 @@
-import test_tabs { css, open_tab }
+import test_tabs { css, open_tab, wait }
 import ./helpers { bleed, day, diary_with, hits, open_with }
 
 with test_tabs
@@ -6,6 +6,25 @@ with test_tabs
 test "the page says that it gives no contraceptive advice" {
   tab = open_tab("/")
   expect tab.has_text(css(".small-print"), "no contraceptive or medical advice")
+}
+
+test "the example in README.md runs as shown, on any day of the week" {
+  days_later = each(0..7)
+  tab = open_tab("/")
+  wait(24h * days_later)
+  tab.reload()
+  today = day("2027-03-01") + days_later
+  expect tab.is_visible(css("#day-{today - 28}")) and not tab.is_visible(css("#day-{today - 35}"))
+
+  for bled in today - 28..today - 24 { tab.click(css("#day-{bled}")) }
+  expect tab.texts(css(".dial .count, .timing")) == ["29", "You’re in the window now"]
+  if days_later == 0 { expect tab.texts(css(".window")) == ["Feb 22 – Mar 8"] }
+
+  tab.click(css("#day-{today}"))
+  expect tab.texts(css(".timing, .basis"))
+    == ["In 25 to 31 days", "From 1 recent cycle of 28 days, give or take 3 days."]
+  expect tab.count(css(".in-window")) == 7
+  if days_later == 0 { expect tab.texts(css(".window")) == ["Mar 26 – Apr 1"] }
 }
 
 test "nothing that's done in the sample reaches her own diary" {
