@@ -1,5 +1,5 @@
-// An offer is a message with a button. This file says when each one goes: once its time is up, or
-// after an event that withdraws it.
+// An offer is a message with a button. It goes when a newer one of its kind takes its place, or as
+// the tables here say: once its time is up, or after an event that withdraws it.
 import widgets/toasts
 
 pub table Offer | button: Str     | duration: Duration {
